@@ -1,0 +1,58 @@
+// A tariff says how many intervals a day has, and which period each of them is billed in.
+
+// These two limits are what let the encoder work in arrays of a fixed size. The longest day has
+// five-minute readings and 25 hours, as when the clocks go back.
+pub const max_intervals = 300
+pub const max_periods = 16
+
+pub type Interval = u16 where it < max_intervals
+pub type Period = u8 where it < max_periods
+
+pub type TariffError = bad_interval_count(Size) | bad_period(Int) | unused_period(Int)
+
+TariffError is Shown {
+  fn text(self) -> Text {
+    match self {
+      :bad_interval_count(count) => "a day has 1 to {max_intervals} intervals, and not {count}"
+      :bad_period(period) => "periods are numbered 0 to {max_periods - 1}, so {period} isn't one"
+      :unused_period(period) => "no interval is in period {period}"
+    }
+  }
+}
+
+pub type Tariff {
+  // The period of each interval of the day.
+  pub readonly periods: List<Period>,
+  // The intervals of each period, in order of time.
+  pub readonly intervals: List<List<Interval>>,
+} where 1 <= periods.size <= max_intervals and 1 <= intervals.size <= max_periods
+
+Tariff is Equal
+
+// Takes the period of each interval. Periods are numbered from 0 with none left out, and one may
+// come up several times in a day, as a night rate does.
+pub fn Tariff.new(periods: [u8]) -> Tariff fails TariffError {
+  if not (1 <= periods.size <= max_intervals) { fail :bad_interval_count(periods.size) }
+
+  var checked = List<Period>(), intervals = List<List<Interval>>()
+  for at, number in periods {
+    period = Period.of(number) else fail :bad_period(number)
+    checked.push(period)
+    intervals.grow_to(Int(period) + 1, [])
+    intervals[period].push(Interval(at))
+  }
+
+  if intervals.find_where(list => list.is_empty()) is some(period) { fail :unused_period(period) }
+  Tariff { periods: checked, intervals }
+}
+
+pub fn Tariff.interval_count(self) -> Size { @periods.size }
+
+pub fn Tariff.period_count(self) -> Size { @intervals.size }
+
+// Returns the watt-hours that a day's readings add up to in one period.
+pub fn Tariff.total(self, readings: [u32], period: Int) -> Int {
+  require readings.size == @interval_count(), 0 <= period < @period_count()
+
+  @intervals[period].sum(at => Int(readings[at]))
+}
