@@ -1,0 +1,41 @@
+fn small() -> Codebook {
+  Codebook(0x0107, Tariff([0, 1, 0]), [[1, 2, 3], [255, 5, 6]])
+}
+
+test "a codebook's bytes, worked by hand" {
+  body = concat(["MDC1", [7, 1, 3, 0, 2, 0], [0, 1, 0], [1, 2, 3], [255, 5, 6]])
+  expect small().to_bytes() == concat([body, checksum.of(body).le_bytes()])
+  expect Codebook.from_bytes(small().to_bytes()) == small()
+}
+
+test "shapes come back as they went in, at the edges of a group" {
+  count = each(1, 15, 16, 17, 256)
+  shapes = List.filled_by(count, shape => List.filled_by(7, at => u8(1 + (shape * 7 + at) % 255)))
+  book = Codebook(1, Tariff([0; 7]), shapes)
+  expect book.shapes() == shapes
+  expect Codebook.from_bytes(book.to_bytes()) == book
+}
+
+test "impossible shapes are refused" {
+  tariff = Tariff([0, 0])
+  expect Codebook(1, tariff, []) fails :bad_shape_count(0)
+  expect Codebook(1, tariff, List.filled(257, [1, 1])) fails :bad_shape_count(257)
+  expect Codebook(1, tariff, [[1, 1], [1]]) fails :bad_shape_size(1)
+  expect Codebook(1, tariff, [[1, 1], [1, 0]]) fails :zero_weight(1)
+}
+
+test "bytes that were cut short, padded or had a bit flipped are refused" {
+  bytes = small().to_bytes()
+  for size in 0..bytes.size { expect Codebook.from_bytes(bytes[..size]) fails :damaged }
+  expect Codebook.from_bytes(bytes + [0]) fails :damaged
+  for bit in 0..8 * bytes.size {
+    var flipped = copy bytes
+    flipped[bit / 8] ^= u8(1) << (bit % 8)
+    expect Codebook.from_bytes(flipped) fails :damaged
+  }
+}
+
+test "a right checksum doesn't excuse a day with no intervals" {
+  body = concat(["MDC1", [1, 0, 0, 0, 1, 0]])
+  expect Codebook.from_bytes(concat([body, checksum.of(body).le_bytes()])) fails :damaged
+}
