@@ -8,6 +8,10 @@ pub const max_periods = 16
 pub type Interval = u16 where it < max_intervals
 pub type Period = u8 where it < max_periods
 
+// The watt-hours of one period, and of each period. Those that a tariff doesn't have are 0.
+pub type Total = Int where 0 <= it <= max_intervals * 0xffff_ffff
+pub type Totals = [Total; max_periods]
+
 pub type TariffError = bad_interval_count(Size) | bad_period(Int) | unused_period(Int)
 
 TariffError is Shown {
