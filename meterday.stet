@@ -4,6 +4,9 @@
 pub module
 
 import ./src/codebook
+import ./src/message
+import ./src/share
+import ./src/summary { Summary }
 import ./src/tariff
 
 pub const max_intervals = tariff.max_intervals
@@ -18,3 +21,44 @@ pub type TariffError = tariff.TariffError
 pub type Codebook = codebook.Codebook
 pub type Weight = codebook.Weight
 pub type CodebookError = codebook.CodebookError
+
+pub type DecodeError = message.DecodeError
+
+// Each case has the size that would have done.
+pub type EncodeError = wrong_reading_count(Size) | buffer_too_small(Size)
+
+EncodeError is Shown {
+  fn text(self) -> Text {
+    match self {
+      :wrong_reading_count(count) => "this codebook is for days of {count} readings"
+      :buffer_too_small(size) => "this day's totals and peak need a buffer of {size} bytes"
+    }
+  }
+}
+
+// Writes a message for a day's readings, in watt-hours, at the start of the buffer, and returns its
+// size. The buffer's size is the most that the meter can send.
+pub fn encode(book: Codebook, readings: [u32], edit buffer: [u8]) -> Size fails EncodeError {
+  interval_count = book.tariff.interval_count()
+  if readings.size != interval_count { fail :wrong_reading_count(interval_count) }
+  summary = Summary.of_day(book.tariff, readings)
+  needed = smallest_buffer(book, summary.peak)
+  if buffer.size < needed { fail :buffer_too_small(needed) }
+
+  message.write(book, summary, 0, edit buffer)
+}
+
+// Returns the size of the smallest buffer that will do for every day with no reading above this.
+pub fn smallest_buffer(book: Codebook, highest_reading: u32) -> Size {
+  message.mandatory_bits(book, highest_reading).ceil_div(8)
+}
+
+// Returns a day's readings, in watt-hours.
+pub fn decode(book: Codebook, bytes: [u8]) -> List<u32> fails DecodeError {
+  contents = message.read(book, bytes)
+  share.share_out(book, contents.shape, contents.summary.totals, contents.ranges) else fail :damaged
+}
+
+// Returns the version that a message names, so that a utility with several codebooks can pick the
+// right one. It's none if the message is too short to have one.
+pub fn version_of(bytes: [u8]) -> u16? { message.version_of(bytes) }

@@ -1,0 +1,136 @@
+import ./households
+import ./src/checksum
+
+const top = u32.max_value()
+
+// Night until 7:00 and from 23:00, a peak rate from 16:00 to 20:00, and a day rate otherwise.
+fn three_rates() -> Tariff {
+  Tariff(List.filled_by(96, at => match at / 4 {
+    0..=6 | 23 => u8(0)
+    16..=19 => 2
+    else => 1
+  })) catch e {
+    panic("{e}")
+  }
+}
+
+fn flat_book(version: u16, tariff: Tariff) -> Codebook {
+  Codebook(version, tariff, [List.filled(tariff.interval_count(), u8(1))])
+}
+
+fn encoded(book: Codebook, readings: [u32], buffer_size: Size) -> List<u8> {
+  var buffer = List.filled(buffer_size, u8(0xa5))
+  size = encode(book, readings, edit buffer)
+  expect buffer[size..].all(byte => byte == 0xa5)
+  copy buffer[..size]
+}
+
+fn with_checksum(book: Codebook, body: [u8]) -> List<u8> {
+  concat([body, checksum.of(body, earlier: book.fingerprint).le_bytes()])
+}
+
+// The spec's promises, in its own words.
+fn expect_promises_kept(book: Codebook, readings: [u32], buffer_size: Size) {
+  decoded = decode(book, encoded(book, readings, buffer_size))
+  expect decoded.size == readings.size
+
+  var differences = [0; max_periods]
+  for at, period in book.tariff.periods { differences[period] += Int(decoded[at]) - readings[at] }
+  expect differences.all(difference => difference == 0)
+
+  peak = readings.max() else panic("no day is empty")
+  expect decoded.max() == peak and decoded.find(peak) == readings.find(peak)
+  if readings.count(each => each == peak) == 1 { expect decoded.count(each => each == peak) == 1 }
+}
+
+test "a message, worked by hand" {
+  book = flat_book(0x0107, Tariff([0, 0, 0, 1]))
+
+  // The peak has 3 bits and is 6, at interval 1. The runner-up is 3, and the totals are 10 and 2.
+  // From the right, that's 010 01010 011 01 110 00010.
+  bytes = with_checksum(book, [0x07, 0x01, 0b110_00010, 0b010_011_01, 0b010_01])
+  expect encoded(book, [1, 6, 3, 2], 7) == bytes
+  expect decode(book, bytes) == [2, 6, 2, 2]
+}
+
+test "made-up households keep their totals and peaks" {
+  book = flat_book(1, three_rates())
+  buffer_size = each(18, 24, 48)
+  for day in households.days(1, 20, 2) { expect_promises_kept(book, day, buffer_size) }
+}
+
+// `drop` makes small readings and ties as likely as huge ones.
+data Slot { period: Period, weights: [Weight; 3], reading: u32, drop: u8 }
+type Slots = List<Slot> where 1 <= it.size <= max_intervals
+
+fn book_and_day(slots: Slots) -> (Codebook, List<u32>) {
+  used = Set.of(slots.map(slot => slot.period)).keys()
+  tariff = Tariff(slots.map(slot => u8(used.find(slot.period) else panic("it's among them"))))
+  shapes = List.filled_by(3, shape => slots.map(slot => u8(slot.weights[shape])))
+  (Codebook(1, tariff, shapes), slots.map(slot => slot.reading >> (slot.drop % 32)))
+}
+
+test "any day keeps its totals and peak, with any codebook and buffer" (slots: Slots, spare: u8) {
+  (book, day) = book_and_day(slots)
+  expect_promises_kept(book, day, smallest_buffer(book, day.max() else 0) + spare)
+}
+
+test "odd days keep their totals and peaks" {
+  size = each(1, 2, 92, 100, max_intervals)
+  book = flat_book(1, Tariff(List.filled_by(size, at => u8(at % max_periods))))
+  days = [
+    List.filled(size, u32(0)),
+    List.filled(size, top),
+    List.filled_by(size, at => if at == size - 1 { top } else { top - 1 }),
+    List.filled_by(size, at => if at == size / 2 { top } else { u32(at % 3) }),
+    List.filled_by(size, at => u32(at % 2) * top),
+  ]
+  spare = each(0, 9, 2000)
+  for day in days {
+    expect_promises_kept(book, day, smallest_buffer(book, top) + spare)
+  }
+}
+
+test "a day that can't be encoded says what it needs" {
+  book = flat_book(1, three_rates())
+  var buffer = [u8(0); 14]
+  expect encode(book, [1; 95], edit buffer) fails :wrong_reading_count(96)
+  expect encode(book, [2000; 96], edit buffer) fails :buffer_too_small(15)
+}
+
+test "a message built with another codebook version is refused" (ours: u16, theirs: u16) {
+  bytes = encoded(flat_book(theirs, three_rates()), [7; 96], 48)
+  expect version_of(bytes) == theirs
+  if ours != theirs {
+    expect decode(flat_book(ours, three_rates()), bytes) fails :other_version(theirs)
+  }
+}
+
+test "a message is refused if its version was reused for another tariff" {
+  bytes = encoded(flat_book(1, Tariff([0, 0, 1, 1])), [1, 2, 3, 4], 48)
+  expect decode(flat_book(1, Tariff([1, 1, 0, 0])), bytes) fails :damaged
+}
+
+test "a message that was cut short, padded or had a bit flipped is refused" {
+  book = flat_book(1, three_rates())
+  bytes = encoded(book, households.days(1, 1, 1)[0], 48)
+  for size in 0..bytes.size { expect decode(book, bytes[..size]) fails :damaged }
+  expect decode(book, bytes + [0]) fails :damaged
+  for bit in 0..8 * bytes.size {
+    var flipped = copy bytes
+    flipped[bit / 8] ^= u8(1) << (bit % 8)
+    expect decode(book, flipped) fails :damaged | :other_version(_)
+  }
+}
+
+test "a forged message is refused if no day could have its totals" {
+  book = flat_book(1, Tariff([0, 0, 0, 1]))
+
+  // As in the worked message, but the first total is 5, which is less than the peak, and then 13.
+  expect decode(book, with_checksum(book, [
+    1, 0, 0b110_00010, 0b101_011_01, 0b010_00,
+  ])) fails :damaged
+  expect decode(book, with_checksum(book, [
+    1, 0, 0b110_00010, 0b101_011_01, 0b010_01,
+  ])) fails :damaged
+}

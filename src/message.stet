@@ -1,0 +1,124 @@
+// The format of a message. Fields are packed lowest bit first, and each is only as wide as its
+// largest possible value, given the codebook and the fields before it.
+//
+//   version     16 bits
+//   peak width  5 bits, for a width of 1 to 32
+//   peak        the day's highest reading
+//   peak time   its interval, from 0
+//   runner-up   the highest of the other readings, up to the peak
+//   totals      one for each period, up to the peak times the period's number of intervals
+//   shape       its place in the codebook, from 0
+//   padding     zeros, up to a whole byte
+//   checksum    16 bits, of the codebook's bytes and then all of the above
+
+import cursor/low_bits { Reader }
+import ./bits { Width }
+import ./checksum
+import ./codebook { Codebook }
+import ./share { Range }
+import ./summary { Summary }
+import ./tariff { Interval, Tariff, Total, Totals, max_periods }
+
+const version_bits = 16
+const peak_width_bits = 5
+
+pub type DecodeError = other_version(u16) | damaged
+
+DecodeError is Shown {
+  fn text(self) -> Text {
+    match self {
+      :other_version(version) => "the message was built with another codebook, version {version}"
+      :damaged => "the message is damaged, or its codebook has this version but other contents"
+    }
+  }
+}
+
+// What a message says about its day.
+pub data Contents { summary: Summary, shape: Size, ranges: List<Range> }
+
+// Returns how many bits it takes to say everything that's mandatory about a day with this peak.
+pub fn mandatory_bits(book: Codebook, peak: u32) -> Int {
+  var count = version_bits + peak_width_bits + 2 * peak_width(peak) + time_width(book.tariff)
+  for period in 0..book.tariff.period_count() { count += total_width(book.tariff, period, peak) }
+  count + shape_width(book) + 8 * checksum.size
+}
+
+// Returns the message's size in bytes.
+pub fn write(book: Codebook, summary: Summary, shape: Size, edit buffer: [u8]) -> Size {
+  require mandatory_bits(book, summary.peak) <= 8 * buffer.size
+
+  var position: Size = 0
+  bits.put(edit buffer, edit position, book.version, version_bits)
+  write_summary(book.tariff, summary, edit buffer, edit position)
+  bits.put(edit buffer, edit position, shape, shape_width(book))
+
+  end = position.ceil_div(8)
+  buffer.store_le16(end, checksum.of(buffer[..end], earlier: book.fingerprint))
+  end + checksum.size
+}
+
+pub fn version_of(message: [u8]) -> u16? { message.le16(0) }
+
+pub fn read(book: Codebook, message: [u8]) -> Contents fails DecodeError {
+  version = version_of(message) else fail :damaged
+  if version != book.version { fail :other_version(version) }
+  end = message.size - checksum.size
+  if message.load_le16(end) != checksum.of(message[..end], earlier: book.fingerprint) {
+    fail :damaged
+  }
+
+  var reader = low_bits.reader(message[..end])
+  _ = field(edit reader, version_bits)
+  summary = read_summary(book.tariff, edit reader)
+  shape = field(edit reader, shape_width(book))
+  if shape >= book.shape_count { fail :damaged }
+
+  ranges = List.filled_by(book.tariff.interval_count(), at => summary.range(at))
+  if not is_at_padding(reader) { fail :damaged }
+  Contents { summary, shape, ranges }
+}
+
+fn write_summary(tariff: Tariff, summary: Summary, edit buffer: [u8], edit position: Size) {
+  width = peak_width(summary.peak)
+  bits.put(edit buffer, edit position, width - 1, peak_width_bits)
+  bits.put(edit buffer, edit position, summary.peak, width)
+  bits.put(edit buffer, edit position, summary.peak_at, time_width(tariff))
+  bits.put(edit buffer, edit position, summary.runner_up, width)
+  for period in 0..tariff.period_count() {
+    total = summary.totals[period]
+    bits.put(edit buffer, edit position, total, total_width(tariff, period, summary.peak))
+  }
+}
+
+fn read_summary(tariff: Tariff, edit reader: Reader) -> Summary fails DecodeError {
+  width = field(edit reader, peak_width_bits) + 1
+  peak = u32(field(edit reader, width))
+  peak_at = field(edit reader, time_width(tariff))
+  runner_up = u32(field(edit reader, width))
+  if peak_at >= tariff.interval_count() or runner_up > peak { fail :damaged }
+  if peak == 0 and peak_at > 0 { fail :damaged }
+
+  var totals: Totals = [0; max_periods]
+  for period in 0..tariff.period_count() {
+    total = field(edit reader, total_width(tariff, period, peak))
+    totals[period] = Total.of(total) else fail :damaged
+  }
+
+  Summary { peak_at: Interval(peak_at), peak, runner_up, totals }
+}
+
+inline fn field(edit reader: Reader, width: Width) -> Int fails DecodeError {
+  reader.unsigned(width) catch _ { fail :damaged }
+}
+
+fn is_at_padding(reader: Reader) -> Bool { reader.remaining() < 8 and reader.peek() == 0 }
+
+fn peak_width(peak: u32) -> Width { max(Int(peak).bit_width(), 1) }
+
+fn time_width(tariff: Tariff) -> Width { (tariff.interval_count() - 1).bit_width() }
+
+fn total_width(tariff: Tariff, period: Size, peak: u32) -> Width {
+  (tariff.intervals[period].size * Int(peak)).bit_width()
+}
+
+fn shape_width(book: Codebook) -> Width { (book.shape_count - 1).bit_width() }

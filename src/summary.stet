@@ -1,0 +1,34 @@
+// The facts about a day that every message carries exactly.
+
+import ./share { Range }
+import ./tariff { Interval, Tariff, Totals, max_periods }
+
+pub data Summary {
+  // The earliest of the day's highest readings.
+  peak_at: Interval,
+  peak: u32,
+  // The highest of the other readings, which equals the peak if there's a tie.
+  runner_up: u32,
+  totals: Totals,
+} where runner_up <= peak and (peak > 0 or peak_at == 0)
+
+pub fn Summary.of_day(tariff: Tariff, readings: [u32]) -> Summary {
+  require readings.size == tariff.interval_count()
+
+  var peak_at = 0, peak = readings[0], runner_up = u32(0)
+  for at in 1..readings.size {
+    runner_up = max(runner_up, min(readings[at], peak))
+    if readings[at] > peak { (peak_at, peak) = (at, readings[at]) }
+  }
+
+  var totals: Totals = [0; max_periods]
+  for period in 0..tariff.period_count() { totals[period] = tariff.total(readings, period) }
+  Summary { peak_at: Interval(peak_at), peak, runner_up, totals }
+}
+
+// Returns what the summary alone says about one reading.
+pub fn Summary.range(self, at: Size) -> Range {
+  if at == @peak_at { return Range { low: @peak, high: @peak, is_open: false } }
+  high = if at < @peak_at { min(@runner_up, @peak - 1) } else { @runner_up }
+  Range { low: 0, high, is_open: true }
+}
