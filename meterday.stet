@@ -3,6 +3,7 @@
 
 pub module
 
+import ./src/closest { closest_shape }
 import ./src/codebook
 import ./src/message
 import ./src/share
@@ -45,7 +46,7 @@ pub fn encode(book: Codebook, readings: [u32], edit buffer: [u8]) -> Size fails 
   needed = smallest_buffer(book, summary.peak)
   if buffer.size < needed { fail :buffer_too_small(needed) }
 
-  message.write(book, summary, 0, edit buffer)
+  message.write(book, summary, closest_shape(book, readings, summary), edit buffer)
 }
 
 // Returns the size of the smallest buffer that will do for every day with no reading above this.

@@ -53,6 +53,11 @@ test "a message, worked by hand" {
   expect decode(book, bytes) == [2, 6, 2, 2]
 }
 
+test "a day that has one of the shapes comes back exactly" {
+  book = Codebook(1, Tariff([0, 0, 0, 1, 1]), [[1, 1, 1, 1, 1], [9, 1, 2, 3, 1], [1, 2, 1, 1, 3]])
+  expect decode(book, encoded(book, [900, 7, 14, 60, 20], 12)) == [900, 7, 14, 60, 20]
+}
+
 test "made-up households keep their totals and peaks" {
   book = flat_book(1, three_rates())
   buffer_size = each(18, 24, 48)

@@ -49,7 +49,7 @@ pub type Codebook {
   // The checksum of the codebook's bytes. Every message's checksum carries on from it.
   pub readonly fingerprint: u16,
   // For each group, a row of weights for each interval. The last group is filled up with ones.
-  groups: List<List<[Weight; group_size]>>,
+  pub readonly groups: List<List<[Weight; group_size]>>,
 } where 1 <= shape_count <= max_shapes and groups.size == shape_count.ceil_div(group_size)
 
 Codebook is Equal
