@@ -5,7 +5,8 @@ pub module
 
 import ./src/closest { closest_shape }
 import ./src/codebook
-import ./src/message
+import ./src/corrections { Corrections }
+import ./src/message { Plan }
 import ./src/share
 import ./src/summary { Summary }
 import ./src/tariff
@@ -46,7 +47,9 @@ pub fn encode(book: Codebook, readings: [u32], edit buffer: [u8]) -> Size fails 
   needed = smallest_buffer(book, summary.peak)
   if buffer.size < needed { fail :buffer_too_small(needed) }
 
-  message.write(book, summary, closest_shape(book, readings, summary), edit buffer)
+  shape = closest_shape(book, readings, summary)
+  plan = Plan { shape, level_bits: 1, corrections: Corrections.none_yet() }
+  message.write(book, readings, summary, plan, edit buffer)
 }
 
 // Returns the size of the smallest buffer that will do for every day with no reading above this.

@@ -8,16 +8,22 @@
 //   runner-up   the highest of the other readings, up to the peak
 //   totals      one for each period, up to the peak times the period's number of intervals
 //   shape       its place in the codebook, from 0
+//   level bits  how wide a level is, less 1. It's left out if there are no corrections
+//   corrections for each, in order of time, its gap from the one before and then its level
 //   padding     zeros, up to a whole byte
 //   checksum    16 bits, of the codebook's bytes and then all of the above
+//
+// A gap with n + 1 bits is written as n zeros, a one, and then its low n bits. So corrections need
+// no count, since only the padding has no one in it.
 
 import cursor/low_bits { Reader }
 import ./bits { Width }
 import ./checksum
 import ./codebook { Codebook }
+import ./corrections { Corrections, Gap, LevelBits, exact_level_bits, level_step }
 import ./share { Range }
 import ./summary { Summary }
-import ./tariff { Interval, Tariff, Total, Totals, max_periods }
+import ./tariff { Interval, Tariff, Total, Totals, max_intervals, max_periods }
 
 const version_bits = 16
 const peak_width_bits = 5
@@ -33,6 +39,9 @@ DecodeError is Shown {
   }
 }
 
+// What the encoder chose to say about a day, besides its summary.
+pub data Plan { shape: Size, level_bits: LevelBits, corrections: Corrections }
+
 // What a message says about its day.
 pub data Contents { summary: Summary, shape: Size, ranges: List<Range> }
 
@@ -43,14 +52,24 @@ pub fn mandatory_bits(book: Codebook, peak: u32) -> Int {
   count + shape_width(book) + 8 * checksum.size
 }
 
-// Returns the message's size in bytes.
-pub fn write(book: Codebook, summary: Summary, shape: Size, edit buffer: [u8]) -> Size {
-  require mandatory_bits(book, summary.peak) <= 8 * buffer.size
+// Returns how many bits of a buffer are left for gaps and levels. It may be negative.
+pub fn room_for_corrections(book: Codebook, summary: Summary, buffer_size: Size) -> Int {
+  8 * buffer_size - mandatory_bits(book, summary.peak) - level_bits_width(summary)
+}
 
+// Writes a plan that fits in the buffer, and returns the message's size in bytes.
+pub fn write(
+  book: Codebook,
+  readings: [u32],
+  summary: Summary,
+  plan: Plan,
+  edit buffer: [u8],
+) -> Size {
   var position: Size = 0
   bits.put(edit buffer, edit position, book.version, version_bits)
   write_summary(book.tariff, summary, edit buffer, edit position)
-  bits.put(edit buffer, edit position, shape, shape_width(book))
+  bits.put(edit buffer, edit position, plan.shape, shape_width(book))
+  write_corrections(readings, summary, plan, edit buffer, edit position)
 
   end = position.ceil_div(8)
   buffer.store_le16(end, checksum.of(buffer[..end], earlier: book.fingerprint))
@@ -73,8 +92,8 @@ pub fn read(book: Codebook, message: [u8]) -> Contents fails DecodeError {
   shape = field(edit reader, shape_width(book))
   if shape >= book.shape_count { fail :damaged }
 
-  ranges = List.filled_by(book.tariff.interval_count(), at => summary.range(at))
-  if not is_at_padding(reader) { fail :damaged }
+  var ranges = List.filled_by(book.tariff.interval_count(), at => summary.range(at))
+  read_corrections(summary, edit reader, edit ranges)
   Contents { summary, shape, ranges }
 }
 
@@ -107,6 +126,54 @@ fn read_summary(tariff: Tariff, edit reader: Reader) -> Summary fails DecodeErro
   Summary { peak_at: Interval(peak_at), peak, runner_up, totals }
 }
 
+fn write_corrections(
+  readings: [u32],
+  summary: Summary,
+  plan: Plan,
+  edit buffer: [u8],
+  edit position: Size,
+) {
+  if plan.corrections.count == 0 { return }
+  bits.put(edit buffer, edit position, plan.level_bits - 1, level_bits_width(summary))
+
+  step = level_step(summary.runner_up, plan.level_bits)
+  var previous = -1
+  for at, reading in readings {
+    if not plan.corrections.is_corrected[at] { continue }
+    gap = at - previous
+    low_width = gap.bit_width() - 1
+    bits.put(edit buffer, edit position, 1 << low_width, low_width + 1)
+    bits.put(edit buffer, edit position, gap - (1 << low_width), low_width)
+    bits.put(edit buffer, edit position, reading / step, plan.level_bits)
+    previous = at
+  }
+}
+
+// Narrows each corrected interval's range to its level.
+fn read_corrections(summary: Summary, edit reader: Reader, edit ranges: [Range]) fails DecodeError {
+  if is_at_padding(reader) { return }
+  level_bits = field(edit reader, level_bits_width(summary)) + 1
+  if level_bits > exact_level_bits(summary.runner_up) { fail :damaged }
+
+  step = level_step(summary.runner_up, level_bits)
+  var at = -1
+  while not is_at_padding(reader) {
+    at += read_gap(edit reader)
+    if at >= ranges.size or not ranges[at].is_open { fail :damaged }
+    low = field(edit reader, level_bits) * step
+    high = min(low + step - 1, ranges[at].high)
+    if low > high { fail :damaged }
+    ranges[at] = Range { low: u32(low), high: u32(high), is_open: false }
+  }
+}
+
+fn read_gap(edit reader: Reader) -> Gap fails DecodeError {
+  low_width = reader.peek().trailing_zeros()
+  if low_width >= max_intervals.bit_width() { fail :damaged }
+  low_part = field(edit reader, 2 * low_width + 1) >> (low_width + 1)
+  Gap.of((1 << low_width) + low_part) else fail :damaged
+}
+
 inline fn field(edit reader: Reader, width: Width) -> Int fails DecodeError {
   reader.unsigned(width) catch _ { fail :damaged }
 }
@@ -122,3 +189,7 @@ fn total_width(tariff: Tariff, period: Size, peak: u32) -> Width {
 }
 
 fn shape_width(book: Codebook) -> Width { (book.shape_count - 1).bit_width() }
+
+fn level_bits_width(summary: Summary) -> Width {
+  (exact_level_bits(summary.runner_up) - 1).bit_width()
+}

@@ -1,0 +1,70 @@
+fn flat_book(interval_count: Size) -> Codebook {
+  Codebook(1, Tariff(List.filled(interval_count, u8(0))), [List.filled(interval_count, u8(1))])
+}
+
+fn written(
+  book: Codebook,
+  readings: [u32],
+  level_bits: LevelBits,
+  corrected: [Interval],
+) -> List<u8> {
+  var corrections = Corrections.none_yet(), buffer = [u8(0); 2000]
+  for at in corrected { corrections.add(at) }
+  plan = Plan { shape: 0, level_bits, corrections }
+  size = write(book, readings, Summary.of_day(book.tariff, readings), plan, edit buffer)
+  copy buffer[..size]
+}
+
+// Makes a message of version 1 from its fields, each of which is written lowest bit first.
+fn forged(book: Codebook, fields: Str) -> List<u8> {
+  var writer = low_bits.Writer.append_to([1, 0])
+  for digit in fields.bytes {
+    if digit != ' ' { writer.put(Int(digit == '1'), 1) }
+  }
+
+  body = writer.finish()
+  concat([body, checksum.of(body, earlier: book.fingerprint).le_bytes()])
+}
+
+// The peak has 4 bits and is 15, at interval 1. The runner-up is 11, and the total is 36.
+const day: [u32; 6] = [11, 15, 1, 1, 1, 7]
+const summary_of_day = "11000 1111 100 1101 0010010"
+
+test "corrections, worked by hand" {
+  // Levels have 2 bits, so their step is 3. A gap of 1 leads to level 3, and one of 5 to level 2.
+  book = flat_book(6)
+  bytes = forged(book, "{summary_of_day} 10 1 11 00110 01")
+  expect written(book, day, 2, [0, 5]) == bytes
+
+  ranges = read(book, bytes).ranges
+  expect ranges[0] == Range { low: 9, high: 11, is_open: false }
+  expect ranges[4] == Range { low: 0, high: 11, is_open: true }
+  expect ranges[5] == Range { low: 6, high: 8, is_open: false }
+}
+
+test "every gap reads back" {
+  book = flat_book(max_intervals)
+  for at in 0..max_intervals {
+    var readings = [u32(0); max_intervals]
+    readings[(at + 1) % max_intervals] = 99
+    readings[at] = 77
+    ranges = read(book, written(book, readings, 7, [Interval(at)])).ranges
+    expect ranges[at] == Range { low: 77, high: 77, is_open: false }
+  }
+}
+
+test "impossible fields are refused, even with a right checksum" {
+  fields = each(
+    "11000 1111 011 1101 0010010",             // The peak is at interval 6.
+    "11000 0011 100 1111 0010010",             // The runner-up is above the peak.
+    "00000 0 100 0",                           // The peak is 0, but isn't the first reading.
+    "11000 1111 100 1101",                     // There's no total.
+    "{summary_of_day} 10 010 11",              // The peak is corrected.
+    "{summary_of_day} 10 00111 11",            // Interval 6 is corrected.
+    "{summary_of_day} 11 1 0011",              // A level is above the runner-up.
+    "{summary_of_day} 11 00110 01",            // A level is cut short.
+    "{summary_of_day} 10 1 11 0000 00000000",  // There's a whole byte of padding.
+  )
+  book = flat_book(6)
+  expect read(book, forged(book, fields)) fails :damaged
+}
