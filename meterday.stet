@@ -3,10 +3,9 @@
 
 pub module
 
-import ./src/closest { closest_shape }
 import ./src/codebook
-import ./src/corrections { Corrections }
-import ./src/message { Plan }
+import ./src/message
+import ./src/plan
 import ./src/share
 import ./src/summary { Summary }
 import ./src/tariff
@@ -47,9 +46,8 @@ pub fn encode(book: Codebook, readings: [u32], edit buffer: [u8]) -> Size fails 
   needed = smallest_buffer(book, summary.peak)
   if buffer.size < needed { fail :buffer_too_small(needed) }
 
-  shape = closest_shape(book, readings, summary)
-  plan = Plan { shape, level_bits: 1, corrections: Corrections.none_yet() }
-  message.write(book, readings, summary, plan, edit buffer)
+  room = message.room_for_corrections(book, summary, buffer.size)
+  message.write(book, readings, summary, plan.choose(book, readings, summary, room), edit buffer)
 }
 
 // Returns the size of the smallest buffer that will do for every day with no reading above this.

@@ -49,8 +49,12 @@ test "a message, worked by hand" {
   // The peak has 3 bits and is 6, at interval 1. The runner-up is 3, and the totals are 10 and 2.
   // From the right, that's 010 01010 011 01 110 00010.
   bytes = with_checksum(book, [0x07, 0x01, 0b110_00010, 0b010_011_01, 0b010_01])
-  expect encoded(book, [1, 6, 3, 2], 7) == bytes
   expect decode(book, bytes) == [2, 6, 2, 2]
+
+  // The encoder spends the last three bits on levels of one bit, a gap of 1, and level 0.
+  corrected = with_checksum(book, [0x07, 0x01, 0b110_00010, 0b010_011_01, 0b0_1_0_010_01])
+  expect encoded(book, [1, 6, 3, 2], 7) == corrected
+  expect decode(book, corrected) == [1, 6, 3, 2]
 }
 
 test "a day that has one of the shapes comes back exactly" {
@@ -78,6 +82,11 @@ fn book_and_day(slots: Slots) -> (Codebook, List<u32>) {
 test "any day keeps its totals and peak, with any codebook and buffer" (slots: Slots, spare: u8) {
   (book, day) = book_and_day(slots)
   expect_promises_kept(book, day, smallest_buffer(book, day.max() else 0) + spare)
+}
+
+test "with room enough, any day comes back exactly" (slots: Slots) {
+  (book, day) = book_and_day(slots)
+  expect decode(book, encoded(book, day, smallest_buffer(book, top) + 5 * day.size)) == day
 }
 
 test "odd days keep their totals and peaks" {

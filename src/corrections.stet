@@ -20,8 +20,13 @@ pub type Corrections {
 
 pub fn Corrections.none_yet() -> Corrections { Corrections {} }
 
+// Whether these corrections and one more would take at most `room` bits.
+pub fn Corrections.has_room_for(self, at: Interval, level_bits: LevelBits, room: Int) -> Bool {
+  @gap_bits_with(at) + (@count + 1) * level_bits <= room
+}
+
 // Returns what the gaps would take to write, with one more interval corrected.
-pub fn Corrections.gap_bits_with(self, at: Interval) -> Int {
+fn Corrections.gap_bits_with(self, at: Interval) -> Int {
   before = @is_corrected[..at].find_last_where(is_set => is_set) else -1
   with_gap_before = @gap_bits + gap_size(at - before)
   after = @is_corrected[at + 1..].find(true) else return with_gap_before

@@ -1,0 +1,43 @@
+import ../households
+import ./tariff { Tariff }
+
+fn flat_book() -> Codebook {
+  Codebook(1, Tariff(List.filled_by(96, at => u8(at / 32))), [List.filled(96, u8(1))])
+}
+
+// The plain version of what some corrections take to write.
+fn plain_size(corrected: [Int], level_bits: Int) -> Int {
+  var size = 0, previous = -1
+  for at in corrected.sorted() {
+    size += 2 * (at - previous).to_radix(2).size - 1 + level_bits
+    previous = at
+  }
+
+  size
+}
+
+test "the corrections fit, and no other unusual interval would" (seed: Int, room: u8) {
+  book = flat_book()
+  readings = households.days(seed, 1, 1)[0]
+  summary = Summary.of_day(book.tariff, readings)
+  plan = choose(book, readings, summary, room)
+  corrected = List.filled_by(96, at => at).filter(at => plan.corrections.is_corrected[at])
+  expect plain_size(corrected, plan.level_bits) <= room
+
+  fit = Fit { book, shape: 0, readings }
+  var ranking = Ranking(fit, summary)
+  while ranking.take_worst(fit) is some(at) {
+    expect corrected.has(at) or plain_size(corrected + [Int(at)], plan.level_bits) > room
+  }
+}
+
+test "a few spikes are corrected exactly, and many are corrected roughly" {
+  book = flat_book()
+  few = List.filled_by(96, at => u32(if at % 32 == 5 { 900 + at } else { 20 }))
+  exact = choose(book, few, Summary.of_day(book.tariff, few), 100)
+  expect exact.level_bits == 10 and exact.corrections.count == 2
+
+  many = List.filled_by(96, at => u32(if at % 10 == 5 { 900 + at } else { 20 }))
+  rough = choose(book, many, Summary.of_day(book.tariff, many), 100)
+  expect rough.level_bits == 4 and rough.corrections.count == 9
+}
