@@ -8,14 +8,21 @@
 // Σx² is the same for every shape, so one pass that adds up w, w² and xw is enough to compare them.
 
 import ./codebook { Codebook, group_size }
+import ./corrections { Corrections }
 import ./summary { Summary }
 
 // Readings are cut to this many bits, so that a period's Σxw fits in 32. That loses nothing unless
 // two readings in a day are over 32,767 watt-hours.
 const reading_bits = 15
 
-// Returns the closest shape, or the first of them. The peak doesn't count, as it's sent anyway.
-pub simd fn closest_shape(book: Codebook, readings: [u32], summary: Summary) -> Size {
+// Returns the closest shape, or the first of them. The peak and the corrected intervals don't
+// count, since the shape doesn't have to describe them.
+pub simd fn closest_shape(
+  book: Codebook,
+  readings: [u32],
+  summary: Summary,
+  corrections: Corrections,
+) -> Size {
   require readings.size == book.tariff.interval_count()
 
   dropped_bits = max(Int(summary.runner_up).bit_width() - reading_bits, 0)
@@ -28,7 +35,7 @@ pub simd fn closest_shape(book: Codebook, readings: [u32], summary: Summary) -> 
       var squares = [u32(0); group_size]
       var products = [u32(0); group_size]
       for at in intervals {
-        if at == summary.peak_at { continue }
+        if at == summary.peak_at or corrections.is_corrected[at] { continue }
         reading = readings[at] >> dropped_bits
         total += reading
         row = rows[at]

@@ -3,7 +3,7 @@ import ../households
 import ./tariff { Tariff }
 
 fn closest(book: Codebook, readings: [u32]) -> Size {
-  closest_shape(book, readings, Summary.of_day(book.tariff, readings))
+  closest_shape(book, readings, Summary.of_day(book.tariff, readings), Corrections.none_yet())
 }
 
 // The plain version scales the shape, and adds up the squared errors in floats.

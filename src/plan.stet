@@ -8,13 +8,22 @@ import ./ranking { Fit, Ranking, miss_unit }
 import ./summary { Summary }
 import ./tariff { Interval, max_intervals }
 
-// Chooses the closest shape, and as many corrections as fit in `room` bits, most unusual first.
+// Chooses the closest shape, and as many corrections as fit in `room` bits.
+pub fn choose(book: Codebook, readings: [u32], summary: Summary, room: Int) -> Plan {
+  shape = closest_shape(book, readings, summary, Corrections.none_yet())
+  (plan, is_perfect) = correct(Fit { book, shape, readings }, summary, room)
+  if is_perfect or plan.corrections.count == 0 { return plan }
+
+  // That shape may have won by matching a spike, which is now corrected anyway.
+  Plan { ..plan, shape: closest_shape(book, readings, summary, plan.corrections) }
+}
+
+// Corrects the most unusual intervals, and says whether the shape is perfect for all the others.
 //
 // Coarser levels leave room for more corrections, but make each one rougher. So it goes down the
 // ranking, and each time that the next correction wouldn't fit, it estimates the day's error as
 // things stand and takes a bit off the levels. The levels with the least error win.
-pub fn choose(book: Codebook, readings: [u32], summary: Summary, room: Int) -> Plan {
-  fit = Fit { book, shape: closest_shape(book, readings, summary), readings }
+fn correct(fit: Fit, summary: Summary, room: Int) -> (Plan, Bool) {
   var ranking = Ranking(fit, summary)
   var order = [Interval(0); max_intervals], taken = Corrections.none_yet()
   var level_bits: Int = exact_level_bits(summary.runner_up)
@@ -39,7 +48,7 @@ pub fn choose(book: Codebook, readings: [u32], summary: Summary, room: Int) -> P
     if corrections.has_room_for(at, best_bits, room) { corrections.add(at) }
   }
 
-  Plan { shape: fit.shape, level_bits: best_bits, corrections }
+  (Plan { shape: fit.shape, level_bits: best_bits, corrections }, corrections.count == taken.count)
 }
 
 // Returns about how far a reading is from the middle of its level. That's a quarter of a step, or

@@ -41,3 +41,15 @@ test "a few spikes are corrected exactly, and many are corrected roughly" {
   rough = choose(book, many, Summary.of_day(book.tariff, many), 100)
   expect rough.level_bits == 4 and rough.corrections.count == 9
 }
+
+test "the shape that's sent is the closest to what's left uncorrected" {
+  spiked: List<u8> = [1, 255, 1, 1, 1, 1, 1, 1, 1]
+  rising: List<u8> = [1, 1, 1, 1, 2, 2, 3, 3, 3]
+  book = Codebook(1, Tariff([0; 9]), [spiked, rising])
+  readings: [u32; 9] = [9000, 8000, 10, 10, 20, 20, 30, 30, 30]
+  summary = Summary.of_day(book.tariff, readings)
+  expect choose(book, readings, summary, 0).shape == 0
+
+  plan = choose(book, readings, summary, 20)
+  expect plan.corrections.is_corrected[1] and plan.shape == 1
+}
