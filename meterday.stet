@@ -4,6 +4,7 @@
 pub module
 
 import ./src/codebook
+import ./src/learn as learning
 import ./src/message
 import ./src/plan
 import ./src/share
@@ -23,6 +24,8 @@ pub type Codebook = codebook.Codebook
 pub type Weight = codebook.Weight
 pub type CodebookError = codebook.CodebookError
 
+pub type ShapeCount = learning.ShapeCount
+pub type LearnError = learning.LearnError
 pub type DecodeError = message.DecodeError
 
 // Each case has the size that would have done.
@@ -35,6 +38,19 @@ EncodeError is Shown {
       :buffer_too_small(size) => "this day's totals and peak need a buffer of {size} bytes"
     }
   }
+}
+
+// Learns the shapes that best suit days like these, when they're sent in `message_size` bytes. The
+// codebook works at any other size too. Give each new one a version that you haven't used.
+pub fn learn(
+  version: u16,
+  tariff: Tariff,
+  days: [List<u32>],
+  message_size: Size,
+  shape_count: ShapeCount = 64,
+  rounds: Size = 20,
+) -> Codebook fails LearnError {
+  learning.learn(version, tariff, days, message_size, shape_count, rounds)
 }
 
 // Writes a message for a day's readings, in watt-hours, at the start of the buffer, and returns its

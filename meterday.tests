@@ -148,3 +148,28 @@ test "a forged message is refused if no day could have its totals" {
     1, 0, 0b110_00010, 0b101_011_01, 0b010_01,
   ])) fails :damaged
 }
+
+// Returns the watt-hours that end up in a wrong interval, for each 1,000 that were used.
+fn misplaced(book: Codebook, days: [List<u32>], buffer_size: Size) -> Int {
+  var wrong = 0, used = 0
+  for day in days {
+    for at, reading in decode(book, encoded(book, day, buffer_size)) {
+      wrong += max(Int(reading) - day[at], 0)
+      used += reading
+    }
+  }
+
+  1000 * wrong / used
+}
+
+test "learned shapes and more bytes both give better curves, for households it hasn't seen" {
+  book = learn(1, three_rates(), households.days(1, 300, 1), 24, shape_count: 16, rounds: 8)
+  unseen = households.days(2, 60, 1)
+  for day in unseen { expect_promises_kept(book, day, 24) }
+
+  learned = [18, 24, 36, 48].map(size => misplaced(book, unseen, size))
+  flat = misplaced(flat_book(1, three_rates()), unseen, 24)
+  expect learned[1] < flat * 4 / 5
+  for at in 1..learned.size { expect learned[at] < learned[at - 1] * 3 / 4 }
+  expect learned[3] < 25
+}

@@ -1,0 +1,118 @@
+// Learns a codebook's shapes from sample days, by k-means.
+//
+// Each round plans every day's message just as a meter would, and then makes each shape the sum of
+// the days that chose it. Corrected readings are left out, because a shape that copied them would
+// only be worse at the rest. It all works in integers, so the same days give the same codebook on
+// every machine.
+
+import parallel
+import random
+import ./codebook { Codebook, max_shapes }
+import ./message { Plan }
+import ./plan
+import ./summary { Summary }
+import ./tariff { Interval, Tariff }
+
+pub type ShapeCount = Int where 1 <= it <= max_shapes
+
+pub type LearnError = no_days | wrong_day_size(Size)
+
+LearnError is Shown {
+  fn text(self) -> Text {
+    match self {
+      :no_days => "there are no days to learn from"
+      :wrong_day_size(day) => "day {day} doesn't have one reading for each interval of the tariff"
+    }
+  }
+}
+
+pub fn learn(
+  version: u16,
+  tariff: Tariff,
+  days: [List<u32>],
+  message_size: Size,
+  shape_count: ShapeCount,
+  rounds: Size,
+) -> Codebook fails LearnError {
+  if days.is_empty() { fail :no_days }
+  interval_count = tariff.interval_count()
+  if days.find_where(day => day.size != interval_count) is some(day) { fail :wrong_day_size(day) }
+
+  summaries = days.map(day => Summary.of_day(tariff, day))
+  var rng = random.new(0)
+  var book = codebook_of(version, tariff, List.filled_by(shape_count, _ => any_of(days, edit rng)))
+  for round in 0..rounds {
+    // The first rounds allow no corrections, so that the shapes find the broad kinds of day.
+    size = if round < rounds / 4 { 0 } else { message_size }
+    plans = parallel.filled_by(days.size, day => {
+      room = message.room_for_corrections(book, summaries[day], size)
+      plan.choose(book, days[day], summaries[day], room)
+    })
+
+    var usages = List.filled(shape_count, List.filled(interval_count, 0))
+    var is_used = List.filled(shape_count, false)
+    for day, chosen in plans {
+      add_usual(book, days[day], summaries[day].peak_at, chosen, edit usages[chosen.shape])
+      is_used[chosen.shape] = true
+    }
+
+    // A shape that no day chose starts again.
+    for shape in 0..shape_count {
+      if not is_used[shape] { usages[shape] = any_of(days, edit rng) }
+    }
+
+    book = codebook_of(version, tariff, usages)
+  }
+
+  book
+}
+
+fn any_of(days: [List<u32>], edit rng: random.Rng) -> List<Int> {
+  days[rng.below(days.size)].map(reading => Int(reading))
+}
+
+// Adds a day to a shape's usage. Its peak and its corrected readings are replaced by their shares,
+// at the scale of the others, so they pull the shape neither way.
+fn add_usual(book: Codebook, readings: [u32], peak_at: Interval, chosen: Plan, edit usage: [Int]) {
+  for intervals in book.tariff.intervals {
+    var total = 0, weight_sum = 0
+    for at in intervals {
+      if not is_left_to_shape(at, peak_at, chosen) { continue }
+      total += readings[at]
+      weight_sum += book.weight(chosen.shape, at)
+    }
+
+    if weight_sum == 0 { continue }
+    for at in intervals {
+      usage[at] += if is_left_to_shape(at, peak_at, chosen) {
+        Int(readings[at])
+      } else {
+        (total * book.weight(chosen.shape, at) + weight_sum / 2) / weight_sum
+      }
+    }
+  }
+}
+
+fn is_left_to_shape(at: Interval, peak_at: Interval, chosen: Plan) -> Bool {
+  at != peak_at and not chosen.corrections.is_corrected[at]
+}
+
+fn codebook_of(version: u16, tariff: Tariff, usages: [List<Int>]) -> Codebook {
+  shapes = usages.map(usage => weights_of(tariff, usage))
+  Codebook(version, tariff, shapes) catch e { panic("learned an impossible shape: {e}") }
+}
+
+// Scales each period so that its highest weight is 255. One with no usage is flat.
+fn weights_of(tariff: Tariff, usage: [Int]) -> List<u8> {
+  var weights = List.filled(usage.size, u8(255))
+  for intervals in tariff.intervals {
+    var highest = 0
+    for at in intervals { highest = max(highest, usage[at]) }
+    if highest == 0 { continue }
+    for at in intervals {
+      weights[at] = u8(max((usage[at] * 255 + highest / 2) / highest, 1))
+    }
+  }
+
+  weights
+}
