@@ -35,7 +35,7 @@ pub simd fn closest_shape(
       var squares = [u32(0); group_size]
       var products = [u32(0); group_size]
       for at in intervals {
-        if at == summary.peak_at or corrections.is_corrected[at] { continue }
+        if at == summary.peak_at or corrections.has(at) { continue }
         reading = readings[at] >> dropped_bits
         total += reading
         row = rows[at]

@@ -11,39 +11,67 @@ pub type LevelBits = Int where 1 <= it <= 32
 // How far a correction is from the one before it. The first counts from interval -1.
 pub type Gap = Int where 1 <= it <= max_intervals
 
+const word_count = (max_intervals + 63) / 64
+
 pub type Corrections {
-  pub readonly is_corrected: [Bool; max_intervals] = [false; max_intervals],
+  // A bit for each interval, which is set if it's corrected.
+  words: [u64; word_count] = [0; word_count],
   pub readonly count: Size = 0,
   // What all the gaps take to write.
-  pub readonly gap_bits: Int = 0,
+  gap_bits: Int = 0,
 }
 
 pub fn Corrections.none_yet() -> Corrections { Corrections {} }
 
-// Whether these corrections and one more would take at most `room` bits.
-pub fn Corrections.has_room_for(self, at: Interval, level_bits: LevelBits, room: Int) -> Bool {
-  @gap_bits_with(at) + (@count + 1) * level_bits <= room
+pub fn Corrections.has(self, at: Interval) -> Bool { (@words[at / 64] >> (at % 64)) & 1 == 1 }
+
+// Returns how many bits the gaps and the levels take to write.
+pub fn Corrections.size(self, level_bits: LevelBits) -> Int { @gap_bits + @count * level_bits }
+
+// Returns the least that they could take with one more. Splitting a gap in two saves a bit at most.
+pub fn Corrections.least_size_with_another(self, level_bits: LevelBits) -> Int {
+  @size(level_bits) + level_bits - 1
 }
 
-// Returns what the gaps would take to write, with one more interval corrected.
-fn Corrections.gap_bits_with(self, at: Interval) -> Int {
-  before = @is_corrected[..at].find_last_where(is_set => is_set) else -1
-  with_gap_before = @gap_bits + gap_size(at - before)
-  after = @is_corrected[at + 1..].find(true) else return with_gap_before
-  with_gap_before + gap_size(after + 1) - gap_size(after + 1 + at - before)
+// Returns these corrections and one more.
+pub fn Corrections.plus(self, at: Interval) -> Corrections {
+  require not @has(at)
+
+  before = @last_before(at) else -1
+  var gap_bits = @gap_bits + gap_size(at - before)
+  if @first_from(at) is some(after) { gap_bits += gap_size(after - at) - gap_size(after - before) }
+
+  var words = @words
+  words[at / 64] |= u64(1) << (at % 64)
+  Corrections { words, count: @count + 1, gap_bits }
 }
 
-pub fn Corrections.add(edit self, at: Interval) {
-  require not @is_corrected[at]
+// Returns the first corrected interval that isn't before `start`.
+pub fn Corrections.first_from(self, start: Size) -> Int? {
+  var mask = u64.max_value() <<% (start % 64)
+  for index in start / 64..word_count {
+    word = @words[index] & mask
+    if word != 0 { return 64 * index + word.trailing_zeros() }
+    mask = u64.max_value()
+  }
 
-  @gap_bits = @gap_bits_with(at)
-  @is_corrected[at] = true
-  @count += 1
+  none
+}
+
+fn Corrections.last_before(self, end: Interval) -> Int? {
+  var mask = (u64(1) << (end % 64)) - 1
+  for index in reverse 0..Int(end) / 64 + 1 {
+    word = @words[index] & mask
+    if word != 0 { return 64 * index + word.bit_width() - 1 }
+    mask = u64.max_value()
+  }
+
+  none
 }
 
 // A gap is written in Elias gamma code. So a run of unusual intervals, as when an oven is on, costs
 // one bit for each after the first.
-pub fn gap_size(gap: Gap) -> Int { 2 * gap.bit_width() - 1 }
+fn gap_size(gap: Gap) -> Int { 2 * gap.bit_width() - 1 }
 
 // Returns how many bits make a level one watt-hour.
 pub fn exact_level_bits(runner_up: u32) -> LevelBits { max(Int(runner_up).bit_width(), 1) }

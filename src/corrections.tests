@@ -1,6 +1,6 @@
 test "the size of the gaps doesn't depend on the order they're added in" (added: List<Interval>) {
   var corrections = Corrections.none_yet()
-  for at in Set.of(added) { corrections.add(at) }
+  for at in Set.of(added) { corrections = corrections.plus(at) }
 
   var expected = 0, previous = -1
   for at in Set.of(added).keys().sorted() {

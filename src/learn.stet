@@ -94,7 +94,7 @@ fn add_usual(book: Codebook, readings: [u32], peak_at: Interval, chosen: Plan, e
 }
 
 fn is_left_to_shape(at: Interval, peak_at: Interval, chosen: Plan) -> Bool {
-  at != peak_at and not chosen.corrections.is_corrected[at]
+  at != peak_at and not chosen.corrections.has(at)
 }
 
 fn codebook_of(version: u16, tariff: Tariff, usages: [List<Int>]) -> Codebook {

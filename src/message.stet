@@ -138,13 +138,12 @@ fn write_corrections(
 
   step = level_step(summary.runner_up, plan.level_bits)
   var previous = -1
-  for at, reading in readings {
-    if not plan.corrections.is_corrected[at] { continue }
+  while plan.corrections.first_from(previous + 1) is some(at) {
     gap = at - previous
     low_width = gap.bit_width() - 1
     bits.put(edit buffer, edit position, 1 << low_width, low_width + 1)
     bits.put(edit buffer, edit position, gap - (1 << low_width), low_width)
-    bits.put(edit buffer, edit position, reading / step, plan.level_bits)
+    bits.put(edit buffer, edit position, readings[at] / step, plan.level_bits)
     previous = at
   }
 }

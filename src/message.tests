@@ -9,7 +9,7 @@ fn written(
   corrected: [Interval],
 ) -> List<u8> {
   var corrections = Corrections.none_yet(), buffer = [u8(0); 2000]
-  for at in corrected { corrections.add(at) }
+  for at in corrected { corrections = corrections.plus(at) }
   plan = Plan { shape: 0, level_bits, corrections }
   size = write(book, readings, Summary.of_day(book.tariff, readings), plan, edit buffer)
   copy buffer[..size]

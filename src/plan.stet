@@ -2,53 +2,70 @@
 
 import ./closest { closest_shape }
 import ./codebook { Codebook }
-import ./corrections { Corrections, LevelBits, exact_level_bits, level_step }
+import ./corrections { Corrections, exact_level_bits, level_step }
 import ./message { Plan }
 import ./ranking { Fit, Ranking, miss_unit }
 import ./summary { Summary }
-import ./tariff { Interval, max_intervals }
 
 // Chooses the closest shape, and as many corrections as fit in `room` bits.
 pub fn choose(book: Codebook, readings: [u32], summary: Summary, room: Int) -> Plan {
   shape = closest_shape(book, readings, summary, Corrections.none_yet())
-  (plan, is_perfect) = correct(Fit { book, shape, readings }, summary, room)
-  if is_perfect or plan.corrections.count == 0 { return plan }
+  fit = Fit { book, shape, readings }
+  (plan, is_perfect) = best_levels(fit, summary, room)
+  if is_perfect { return plan }
 
   // That shape may have won by matching a spike, which is now corrected anyway.
-  Plan { ..plan, shape: closest_shape(book, readings, summary, plan.corrections) }
+  corrections = topped_up(fit, summary, plan, room)
+  if corrections.count == 0 { return plan }
+  Plan { ..plan, shape: closest_shape(book, readings, summary, corrections), corrections }
 }
 
-// Corrects the most unusual intervals, and says whether the shape is perfect for all the others.
+// Corrects the most unusual intervals until one doesn't fit, and says whether the shape is perfect
+// for all the others.
 //
-// Coarser levels leave room for more corrections, but make each one rougher. So it goes down the
-// ranking, and each time that the next correction wouldn't fit, it estimates the day's error as
-// things stand and takes a bit off the levels. The levels with the least error win.
-fn correct(fit: Fit, summary: Summary, room: Int) -> (Plan, Bool) {
-  var ranking = Ranking(fit, summary)
-  var order = [Interval(0); max_intervals], taken = Corrections.none_yet()
-  var level_bits: Int = exact_level_bits(summary.runner_up)
-  var best_bits: LevelBits = level_bits, best_error = Int.max_value()
-  loop {
-    miss_sum = ranking.miss_sum(fit)
-    next = ranking.take_worst(fit)
-    while level_bits > 0 and not (next is some(at) and taken.has_room_for(at, level_bits, room)) {
-      error = miss_sum + taken.count * mean_miss(level_step(summary.runner_up, level_bits))
-      if error < best_error { (best_bits, best_error) = (level_bits, error) }
-      level_bits -= 1
+// Coarser levels leave room for more corrections, but make each one rougher. So each time that the
+// room runs out, it estimates the day's error as things stand, takes a bit off the levels and goes
+// on. The levels with the least error win.
+fn best_levels(fit: Fit, summary: Summary, room: Int) -> (Plan, Bool) {
+  var corrections = Corrections.none_yet()
+  var ranking = Ranking(fit, summary, corrections)
+  var best = (Plan { shape: fit.shape, level_bits: 1, corrections }, false)
+  var best_error = Int.max_value()
+  for level_bits in reverse 1..exact_level_bits(summary.runner_up) + 1 {
+    // From here on there would only be more corrections, and rougher ones.
+    roughness = mean_miss(level_step(summary.runner_up, level_bits))
+    if corrections.count * roughness >= best_error { break }
+
+    for _ in 0..fit.readings.size {
+      more = corrections.plus(ranking.worst() else break)
+      if more.size(level_bits) > room { break }
+      corrections = more
+      ranking.remove_worst(fit)
     }
 
-    at = next else break
-    order[taken.count] = at
-    taken.add(at)
+    miss_sum = ranking.miss_sum(fit)
+    error = miss_sum + corrections.count * roughness
+    if error < best_error {
+      best = (Plan { shape: fit.shape, level_bits, corrections }, miss_sum == 0)
+      best_error = error
+    }
   }
 
-  // An interval that doesn't fit is passed over, since a later one may have a cheaper gap.
-  var corrections = Corrections.none_yet()
-  for at in order[..taken.count] {
-    if corrections.has_room_for(at, best_bits, room) { corrections.add(at) }
+  best
+}
+
+// Goes on down the ranking, since a less unusual interval may have a cheaper gap and still fit.
+fn topped_up(fit: Fit, summary: Summary, plan: Plan, room: Int) -> Corrections {
+  var corrections = plan.corrections
+  var ranking = Ranking(fit, summary, corrections)
+  for _ in 0..fit.readings.size {
+    if corrections.least_size_with_another(plan.level_bits) > room { break }
+    more = corrections.plus(ranking.worst() else break)
+    if more.size(plan.level_bits) <= room { corrections = more }
+    ranking.remove_worst(fit)
   }
 
-  (Plan { shape: fit.shape, level_bits: best_bits, corrections }, corrections.count == taken.count)
+  corrections
 }
 
 // Returns about how far a reading is from the middle of its level. That's a quarter of a step, or

@@ -1,5 +1,5 @@
 import ../households
-import ./tariff { Tariff }
+import ./tariff { Interval, Tariff }
 
 fn flat_book() -> Codebook {
   Codebook(1, Tariff(List.filled_by(96, at => u8(at / 32))), [List.filled(96, u8(1))])
@@ -21,13 +21,14 @@ test "the corrections fit, and no other unusual interval would" (seed: Int, room
   readings = households.days(seed, 1, 1)[0]
   summary = Summary.of_day(book.tariff, readings)
   plan = choose(book, readings, summary, room)
-  corrected = List.filled_by(96, at => at).filter(at => plan.corrections.is_corrected[at])
+  corrected = List.filled_by(96, at => at).filter(at => plan.corrections.has(Interval(at)))
   expect plain_size(corrected, plan.level_bits) <= room
 
   fit = Fit { book, shape: 0, readings }
-  var ranking = Ranking(fit, summary)
-  while ranking.take_worst(fit) is some(at) {
+  var ranking = Ranking(fit, summary, Corrections.none_yet())
+  while ranking.worst() is some(at) {
     expect corrected.has(at) or plain_size(corrected + [Int(at)], plan.level_bits) > room
+    ranking.remove_worst(fit)
   }
 }
 
@@ -51,5 +52,5 @@ test "the shape that's sent is the closest to what's left uncorrected" {
   expect choose(book, readings, summary, 0).shape == 0
 
   plan = choose(book, readings, summary, 20)
-  expect plan.corrections.is_corrected[1] and plan.shape == 1
+  expect plan.corrections.has(1) and plan.shape == 1
 }
