@@ -21,6 +21,7 @@ pub type Period = tariff.Period
 pub type TariffError = tariff.TariffError
 
 pub type Codebook = codebook.Codebook
+pub type Shape = codebook.Shape
 pub type Weight = codebook.Weight
 pub type CodebookError = codebook.CodebookError
 
@@ -74,7 +75,8 @@ pub fn smallest_buffer(book: Codebook, highest_reading: u32) -> Size {
 // Returns a day's readings, in watt-hours.
 pub fn decode(book: Codebook, bytes: [u8]) -> List<u32> fails DecodeError {
   contents = message.read(book, bytes)
-  share.share_out(book, contents.shape, contents.summary.totals, contents.ranges) else fail :damaged
+  shape = book.shape(contents.shape)
+  share.share_out(book.tariff, shape, contents.summary.totals, contents.ranges) else fail :damaged
 }
 
 // Returns the version that a message names, so that a utility with several codebooks can pick the

@@ -74,15 +74,27 @@ pub fn Codebook.new(version: u16, take tariff: Tariff, shapes: [List<u8>]) -> Co
   Codebook { version, tariff, shape_count: shapes.size, fingerprint, groups }
 }
 
-pub fn Codebook.weight(self, shape: Int, at: Int) -> Weight {
-  require 0 <= shape < @shape_count, 0 <= at < @tariff.interval_count()
+// One of a codebook's shapes, borrowed from its group.
+pub type Shape { rows: [[Weight; group_size]], lane: Size } where lane < group_size
 
-  @groups[shape / group_size][at][shape % group_size]
+pub fn Shape.size(self) -> Size { @rows.size }
+
+pub inline fn Shape.weight(self, at: Size) -> Weight {
+  require at < @size()
+
+  @rows[at][@lane]
+}
+
+pub fn Codebook.shape(self, number: Size) -> Shape {
+  require number < @shape_count
+
+  Shape { rows: @groups[number / group_size], lane: number % group_size }
 }
 
 pub fn Codebook.shapes(self) -> List<List<u8>> {
-  List.filled_by(@shape_count, shape => {
-    List.filled_by(@tariff.interval_count(), at => u8(@weight(shape, at)))
+  List.filled_by(@shape_count, number => {
+    shape = @shape(number)
+    List.filled_by(shape.size(), at => u8(shape.weight(at)))
   })
 }
 

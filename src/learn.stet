@@ -74,12 +74,13 @@ fn any_of(days: [List<u32>], edit rng: random.Rng) -> List<Int> {
 // Adds a day to a shape's usage. Its peak and its corrected readings are replaced by their shares,
 // at the scale of the others, so they pull the shape neither way.
 fn add_usual(book: Codebook, readings: [u32], peak_at: Interval, chosen: Plan, edit usage: [Int]) {
+  shape = book.shape(chosen.shape)
   for intervals in book.tariff.intervals {
     var total = 0, weight_sum = 0
     for at in intervals {
       if not is_left_to_shape(at, peak_at, chosen) { continue }
       total += readings[at]
-      weight_sum += book.weight(chosen.shape, at)
+      weight_sum += shape.weight(at)
     }
 
     if weight_sum == 0 { continue }
@@ -87,7 +88,7 @@ fn add_usual(book: Codebook, readings: [u32], peak_at: Interval, chosen: Plan, e
       usage[at] += if is_left_to_shape(at, peak_at, chosen) {
         Int(readings[at])
       } else {
-        (total * book.weight(chosen.shape, at) + weight_sum / 2) / weight_sum
+        (total * shape.weight(at) + weight_sum / 2) / weight_sum
       }
     }
   }

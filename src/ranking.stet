@@ -47,12 +47,13 @@ pub fn Ranking.new(fit: Fit, summary: Summary, corrections: Corrections) -> Rank
     worst_period: 0,
   }
 
+  shape = fit.book.shape(fit.shape)
   var end: Slot = 0
   for period, intervals in fit.book.tariff.intervals {
     var pool = Pool { start: end, end }
     for at in intervals {
       if at == summary.peak_at or corrections.has(at) { continue }
-      weight = fit.book.weight(fit.shape, at)
+      weight = shape.weight(at)
       ranking.intervals[pool.end] = at
       ranking.weights[pool.end] = weight
       pool.end += 1

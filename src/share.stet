@@ -3,8 +3,8 @@
 // `estimate` follows the shape as closely as it can, and `settle` then has the last word. So a slip
 // in the first could spoil a curve, but never a bill.
 
-import ./codebook { Codebook }
-import ./tariff { Interval, Tariff, Totals, max_periods }
+import ./codebook { Shape }
+import ./tariff { Interval, Tariff, Total, Totals, max_periods }
 
 // What's known about one reading. An open one gets its share by the shape, and any other is taken
 // to be in the middle of its range.
@@ -13,69 +13,72 @@ pub data Range { low: u32, high: u32, is_open: Bool } where low <= high
 // A day's weights add up to less than 2^17, so rounding a scale to this many bits can't move a
 // running sum by a whole watt-hour.
 const fraction_bits = 20
+const one = 1 << fraction_bits
 
 // Returns readings that are in their ranges and add up to the totals, or none if there aren't any.
-pub fn share_out(book: Codebook, shape: Int, totals: Totals, ranges: [Range]) -> List<u32>? {
-  require 0 <= shape < book.shape_count, ranges.size == book.tariff.interval_count()
+pub fn share_out(tariff: Tariff, shape: Shape, totals: Totals, ranges: [Range]) -> List<u32>? {
+  require shape.size() == tariff.interval_count(), ranges.size == tariff.interval_count()
 
   var readings = ranges.map(range => range.low + (range.high - range.low) / 2)
-  for period, intervals in book.tariff.intervals {
-    estimate(book, shape, intervals, totals[period], ranges, edit readings)
+  for period, intervals in tariff.intervals {
+    estimate(shape, intervals, totals[period], ranges, edit readings)
   }
 
-  if settle(book.tariff, totals, ranges, edit readings) { readings } else { none }
+  if settle(tariff, totals, ranges, edit readings) { readings } else { none }
 }
 
 // Gives a period's open intervals what the others leave of its total, in proportion to their
 // weights. One that would get more than its range allows is filled, and the rest share the surplus.
 fn estimate(
-  book: Codebook,
-  shape: Int,
+  shape: Shape,
   intervals: [Interval],
-  total: Int,
+  total: Total,
   ranges: [Range],
   edit readings: [u32],
 ) {
-  // The scale only grows from one pass to the next, so an interval that's full stays full.
-  var scale = 0
-  for _ in 0..=intervals.size {
-    var left = total, weight_sum = 0
-    for at in intervals {
-      range = ranges[at]
-      weight = Int(book.weight(shape, at))
-      if not range.is_open {
-        left -= readings[at]
-      } else if overflows(range, weight, scale) {
-        left -= range.high
-      } else {
-        weight_sum += weight
-      }
-    }
+  require ranges.size == shape.size(), readings.size == ranges.size
 
-    if weight_sum == 0 { break }
-    next_scale = (max(left, 0) << fraction_bits).ceil_div(weight_sum)
-    if next_scale <= scale { break }
-    scale = next_scale
+  var left: Int = total, weight_sum = 0
+  for at in intervals {
+    left -= Int(not ranges[at].is_open) * readings[at]
+    weight_sum += Int(ranges[at].is_open) * shape.weight(at)
   }
 
-  // Carrying each fraction over to the next interval means that rounding loses nothing.
-  var carried = 1 << (fraction_bits - 1)
-  for at in intervals {
-    range = ranges[at]
-    if not range.is_open { continue }
-    weight = Int(book.weight(shape, at))
-    if overflows(range, weight, scale) {
-      readings[at] = range.high
-    } else {
-      carried += weight * scale
-      readings[at] = u32(carried >> fraction_bits)
-      carried &= (1 << fraction_bits) - 1
+  // The scale only grows from one pass to the next, so an interval that's full stays full. Nearly
+  // always none is, and one pass is enough.
+  var full_sum = 0, full_weight = 0
+  for _ in 0..intervals.size {
+    if full_weight == weight_sum { return }
+    scale = scale_for(max(left - full_sum, 0), weight_sum - full_weight)
+    full_weight_before = full_weight
+    (full_sum, full_weight) = (0, 0)
+
+    // Carrying each fraction over to the next interval means that rounding loses nothing.
+    var carried = one / 2
+    for at in intervals {
+      range = ranges[at]
+      weight = Int(range.is_open) * shape.weight(at)
+      var share = weight * scale
+      if share > Int(range.high) * one {
+        share = Int(range.high) * one
+        full_sum += range.high
+        full_weight += weight
+      }
+
+      carried += share
+      readings[at] = if range.is_open { u32(carried >> fraction_bits) } else { readings[at] }
+      carried &= one - 1
     }
+
+    if full_weight <= full_weight_before { return }
   }
 }
 
-fn overflows(range: Range, weight: Int, scale: Int) -> Bool {
-  i128(weight) * scale > Int(range.high) << fraction_bits
+// Returns the watt-hours for each unit of weight. No larger scale is needed than fills any range.
+fn scale_for(total: Total, weight_sum: Int) -> Int {
+  require weight_sum > 0
+
+  min((total * one).ceil_div(weight_sum), one << 32)
 }
 
 // Moves each reading, in order of time, only as far as it must for its period to still be able to

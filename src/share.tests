@@ -1,4 +1,4 @@
-import ./tariff { Total }
+import ./codebook { Codebook }
 
 fn open(high: u32) -> Range { Range { low: 0, high, is_open: true } }
 
@@ -7,7 +7,7 @@ fn between(low: u32, high: u32) -> Range { Range { low, high, is_open: false } }
 // Shares out one total by one shape.
 fn shared(total: Total, weights: [u8], ranges: [Range]) -> List<u32>? {
   book = Codebook(1, Tariff(List.filled(weights.size, u8(0))), [copy weights])
-  share_out(book, 0, [total; max_periods], ranges)
+  share_out(book.tariff, book.shape(0), [total; max_periods], ranges)
 }
 
 test "a total is shared in proportion to the weights" {
@@ -55,7 +55,8 @@ test "any totals that the ranges allow are met exactly" (slots: Slots) {
     totals[Int(slot.is_night)] += slot.guess.clamp(slot.range.low, slot.range.high)
   }
 
-  readings = share_out(book, 0, totals, ranges) else panic("the guesses are one answer")
+  readings =
+    share_out(book.tariff, book.shape(0), totals, ranges) else panic("the guesses are one answer")
   for at, range in ranges { expect range.low <= readings[at] <= range.high }
   for period in 0..2 { expect tariff.total(readings, period) == totals[period] }
 }
