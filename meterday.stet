@@ -11,6 +11,8 @@ import ./src/share
 import ./src/summary { Summary }
 import ./src/tariff
 
+pub type Total = tariff.Total
+
 pub const max_intervals = tariff.max_intervals
 pub const max_periods = tariff.max_periods
 pub const max_shapes = codebook.max_shapes

@@ -51,6 +51,7 @@ pub type Codebook {
   // For each group, a row of weights for each interval. The last group is filled up with ones.
   pub readonly groups: List<List<[Weight; group_size]>>,
 } where 1 <= shape_count <= max_shapes and groups.size == shape_count.ceil_div(group_size)
+  claim every rows in @groups { rows.size == @tariff.periods.size }
 
 Codebook is Equal
 

@@ -15,9 +15,37 @@ pub data Range { low: u32, high: u32, is_open: Bool } where low <= high
 const fraction_bits = 20
 const one = 1 << fraction_bits
 
+pub spec fn is_shared_out(
+  tariff: Tariff,
+  totals: Totals,
+  ranges: [Range],
+  readings: [u32],
+) -> Bool {
+  readings.size == ranges.size
+    and (every at in 0..ranges.size { ranges[at].low <= readings[at] <= ranges[at].high })
+    and (every period in 0..tariff.intervals.size {
+      tariff.billed(readings, period) == totals[period]
+    })
+}
+
+// Whether each total is between what its period's lows and its highs add up to.
+pub spec fn is_in_reach(tariff: Tariff, totals: Totals, ranges: [Range]) -> Bool {
+  every period in 0..tariff.intervals.size {
+    tariff.billed(lows_of(ranges), period)
+      <= totals[period]
+      <= tariff.billed(highs_of(ranges), period)
+  }
+}
+
+pub spec fn lows_of(ranges: [Range]) -> [u32] { ranges.map(range => range.low) }
+
+pub spec fn highs_of(ranges: [Range]) -> [u32] { ranges.map(range => range.high) }
+
 // Returns readings that are in their ranges and add up to the totals, or none if there aren't any.
 pub fn share_out(tariff: Tariff, shape: Shape, totals: Totals, ranges: [Range]) -> List<u32>? {
   require shape.size() == tariff.interval_count(), ranges.size == tariff.interval_count()
+  claim if result is some(readings) { is_shared_out(tariff, totals, ranges, readings) }
+  claim (result is not none) == is_in_reach(tariff, totals, ranges)
 
   var readings = ranges.map(range => range.low + (range.high - range.low) / 2)
   for period, intervals in tariff.intervals {
@@ -85,6 +113,12 @@ fn scale_for(total: Total, weight_sum: Int) -> Int {
 // reach its total. Returns false if some total is out of reach from the start.
 fn settle(tariff: Tariff, totals: Totals, ranges: [Range], edit readings: [u32]) -> Bool {
   require ranges.size == tariff.interval_count(), readings.size == ranges.size
+  claim if result { is_shared_out(tariff, totals, ranges, readings) }
+  claim result == is_in_reach(tariff, totals, ranges)
+
+  spec lows = lows_of(ranges)
+  spec highs = highs_of(ranges)
+  spec count = tariff.intervals.size
 
   // For each period, how far the unsettled readings have to be above their lows, and below their
   // highs, all together.
@@ -95,6 +129,13 @@ fn settle(tariff: Tariff, totals: Totals, ranges: [Range], edit readings: [u32])
   }
 
   for at, period in tariff.periods {
+    invariant every each in 0..count {
+      above[each] == totals[each] - tariff.billed_before(lows, each, at)
+        and below[each] == tariff.billed_before(highs, each, at) - totals[each]
+    }
+
+    invariant every each in count..max_periods { above[each] == 0 and below[each] == 0 }
+
     above[period] -= ranges[at].low
     below[period] += ranges[at].high
   }
@@ -102,6 +143,15 @@ fn settle(tariff: Tariff, totals: Totals, ranges: [Range], edit readings: [u32])
   if above.any(slack => slack < 0) or below.any(slack => slack < 0) { return false }
 
   for at, period in tariff.periods {
+    invariant every done in 0..at { ranges[done].low <= readings[done] <= ranges[done].high }
+    invariant every each in 0..count { above[each] >= 0 and below[each] >= 0 }
+    invariant every each in 0..count {
+      left = totals[each] - tariff.billed_before(readings, each, at)
+      left - above[each] == tariff.billed(lows, each) - tariff.billed_before(lows, each, at)
+        and left + below[each] == tariff.billed(highs, each) - tariff.billed_before(highs, each, at)
+    }
+
+    spec before = readings
     low = Int(ranges[at].low)
     high = Int(ranges[at].high)
     reading =
@@ -109,7 +159,19 @@ fn settle(tariff: Tariff, totals: Totals, ranges: [Range], edit readings: [u32])
     above[period] -= reading - low
     below[period] -= high - reading
     readings[at] = u32(reading)
+    prove every each in 0..count {
+      tariff.billed_before(readings, each, at) == tariff.billed_before(before, each, at)
+    } by {
+      same_start_bills_the_same(tariff, readings, before, each, at)
+    }
   }
 
   true
+}
+
+proof fn same_start_bills_the_same(tariff: Tariff, a: [u32], b: [u32], period: Int, end: Int) {
+  require 0 <= end <= a.size, end <= b.size, every at in 0..end { a[at] == b[at] }
+  claim tariff.billed_before(a, period, end) == tariff.billed_before(b, period, end)
+
+  if end > 0 { same_start_bills_the_same(tariff, a, b, period, end - 1) }
 }

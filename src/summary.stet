@@ -12,8 +12,18 @@ pub data Summary {
   totals: Totals,
 } where runner_up <= peak and (peak > 0 or peak_at == 0)
 
+// Whether a day's highest reading has this value, and first has it at this time.
+pub spec fn is_peak(readings: [u32], peak_at: Int, peak: Int) -> Bool {
+  0 <= peak_at < readings.size
+    and readings[peak_at] == peak
+    and (every at in 0..peak_at { readings[at] < peak })
+    and (every reading in readings { reading <= peak })
+}
+
 pub fn Summary.of_day(tariff: Tariff, readings: [u32]) -> Summary {
   require readings.size == tariff.interval_count()
+  claim is_peak(readings, result.peak_at, result.peak)
+  claim every period in 0..max_periods { result.totals[period] == tariff.billed(readings, period) }
 
   var peak_at = 0, peak = readings[0], runner_up = u32(0)
   for at in 1..readings.size {
@@ -21,9 +31,7 @@ pub fn Summary.of_day(tariff: Tariff, readings: [u32]) -> Summary {
     if readings[at] > peak { (peak_at, peak) = (at, readings[at]) }
   }
 
-  var totals: Totals = [0; max_periods]
-  for period in 0..tariff.period_count() { totals[period] = tariff.total(readings, period) }
-  Summary { peak_at: Interval(peak_at), peak, runner_up, totals }
+  Summary { peak_at: Interval(peak_at), peak, runner_up, totals: tariff.totals(readings) }
 }
 
 // Returns what the summary alone says about one reading.

@@ -30,6 +30,11 @@ pub type Tariff {
   // The intervals of each period, in order of time.
   pub readonly intervals: List<List<Interval>>,
 } where 1 <= periods.size <= max_intervals and 1 <= intervals.size <= max_periods
+  claim every period in @periods { period < @intervals.size }
+  claim every list in @intervals { list.size <= @periods.size }
+  claim every list in @intervals {
+    every at in list { at < @periods.size }
+  }
 
 Tariff is Equal
 
@@ -57,6 +62,37 @@ pub fn Tariff.period_count(self) -> Size { @intervals.size }
 // Returns the watt-hours that a day's readings add up to in one period.
 pub fn Tariff.total(self, readings: [u32], period: Int) -> Int {
   require readings.size == @interval_count(), 0 <= period < @period_count()
+  claim result == @billed(readings, period)
 
-  @intervals[period].sum(at => Int(readings[at]))
+  @totals(readings)[period]
+}
+
+pub fn Tariff.totals(self, readings: [u32]) -> Totals {
+  require readings.size == @interval_count()
+  claim every period in 0..max_periods { result[period] == @billed(readings, period) }
+
+  var totals: Totals = [0; max_periods]
+  for at, period in @periods {
+    invariant every each in 0..max_periods { totals[each] == @billed_before(readings, each, at) }
+
+    totals[period] += readings[at]
+  }
+
+  totals
+}
+
+// What a period's readings add up to.
+pub spec fn Tariff.billed(self, readings: [u32], period: Int) -> Int {
+  @billed_before(readings, period, @periods.size)
+}
+
+// The same, for just the intervals before `end`.
+pub spec fn Tariff.billed_before(self, readings: [u32], period: Int, end: Int) -> Int {
+  decreases end
+  claim 0 <= result <= max(end, 0) * 0xffff_ffff
+
+  if end <= 0 { return 0 }
+  is_in_period = @periods.get(end - 1) is some(its_period) and its_period == period
+  @billed_before(readings, period, end - 1)
+    + if is_in_period { readings.get(end - 1) else 0 } else { 0 }
 }
