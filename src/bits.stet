@@ -1,6 +1,10 @@
 // Writes fields of bits into a caller's buffer, in the order that cursor/low_bits reads them. That
 // module's own writer needs the heap.
 
+part proofs/bits
+
+import cursor/low_bits { bit_at, number_at }
+
 // The widest field is a total.
 pub type Width = Int where 0 <= it <= 41
 
@@ -8,14 +12,64 @@ pub type Width = Int where 0 <= it <= 41
 // the field's last byte becomes zeros.
 pub fn put(edit buffer: [u8], edit position: Size, value: Int, width: Width) {
   require 0 <= value < 1 << width, position + width <= 8 * buffer.size
+  claim position == old position + width
+  claim number_at(buffer, old position, width) == value
+  claim agree_before(buffer, old buffer, old position)
 
   if width == 0 { return }
   first = position / 8
   kept = position % 8
-  var word = (u64(buffer[first]) & ((u64(1) << kept) - 1)) | (u64(value) << kept)
+  word = (u64(buffer[first]) & ((u64(1) << kept) - 1)) | (u64(value) << kept)
+  end = (position + width + 7) / 8
+  for at in first..end {
+    invariant every done in first..at { buffer[done] == byte_of_word(word, done - first) }
+    invariant every before in 0..first { buffer[before] == (old buffer)[before] }
+
+    buffer[at] = u8.wrap(word >> (8 * (at - first)))
+  }
+
+  prove every bit in 8 * first..8 * end {
+    bit_at(buffer, bit) == bit_of(word, bit - 8 * first)
+  } by {
+    byte_has_its_bits(word, bit / 8 - first, bit % 8)
+  }
+
+  prove every bit in 0..width { bit_at(buffer, position + bit) == bit_of(u64(value), bit) } by {
+    word_has_value((old buffer)[first], kept, u64(value), bit)
+  }
+
+  prove every bit in 8 * first..position { bit_at(buffer, bit) == bit_at(old buffer, bit) } by {
+    word_keeps_start((old buffer)[first], kept, u64(value), bit % 8)
+  }
+
+  proof same_bits_agree(buffer, old buffer, position)
+  proof bits_make_number(buffer, position, u64(value), width)
   position += width
-  for at in first..position.ceil_div(8) {
-    buffer[at] = u8.wrap(word)
-    word >>= 8
+}
+
+// Reads a field, and moves the position past it. Returns none if the bytes end first.
+pub inline fn get(bytes: [u8], edit position: Size, width: Width) -> Int? {
+  claim (result is not none) == (old position + width <= 8 * bytes.size)
+  claim if result is some(value) {
+    value == number_at(bytes, old position, width)
+      and 0 <= value < 1 << width
+      and position == old position + width
+  }
+
+  var reader = low_bits.reader(bytes)
+  reader.skip(position) catch _ { return none }
+  value = reader.unsigned(width) catch _ { return none }
+  position += width
+  value
+}
+
+// Whether every field that ends by this position is the same in both.
+pub spec fn agree_before(a: [u8], b: [u8], end: Int) -> Bool {
+  every start: Int {
+    every width: Int {
+      if 0 <= start and 0 <= width and start + width <= end {
+        number_at(a, start, width) == number_at(b, start, width)
+      }
+    }
   }
 }

@@ -16,8 +16,8 @@
 // A gap with n + 1 bits is written as n zeros, a one, and then its low n bits. So corrections need
 // no count, since only the padding has no one in it.
 
-import cursor/low_bits { Reader }
-import ./bits { Width }
+import cursor/low_bits { number_at }
+import ./bits { Width, agree_before }
 import ./checksum
 import ./codebook { Codebook }
 import ./corrections { Corrections, Gap, LevelBits, exact_level_bits, level_step }
@@ -86,14 +86,14 @@ pub fn read(book: Codebook, message: [u8]) -> Contents fails DecodeError {
     fail :damaged
   }
 
-  var reader = low_bits.reader(message[..end])
-  _ = field(edit reader, version_bits)
-  summary = read_summary(book.tariff, edit reader)
-  shape = field(edit reader, shape_width(book))
+  body = message[..end]
+  var position: Size = version_bits
+  summary = read_summary(book.tariff, body, edit position)
+  shape = field(body, edit position, shape_width(book))
   if shape >= book.shape_count { fail :damaged }
 
   var ranges = List.filled_by(book.tariff.interval_count(), at => summary.range(at))
-  read_corrections(summary, edit reader, edit ranges)
+  read_corrections(summary, body, edit position, edit ranges)
   Contents { summary, shape, ranges }
 }
 
@@ -109,17 +109,17 @@ fn write_summary(tariff: Tariff, summary: Summary, edit buffer: [u8], edit posit
   }
 }
 
-fn read_summary(tariff: Tariff, edit reader: Reader) -> Summary fails DecodeError {
-  width = field(edit reader, peak_width_bits) + 1
-  peak = u32(field(edit reader, width))
-  peak_at = field(edit reader, time_width(tariff))
-  runner_up = u32(field(edit reader, width))
+fn read_summary(tariff: Tariff, body: [u8], edit position: Size) -> Summary fails DecodeError {
+  width = field(body, edit position, peak_width_bits) + 1
+  peak = u32(field(body, edit position, width))
+  peak_at = field(body, edit position, time_width(tariff))
+  runner_up = u32(field(body, edit position, width))
   if peak_at >= tariff.interval_count() or runner_up > peak { fail :damaged }
-  if peak == 0 and peak_at > 0 { fail :damaged }
+  if width != peak_width(peak) or (peak == 0 and peak_at > 0) { fail :damaged }
 
   var totals: Totals = [0; max_periods]
   for period in 0..tariff.period_count() {
-    total = field(edit reader, total_width(tariff, period, peak))
+    total = field(body, edit position, total_width(tariff, period, peak))
     totals[period] = Total.of(total) else fail :damaged
   }
 
@@ -149,35 +149,38 @@ fn write_corrections(
 }
 
 // Narrows each corrected interval's range to its level.
-fn read_corrections(summary: Summary, edit reader: Reader, edit ranges: [Range]) fails DecodeError {
-  if is_at_padding(reader) { return }
-  level_bits = field(edit reader, level_bits_width(summary)) + 1
+fn read_corrections(summary: Summary, body: [u8], edit position: Size, edit ranges: [Range])
+    fails DecodeError {
+  if is_at_padding(body, position) { return }
+  level_bits = field(body, edit position, level_bits_width(summary)) + 1
   if level_bits > exact_level_bits(summary.runner_up) { fail :damaged }
 
   step = level_step(summary.runner_up, level_bits)
   var at = -1
-  while not is_at_padding(reader) {
-    at += read_gap(edit reader)
+  while not is_at_padding(body, position) {
+    at += read_gap(body, edit position)
     if at >= ranges.size or not ranges[at].is_open { fail :damaged }
-    low = field(edit reader, level_bits) * step
+    low = field(body, edit position, level_bits) * step
     high = min(low + step - 1, ranges[at].high)
     if low > high { fail :damaged }
     ranges[at] = Range { low: u32(low), high: u32(high), is_open: false }
   }
 }
 
-fn read_gap(edit reader: Reader) -> Gap fails DecodeError {
-  low_width = reader.peek().trailing_zeros()
+fn read_gap(body: [u8], edit position: Size) -> Gap fails DecodeError {
+  low_width = low_bits.peek_at(body, position).trailing_zeros()
   if low_width >= max_intervals.bit_width() { fail :damaged }
-  low_part = field(edit reader, 2 * low_width + 1) >> (low_width + 1)
+  low_part = field(body, edit position, 2 * low_width + 1) >> (low_width + 1)
   Gap.of((1 << low_width) + low_part) else fail :damaged
 }
 
-inline fn field(edit reader: Reader, width: Width) -> Int fails DecodeError {
-  reader.unsigned(width) catch _ { fail :damaged }
+inline fn field(body: [u8], edit position: Size, width: Width) -> Int fails DecodeError {
+  bits.get(body, edit position, width) else fail :damaged
 }
 
-fn is_at_padding(reader: Reader) -> Bool { reader.remaining() < 8 and reader.peek() == 0 }
+fn is_at_padding(body: [u8], position: Size) -> Bool {
+  8 * body.size - position < 8 and low_bits.peek_at(body, position) == 0
+}
 
 fn peak_width(peak: u32) -> Width { max(Int(peak).bit_width(), 1) }
 

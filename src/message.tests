@@ -58,6 +58,7 @@ test "impossible fields are refused, even with a right checksum" {
     "11000 1111 011 1101 0010010",             // The peak is at interval 6.
     "11000 0011 100 1111 0010010",             // The runner-up is above the peak.
     "00000 0 100 0",                           // The peak is 0, but isn't the first reading.
+    "00100 11110 100 11010 0010010",           // The peak is wider than it needs to be.
     "11000 1111 100 1101",                     // There's no total.
     "{summary_of_day} 10 010 11",              // The peak is corrected.
     "{summary_of_day} 10 00111 11",            // Interval 6 is corrected.
