@@ -8,10 +8,8 @@ import ./src/learn as learning
 import ./src/message
 import ./src/plan
 import ./src/share
-import ./src/summary { Summary }
+import ./src/summary { Summary, is_peak }
 import ./src/tariff
-
-pub type Total = tariff.Total
 
 pub const max_intervals = tariff.max_intervals
 pub const max_periods = tariff.max_periods
@@ -20,6 +18,7 @@ pub const max_shapes = codebook.max_shapes
 pub type Tariff = tariff.Tariff
 pub type Interval = tariff.Interval
 pub type Period = tariff.Period
+pub type Total = tariff.Total
 pub type TariffError = tariff.TariffError
 
 pub type Codebook = codebook.Codebook
@@ -59,6 +58,12 @@ pub fn learn(
 // Writes a message for a day's readings, in watt-hours, at the start of the buffer, and returns its
 // size. The buffer's size is the most that the meter can send.
 pub fn encode(book: Codebook, readings: [u32], edit buffer: [u8]) -> Size fails EncodeError {
+  claim if succeeds {
+    result <= buffer.size
+      and version_of(buffer[..result]) == book.version
+      and message.states(book.tariff, buffer[..result], Summary.of_day(book.tariff, readings))
+  }
+
   interval_count = book.tariff.interval_count()
   if readings.size != interval_count { fail :wrong_reading_count(interval_count) }
   summary = Summary.of_day(book.tariff, readings)
@@ -76,6 +81,22 @@ pub fn smallest_buffer(book: Codebook, highest_reading: u32) -> Size {
 
 // Returns a day's readings, in watt-hours.
 pub fn decode(book: Codebook, bytes: [u8]) -> List<u32> fails DecodeError {
+  claim if version_of(bytes) is some(version) and version != book.version {
+    fails :other_version(_)
+  }
+
+  claim if succeeds {
+    every stated: Summary {
+      if message.states(book.tariff, bytes, stated) {
+        result.size == book.tariff.periods.size
+          and is_peak(result, stated.peak_at, stated.peak)
+          and every period in 0..book.tariff.intervals.size {
+            book.tariff.billed(result, period) == stated.totals[period]
+          }
+      }
+    }
+  }
+
   contents = message.read(book, bytes)
   shape = book.shape(contents.shape)
   share.share_out(book.tariff, shape, contents.summary.totals, contents.ranges) else fail :damaged

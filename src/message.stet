@@ -16,6 +16,8 @@
 // A gap with n + 1 bits is written as n zeros, a one, and then its low n bits. So corrections need
 // no count, since only the padding has no one in it.
 
+part proofs/message
+
 import cursor/low_bits { number_at }
 import ./bits { Width, agree_before }
 import ./checksum
@@ -45,6 +47,25 @@ pub data Plan { shape: Size, level_bits: LevelBits, corrections: Corrections }
 // What a message says about its day.
 pub data Contents { summary: Summary, shape: Size, ranges: List<Range> }
 
+// Whether a message has this summary's fields, where the format puts them.
+pub spec fn states(tariff: Tariff, message: [u8], summary: Summary) -> Bool {
+  message.size >= checksum.size
+    and has_summary(tariff, message[..message.size - checksum.size], summary)
+}
+
+// Whether any readings in these ranges have the summary's peak.
+pub spec fn keep_peak(ranges: [Range], summary: Summary) -> Bool {
+  summary.peak_at < ranges.size
+    and ranges[summary.peak_at].low == summary.peak
+    and every at in 0..ranges.size {
+      if at < summary.peak_at {
+        ranges[at].high < summary.peak
+      } else {
+        ranges[at].high <= summary.peak
+      }
+    }
+}
+
 // Returns how many bits it takes to say everything that's mandatory about a day with this peak.
 pub fn mandatory_bits(book: Codebook, peak: u32) -> Int {
   var count = version_bits + peak_width_bits + 2 * peak_width(peak) + time_width(book.tariff)
@@ -65,20 +86,41 @@ pub fn write(
   plan: Plan,
   edit buffer: [u8],
 ) -> Size {
-  var position: Size = 0
-  bits.put(edit buffer, edit position, book.version, version_bits)
+  claim result <= buffer.size
+  claim version_of(buffer[..result]) == book.version
+  claim states(book.tariff, buffer[..result], summary)
+
+  buffer.store_le16(0, book.version)
+  spec with_version = buffer
+  var position: Size = version_bits
   write_summary(book.tariff, summary, edit buffer, edit position)
+  spec with_summary = buffer
   bits.put(edit buffer, edit position, plan.shape, shape_width(book))
   write_corrections(readings, summary, plan, edit buffer, edit position)
 
   end = position.ceil_div(8)
+  spec unsealed = buffer
   buffer.store_le16(end, checksum.of(buffer[..end], earlier: book.fingerprint))
+  proof bits.same_bytes_agree(buffer[..end], unsealed, end)
+  proof summary_is_kept(book.tariff, buffer[..end], with_summary, summary)
+  proof version_is_kept(unsealed, with_version)
   end + checksum.size
 }
 
 pub fn version_of(message: [u8]) -> u16? { message.le16(0) }
 
 pub fn read(book: Codebook, message: [u8]) -> Contents fails DecodeError {
+  claim if version_of(message) is some(version) and version != book.version {
+    fails :other_version(_)
+  }
+
+  claim if succeeds {
+    states(book.tariff, message, result.summary)
+      and result.shape < book.shape_count
+      and result.ranges.size == book.tariff.periods.size
+      and keep_peak(result.ranges, result.summary)
+  }
+
   version = version_of(message) else fail :damaged
   if version != book.version { fail :other_version(version) }
   end = message.size - checksum.size
@@ -98,18 +140,32 @@ pub fn read(book: Codebook, message: [u8]) -> Contents fails DecodeError {
 }
 
 fn write_summary(tariff: Tariff, summary: Summary, edit buffer: [u8], edit position: Size) {
+  require position == version_bits
+  claim has_summary(tariff, buffer, summary), position == summary_end(tariff, summary.peak)
+  claim agree_before(buffer, old buffer, version_bits)
+
   width = peak_width(summary.peak)
   bits.put(edit buffer, edit position, width - 1, peak_width_bits)
   bits.put(edit buffer, edit position, summary.peak, width)
   bits.put(edit buffer, edit position, summary.peak_at, time_width(tariff))
   bits.put(edit buffer, edit position, summary.runner_up, width)
   for period in 0..tariff.period_count() {
+    invariant position == total_start(tariff, summary.peak, period)
+    invariant has_peak(tariff, buffer, summary) and agree_before(buffer, old buffer, version_bits)
+    invariant every done in 0..period { has_total(tariff, buffer, summary, done) }
+
+    proof totals_are_in_order(tariff, summary.peak, period)
     total = summary.totals[period]
     bits.put(edit buffer, edit position, total, total_width(tariff, period, summary.peak))
   }
 }
 
 fn read_summary(tariff: Tariff, body: [u8], edit position: Size) -> Summary fails DecodeError {
+  require position == version_bits
+  claim if succeeds {
+    has_summary(tariff, body, result) and result.peak_at < tariff.periods.size
+  }
+
   width = field(body, edit position, peak_width_bits) + 1
   peak = u32(field(body, edit position, width))
   peak_at = field(body, edit position, time_width(tariff))
@@ -119,6 +175,12 @@ fn read_summary(tariff: Tariff, body: [u8], edit position: Size) -> Summary fail
 
   var totals: Totals = [0; max_periods]
   for period in 0..tariff.period_count() {
+    invariant position == total_start(tariff, peak, period)
+    invariant every done in 0..period {
+      number_at(body, total_start(tariff, peak, done), total_width(tariff, done, peak))
+        == totals[done]
+    }
+
     total = field(body, edit position, total_width(tariff, period, peak))
     totals[period] = Total.of(total) else fail :damaged
   }
@@ -133,12 +195,16 @@ fn write_corrections(
   edit buffer: [u8],
   edit position: Size,
 ) {
+  claim position >= old position and agree_before(buffer, old buffer, old position)
+
   if plan.corrections.count == 0 { return }
   bits.put(edit buffer, edit position, plan.level_bits - 1, level_bits_width(summary))
 
   step = level_step(summary.runner_up, plan.level_bits)
   var previous = -1
   while plan.corrections.first_from(previous + 1) is some(at) {
+    invariant position >= old position and agree_before(buffer, old buffer, old position)
+
     gap = at - previous
     low_width = gap.bit_width() - 1
     bits.put(edit buffer, edit position, 1 << low_width, low_width + 1)
@@ -151,6 +217,8 @@ fn write_corrections(
 // Narrows each corrected interval's range to its level.
 fn read_corrections(summary: Summary, body: [u8], edit position: Size, edit ranges: [Range])
     fails DecodeError {
+  claim every at in 0..ranges.size { is_within(ranges[at], (old ranges)[at]) }
+
   if is_at_padding(body, position) { return }
   level_bits = field(body, edit position, level_bits_width(summary)) + 1
   if level_bits > exact_level_bits(summary.runner_up) { fail :damaged }
@@ -158,10 +226,13 @@ fn read_corrections(summary: Summary, body: [u8], edit position: Size, edit rang
   step = level_step(summary.runner_up, level_bits)
   var at = -1
   while not is_at_padding(body, position) {
+    invariant every each in 0..ranges.size { is_within(ranges[each], (old ranges)[each]) }
+
     at += read_gap(body, edit position)
     if at >= ranges.size or not ranges[at].is_open { fail :damaged }
-    low = field(body, edit position, level_bits) * step
-    high = min(low + step - 1, ranges[at].high)
+    level = field(body, edit position, level_bits)
+    low = max(level * step, ranges[at].low)
+    high = min(level * step + step - 1, ranges[at].high)
     if low > high { fail :damaged }
     ranges[at] = Range { low: u32(low), high: u32(high), is_open: false }
   }
@@ -187,6 +258,9 @@ fn peak_width(peak: u32) -> Width { max(Int(peak).bit_width(), 1) }
 fn time_width(tariff: Tariff) -> Width { (tariff.interval_count() - 1).bit_width() }
 
 fn total_width(tariff: Tariff, period: Size, peak: u32) -> Width {
+  require period < tariff.period_count()
+  claim never panics
+
   (tariff.intervals[period].size * Int(peak)).bit_width()
 }
 
