@@ -58,6 +58,12 @@ pub fn learn(
 // Writes a message for a day's readings, in watt-hours, at the start of the buffer, and returns its
 // size. The buffer's size is the most that the meter can send.
 pub fn encode(book: Codebook, readings: [u32], edit buffer: [u8]) -> Size fails EncodeError {
+  claim never allocates
+  claim terminates
+  claim fails
+    == (readings.size != book.tariff.periods.size
+      or buffer.size < smallest_buffer(book, readings.max() else 0))
+  claim if fails { buffer == old buffer }
   claim if succeeds {
     result <= buffer.size
       and version_of(buffer[..result]) == book.version
@@ -81,6 +87,8 @@ pub fn smallest_buffer(book: Codebook, highest_reading: u32) -> Size {
 
 // Returns a day's readings, in watt-hours.
 pub fn decode(book: Codebook, bytes: [u8]) -> List<u32> fails DecodeError {
+  claim never panics
+  claim terminates
   claim if version_of(bytes) is some(version) and version != book.version {
     fails :other_version(_)
   }

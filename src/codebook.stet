@@ -107,6 +107,8 @@ pub fn Codebook.to_bytes(self) -> List<u8> {
 }
 
 pub fn Codebook.from_bytes(bytes: [u8]) -> Codebook fails CodebookError {
+  claim never panics
+
   if bytes.size < header_size or not bytes.starts_with(magic) { fail :damaged }
   interval_count = Int(bytes.load_le16(6))
   shapes_start = header_size + interval_count

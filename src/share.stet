@@ -76,7 +76,7 @@ fn estimate(
   // always none is, and one pass is enough.
   var full_sum = 0, full_weight = 0
   for _ in 0..intervals.size {
-    if full_weight == weight_sum { return }
+    if full_weight >= weight_sum { return }
     scale = scale_for(max(left - full_sum, 0), weight_sum - full_weight)
     full_weight_before = full_weight
     (full_sum, full_weight) = (0, 0)

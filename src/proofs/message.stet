@@ -57,6 +57,26 @@ proof fn summary_is_kept(tariff: Tariff, later: [u8], earlier: [u8], summary: Su
   claim has_summary(tariff, later, summary)
 
   totals_are_in_order(tariff, summary.peak, tariff.intervals.size)
+
+  // Taking one total at a time saves the prover a long search.
+  prove every period in 0..tariff.intervals.size { has_total(tariff, later, summary, period) } by {
+    total_is_kept(tariff, later, earlier, summary, period, summary_end(tariff, summary.peak))
+  }
+}
+
+proof fn total_is_kept(
+  tariff: Tariff,
+  later: [u8],
+  earlier: [u8],
+  summary: Summary,
+  period: Int,
+  end: Int,
+) {
+  require 0 <= period < tariff.intervals.size, has_total(tariff, earlier, summary, period)
+  require total_start(tariff, summary.peak, period) + total_width(tariff, period, summary.peak)
+    <= end
+  require agree_before(later, earlier, end)
+  claim has_total(tariff, later, summary, period)
 }
 
 proof fn version_is_kept(later: [u8], earlier: [u8]) {
