@@ -1,3 +1,4 @@
+import random
 import ./households
 import ./src/checksum
 
@@ -103,6 +104,30 @@ test "odd days keep their totals and peaks" {
   for day in days {
     expect_promises_kept(book, day, smallest_buffer(book, top) + spare)
   }
+}
+
+test "the largest codebook and day keep their totals and peak, at every size of buffer" {
+  set_time_limit(120s)
+  var rng = random.new(1)
+  period_count = each(1, max_periods)
+  tariff = Tariff(List.filled_by(max_intervals, at => u8(at % period_count)))
+  shapes =
+    List.filled_by(max_shapes, _ => List.filled_by(max_intervals, _ => u8(rng.between(1, 255))))
+  book = Codebook(u16.max_value(), tariff, shapes)
+  day = List.filled_by(max_intervals, _ => top - (u32.wrap(rng.next()) >> rng.below(32)))
+  for size in smallest_buffer(book, top)..1500 by 67 { expect_promises_kept(book, day, size) }
+}
+
+test "a buffer that will do for a peak will do for any lower one" (a: u32, b: u32) {
+  book = flat_book(1, three_rates())
+  expect smallest_buffer(book, min(a, b)) <= smallest_buffer(book, max(a, b))
+}
+
+// Firmware has no heap, so it makes its codebook when it's built.
+const installed = Codebook.from_bytes(flat_book(7, three_rates()).to_bytes())
+
+test "a codebook can be a constant" {
+  expect_promises_kept(installed, households.days(1, 1, 1)[0], 32)
 }
 
 test "a day that can't be encoded says what it needs" {

@@ -111,7 +111,7 @@ fn weights_of(tariff: Tariff, usage: [Int]) -> List<u8> {
     for at in intervals { highest = max(highest, usage[at]) }
     if highest == 0 { continue }
     for at in intervals {
-      weights[at] = u8(max((usage[at] * 255 + highest / 2) / highest, 1))
+      weights[at] = u8(max((i128(usage[at]) * 255 + highest / 2) / highest, 1))
     }
   }
 

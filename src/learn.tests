@@ -23,3 +23,7 @@ test "missing and misshapen days are refused" {
   expect learn(1, Tariff([0, 0]), [], 32, 4, 4) fails :no_days
   expect learn(1, Tariff([0, 0]), [[1, 2], [3]], 32, 4, 4) fails :wrong_day_size(1)
 }
+
+test "usage from a vast number of days doesn't overflow" {
+  expect weights_of(Tariff([0, 0, 0]), [1 << 62, 1 << 61, 0]) == [255, 128, 1]
+}

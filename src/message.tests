@@ -55,17 +55,25 @@ test "every gap reads back" {
 
 test "impossible fields are refused, even with a right checksum" {
   fields = each(
-    "11000 1111 011 1101 0010010",             // The peak is at interval 6.
-    "11000 0011 100 1111 0010010",             // The runner-up is above the peak.
-    "00000 0 100 0",                           // The peak is 0, but isn't the first reading.
-    "00100 11110 100 11010 0010010",           // The peak is wider than it needs to be.
-    "11000 1111 100 1101",                     // There's no total.
-    "{summary_of_day} 10 010 11",              // The peak is corrected.
-    "{summary_of_day} 10 00111 11",            // Interval 6 is corrected.
-    "{summary_of_day} 11 1 0011",              // A level is above the runner-up.
-    "{summary_of_day} 11 00110 01",            // A level is cut short.
-    "{summary_of_day} 10 1 11 0000 00000000",  // There's a whole byte of padding.
+    "11000 1111 011 1101 0010010",                 // The peak is at interval 6.
+    "11000 0011 100 1111 0010010",                 // The runner-up is above the peak.
+    "00000 0 100 0",                               // The peak is 0, but isn't the first reading.
+    "00100 11110 100 11010 0010010",               // The peak is wider than it needs to be.
+    "11000 1111 100 1101",                         // There's no total.
+    "11000 1111 100 1010 0010010 11 1 0000",       // A runner-up of 3 bits has levels of 4.
+    "{summary_of_day} 10 00000000 1 11111111 11",  // A gap is longer than any day.
+    "{summary_of_day} 10 010 11",                  // The peak is corrected.
+    "{summary_of_day} 10 00111 11",                // Interval 6 is corrected.
+    "{summary_of_day} 11 1 0011",                  // A level is above the runner-up.
+    "{summary_of_day} 11 00110 01",                // A level is cut short.
+    "{summary_of_day} 10 1 11 0000 00000000",      // There's a whole byte of padding.
   )
   book = flat_book(6)
   expect read(book, forged(book, fields)) fails :damaged
+}
+
+test "a shape that the codebook doesn't have is refused" {
+  book = Codebook(1, Tariff([0; 6]), List.filled(3, List.filled(6, u8(1))))
+  expect read(book, forged(book, "{summary_of_day} 01")).shape == 2
+  expect read(book, forged(book, "{summary_of_day} 11")) fails :damaged
 }
