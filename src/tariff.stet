@@ -41,6 +41,11 @@ Tariff is Equal
 // Takes the period of each interval. Periods are numbered from 0 with none left out, and one may
 // come up several times in a day, as a night rate does.
 pub fn Tariff.new(periods: [u8]) -> Tariff fails TariffError {
+  claim if succeeds {
+    result.periods.size == periods.size
+      and every at in 0..periods.size { result.periods[at] == periods[at] }
+  }
+
   if not (1 <= periods.size <= max_intervals) { fail :bad_interval_count(periods.size) }
 
   var checked = List<Period>(), intervals = List<List<Interval>>()
