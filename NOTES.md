@@ -20,3 +20,16 @@
 5. **A meter never runs out of room.** Encoding uses only integers, takes nothing from the heap, and
    stays inside the buffer that it's given.
 6. **No message can crash the utility's decoder,** however it was damaged or forged.
+
+## Other rules
+- The closest shape is the one with the least squared error once each period is scaled to its total.
+  The peak and the corrected intervals don't count, and a tie goes to the first shape.
+- The most unusual intervals are corrected first. The encoder chooses how coarse a day's corrections
+  are, and sends none for intervals that the shape already gets exactly right.
+- A highest reading that was alone stays alone: no decoded reading ties with it.
+- `encode` leaves the buffer past the returned size as it was. Only that many bytes may be sent, as
+  a padded message is refused.
+- A message names a version, and not a meter or a date. Those are the transport's job.
+- If one version number is given to two different codebooks, the checksum refuses the other's
+  messages as `:damaged`, apart from about 1 pair of codebooks in 65,536.
+- The same days and settings always learn the same codebook.
