@@ -21,23 +21,16 @@ pub fn put(edit buffer: [u8], edit position: Size, value: Int, width: Width) {
   kept = position % 8
   word = (u64(buffer[first]) & ((u64(1) << kept) - 1)) | (u64(value) << kept)
   end = (position + width + 7) / 8
-  for at in first..end {
-    invariant every done in first..at { buffer[done] == byte_of_word(word, done - first) }
-    invariant every before in 0..first { buffer[before] == (old buffer)[before] }
+  for at in first..end { buffer[at] = u8.wrap(word >> (8 * (at - first))) }
 
-    buffer[at] = u8.wrap(word >> (8 * (at - first)))
-  }
-
+  // The bytes now have the word's bits.
   prove every bit in 8 * first..8 * end {
     bit_at(buffer, bit) == bit_of(word, bit - 8 * first)
   } by {
     byte_has_its_bits(word, bit / 8 - first, bit % 8)
   }
 
-  prove every bit in 0..width { bit_at(buffer, position + bit) == bit_of(u64(value), bit) } by {
-    word_has_value((old buffer)[first], kept, u64(value), bit)
-  }
-
+  // And the word began with the bits that its first byte already had.
   prove every bit in 8 * first..position { bit_at(buffer, bit) == bit_at(old buffer, bit) } by {
     word_keeps_start((old buffer)[first], kept, u64(value), bit % 8)
   }

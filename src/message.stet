@@ -203,8 +203,6 @@ fn write_corrections(
   step = level_step(summary.runner_up, plan.level_bits)
   var previous = -1
   while plan.corrections.first_from(previous + 1) is some(at) {
-    invariant position >= old position and agree_before(buffer, old buffer, old position)
-
     gap = at - previous
     low_width = gap.bit_width() - 1
     bits.put(edit buffer, edit position, 1 << low_width, low_width + 1)
@@ -226,8 +224,6 @@ fn read_corrections(summary: Summary, body: [u8], edit position: Size, edit rang
   step = level_step(summary.runner_up, level_bits)
   var at = -1
   while not is_at_padding(body, position) {
-    invariant every each in 0..ranges.size { is_within(ranges[each], (old ranges)[each]) }
-
     at += read_gap(body, edit position)
     if at >= ranges.size or not ranges[at].is_open { fail :damaged }
     level = field(body, edit position, level_bits)

@@ -77,11 +77,7 @@ pub fn Tariff.totals(self, readings: [u32]) -> Totals {
   claim every period in 0..max_periods { result[period] == @billed(readings, period) }
 
   var totals: Totals = [0; max_periods]
-  for at, period in @periods {
-    invariant every each in 0..max_periods { totals[each] == @billed_before(readings, each, at) }
-
-    totals[period] += readings[at]
-  }
+  for at, period in @periods { totals[period] += readings[at] }
 
   totals
 }

@@ -13,12 +13,6 @@ proof fn byte_has_its_bits(word: u64, byte: Int, bit: Int) {
   claim Int(byte_of_word(word, byte) >> bit) % 2 == bit_of(word, 8 * byte + bit) by bits
 }
 
-proof fn word_has_value(start: u8, kept: Int, value: u64, bit: Int) {
-  require 0 <= kept < 8, value < 1 << 41, 0 <= bit < 41
-  claim bit_of((u64(start) & ((u64(1) << kept) - 1)) | (value << kept), kept + bit)
-    == bit_of(value, bit) by bits
-}
-
 proof fn word_keeps_start(start: u8, kept: Int, value: u64, bit: Int) {
   require 0 <= kept < 8, value < 1 << 41, 0 <= bit < kept
   claim bit_of((u64(start) & ((u64(1) << kept) - 1)) | (value << kept), bit)
@@ -28,16 +22,6 @@ proof fn word_keeps_start(start: u8, kept: Int, value: u64, bit: Int) {
 pub proof fn same_bits_agree(a: [u8], b: [u8], end: Int) {
   require every bit in 0..end { bit_at(a, bit) == bit_at(b, bit) }
   claim agree_before(a, b, end)
-
-  prove every start: Int {
-    every width: Int {
-      if 0 <= start and 0 <= width and start + width <= end {
-        number_at(a, start, width) == number_at(b, start, width)
-      }
-    }
-  } by {
-    low_bits.same_bits_give_same_number(a, start, b, start, width)
-  }
 }
 
 proof fn bits_make_number(bytes: [u8], start: Int, value: u64, width: Int) {
@@ -47,26 +31,12 @@ proof fn bits_make_number(bytes: [u8], start: Int, value: u64, width: Int) {
   decreases width
 
   if width > 0 {
-    prove every bit in 0..width - 1 {
-      bit_at(bytes, start + 1 + bit) == bit_of(value / 2, bit)
-    } by {
-      half_has_later_bits(value, bit)
-      prove bit_at(bytes, start + (bit + 1)) == bit_of(value, bit + 1)
-    }
-
     prove bit_at(bytes, start + 0) == bit_of(value, 0)
     bits_make_number(bytes, start + 1, value / 2, width - 1)
   }
 }
 
-proof fn half_has_later_bits(value: u64, bit: Int) {
-  require 0 <= bit < 63
-  claim bit_of(value / 2, bit) == bit_of(value, bit + 1) by bits
-}
-
 pub proof fn same_bytes_agree(a: [u8], b: [u8], count: Int) {
   require 0 <= count <= a.size, count <= b.size, every at in 0..count { a[at] == b[at] }
   claim agree_before(a, b, 8 * count), agree_before(b, a, 8 * count)
-
-  same_bits_agree(a, b, 8 * count)
 }
