@@ -6,25 +6,32 @@
 //   Σ(x - s w)²  =  Σx² + s (s Σw² - 2 Σxw)
 //
 // Σx² is the same for every shape, so one pass that adds up w, w² and xw is enough to compare them.
+// That's done with rounding, which settles nearly every comparison, and then exactly for the rest.
 
 import ./codebook { Codebook, Weight, group_size }
 import ./corrections { Corrections }
+import ./fractions { FractionSum }
 import ./summary { Summary }
 import ./tariff { Interval, max_intervals }
 
-// Readings are cut to this many bits, so that a period's Σxw fits in 32. That loses nothing unless
-// two readings in a day are over 32,767 watt-hours.
-const reading_bits = 15
+// An estimate cuts a period's Σx to this many bits, so that its arithmetic fits in 64.
+const total_bits = 23
 
-type Reading = u32 where it < 1 << reading_bits
+// A day, of which the peak and the corrected intervals don't count.
+data Day { readings: [u32], peak_at: Interval, corrections: read Corrections }
 
-// A period's Σx, and its Σw, Σw² and Σxw for each shape of a group.
+// How many of a period's readings count, their Σx, and Σw, Σw² and Σxw for each shape of a group.
 type Sums {
-  total: u32,
+  count: Size,
+  total: Int,
   weights: [u32; group_size],
   squares: [u32; group_size],
-  products: [u32; group_size],
+  products: [u64; group_size],
 }
+
+// The distances to a group's shapes, less an amount that's the same for every shape. The difference
+// between any two, even of different groups, is off by less than the slack, or else it's exact.
+type Estimates { distances: [i128; group_size], slack: i128 }
 
 // Returns the closest shape, or the first of them. The peak and the corrected intervals don't
 // count, since the shape doesn't have to describe them.
@@ -36,30 +43,17 @@ pub simd fn closest_shape(
 ) -> Size {
   require readings.size == book.tariff.interval_count()
 
-  dropped_bits = max(Int(summary.runner_up).bit_width() - reading_bits, 0)
-  var best: Size = 0, best_distance = Int.max_value()
-  for group, rows in book.groups {
-    var distances = [0; group_size]
-    for intervals in book.tariff.intervals {
-      sums = sums_of(rows, intervals, at => {
-        if at == summary.peak_at or corrections.has(at) {
-          none
-        } else {
-          Reading(readings[at] >> dropped_bits)
-        }
-      })
-
-      if sums.total == 0 { continue }
-      for lane in 0..group_size {
-        scaled_squares = Int(sums.total) * sums.squares[lane] / sums.weights[lane]
-        slope = scaled_squares - 2 * Int(sums.products[lane])
-        distances[lane] += Int(sums.total) * slope / sums.weights[lane]
-      }
-    }
-
+  day = Day { readings, peak_at: summary.peak_at, corrections }
+  var best: Size = 0, best_distance = i128(0)
+  for group in 0..book.groups.size {
+    estimates = estimates_of(book, group, day)
     for lane in 0..min(group_size, book.shape_count - group * group_size) {
-      if distances[lane] < best_distance {
-        (best, best_distance) = (group * group_size + lane, distances[lane])
+      shape = group * group_size + lane
+      lead = best_distance - estimates.distances[lane]
+      if shape == 0
+          or lead > estimates.slack
+          or (lead > -estimates.slack and is_closer(book, shape, best, day)) {
+        (best, best_distance) = (shape, estimates.distances[lane])
       }
     }
   }
@@ -67,35 +61,79 @@ pub simd fn closest_shape(
   best
 }
 
-inline fn sums_of(
-  rows: [[Weight; group_size]],
-  intervals: [Interval],
-  reading_at: fn(Interval) -> Reading?,
-) -> Sums {
+inline fn estimates_of(book: Codebook, group: Size, day: Day) -> Estimates {
+  var distances = [i128(0); group_size], slack = i128(0)
+  for intervals in book.tariff.intervals {
+    sums = sums_of(book.groups[group], intervals, day)
+    if sums.fit_any_shape() { continue }
+
+    dropped_bits = max(sums.total.bit_width() - total_bits, 0)
+    unit = 1 << (2 * dropped_bits)
+    total = sums.total >> dropped_bits
+    for lane in 0..group_size {
+      scaled_squares = total * sums.squares[lane] / sums.weights[lane]
+      slope = scaled_squares - 2 * (Int(sums.products[lane]) >> dropped_bits)
+      distances[lane] += i128(total * slope / sums.weights[lane]) * unit
+    }
+
+    // The first division takes off less than the scale, and the second is within 1 either way.
+    // Cutting Σx and Σxw takes off less than 2 Σx + 1, or adds less than 3 Σx + 2.
+    rounding = total / sums.count + 3
+    cutting = if dropped_bits > 0 { 5 * total + 3 } else { 0 }
+    slack += i128(rounding + cutting) * unit
+  }
+
+  Estimates { distances, slack }
+}
+
+// Whether a shape is closer than its rival, with no rounding.
+simd fn is_closer(book: Codebook, shape: Size, rival: Size, day: Day) -> Bool {
+  var difference = FractionSum.zero()
+  for intervals in book.tariff.intervals {
+    for (number, sign) in [(shape, 1), (rival, -1)] {
+      sums = sums_of(book.groups[number / group_size], intervals, day)
+      if sums.fit_any_shape() { continue }
+
+      lane = number % group_size
+      weight_sum = Int(sums.weights[lane])
+      slope = i128(sums.total) * sums.squares[lane] - 2 * i128(sums.products[lane]) * weight_sum
+      difference.add(sign * sums.total * slope, weight_sum * weight_sum)
+    }
+  }
+
+  difference.is_negative()
+}
+
+// Whether every shape gets the period exactly right.
+fn Sums.fit_any_shape(self) -> Bool { @count <= 1 or @total == 0 }
+
+inline fn sums_of(rows: [[Weight; group_size]], intervals: [Interval], day: Day) -> Sums {
   require intervals.size <= max_intervals
 
-  var total = u32(0)
+  var count = 0, total = 0
   var weights = [u32(0); group_size]
   var squares = [u32(0); group_size]
-  var products = [u32(0); group_size]
+  var products = [u64(0); group_size]
   for done, at in intervals {
     // These show that no lane overflows, so the inner loop needs no tests.
     invariant every lane in 0..group_size {
       weights[lane] <= done * 255
         and squares[lane] <= done * 255 * 255
-        and products[lane] <= done * 255 * 32_767
+        and products[lane] <= done * 255 * 0xffff_ffff
     }
 
-    reading = reading_at(at) else continue
+    if at == day.peak_at or day.corrections.has(at) { continue }
+    reading = day.readings[at]
+    count += 1
     total += reading
     row = rows[at]
     for lane in 0..group_size {
       weight = u32(row[lane])
       weights[lane] += weight
       squares[lane] += weight * weight
-      products[lane] += weight * reading
+      products[lane] += u64(weight) * u64(reading)
     }
   }
 
-  Sums { total, weights, squares, products }
+  Sums { count, total, weights, squares, products }
 }

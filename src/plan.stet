@@ -1,5 +1,6 @@
 // Decides how to spend a message's spare bits.
 
+import hint
 import ./closest { closest_shape }
 import ./codebook { Codebook }
 import ./corrections { Corrections, exact_level_bits, level_step }
@@ -27,6 +28,7 @@ pub fn choose(book: Codebook, readings: [u32], summary: Summary, room: Int) -> P
 // room runs out, it estimates the day's error as things stand, takes a bit off the levels and goes
 // on. The levels with the least error win.
 fn best_levels(fit: Fit, summary: Summary, room: Int) -> (Plan, Bool) {
+  hint.no_inline()  // Or its ranking would stay on the stack during the search for a shape.
   var corrections = Corrections.none_yet()
   var ranking = Ranking(fit, summary, corrections)
   var best = (Plan { shape: fit.shape, level_bits: 1, corrections }, false)
@@ -56,6 +58,7 @@ fn best_levels(fit: Fit, summary: Summary, room: Int) -> (Plan, Bool) {
 
 // Goes on down the ranking, since a less unusual interval may have a cheaper gap and still fit.
 fn topped_up(fit: Fit, summary: Summary, plan: Plan, room: Int) -> Corrections {
+  hint.no_inline()  // As in best_levels.
   var corrections = plan.corrections
   var ranking = Ranking(fit, summary, corrections)
   for _ in 0..fit.readings.size {
