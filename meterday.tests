@@ -1,6 +1,7 @@
 import random
 import ./households
 import ./src/checksum
+import ./src/plain { plain_choices, plain_closest, plain_missed, plain_size }
 
 const top = u32.max_value()
 
@@ -88,6 +89,68 @@ test "any day keeps its totals and peak, with any codebook and buffer" (slots: S
 test "with room enough, any day comes back exactly" (slots: Slots) {
   (book, day) = book_and_day(slots)
   expect decode(book, encoded(book, day, smallest_buffer(book, top) + 5 * day.size)) == day
+}
+
+// Reads the encoder's choices from the bytes that it sent, and holds them to the spec.
+fn expect_best_choices(book: Codebook, readings: [u32], buffer_size: Size) {
+  shapes = book.shapes()
+  sent = plain_choices(book.tariff, shapes.size, encoded(book, readings, buffer_size))
+  expect sent.shape == plain_closest(book.tariff, shapes, readings, sent.corrected)
+  for at in plain_missed(book.tariff, shapes[sent.shape], readings, sent.corrected) {
+    expect sent.fixed_bits + plain_size(sent.corrected + [at], sent.level_bits) > 8 * buffer_size
+  }
+}
+
+test "a household's message has the closest shape, and no room for another correction" (seed: Int) {
+  book = Codebook(
+    1,
+    three_rates(),
+    households.days(0, 5, 1).map(day => day.map(reading => u8(min(reading / 4 + 1, 255)))),
+  )
+  day = households.days(seed, 1, 1)[0]
+  for size in [18, 24, 32, 48, 64, 128] { expect_best_choices(book, day, size) }
+}
+
+test "any day's message has the closest shape, and no room for another correction" (
+  slots: Slots,
+  spare: u8,
+) {
+  (book, day) = book_and_day(slots)
+  expect_best_choices(book, day, smallest_buffer(book, day.max() else 0) + spare)
+}
+
+// Few values make for ties, and for shapes that are right in some periods and not in others.
+test "a simple day's message has the closest shape, and no room for another correction" (
+  seed: Int,
+) {
+  var rng = random.new(seed)
+  size = rng.between(3, 12)
+  period_count = rng.between(1, 3)
+  tariff = Tariff(List.filled_by(size, at => u8(at % period_count)))
+  book =
+    Codebook(1, tariff, List.filled_by(4, _ => List.filled_by(size, _ => u8(rng.between(1, 2)))))
+  day = List.filled_by(size, _ => [u32(2), 2, 4, 4, 0, 9][rng.below(6)])
+  for spare in 0..6 {
+    expect_best_choices(book, day, smallest_buffer(book, day.max() else 0) + spare)
+  }
+}
+
+test "a tie goes to the first shape, even if a later one was closer before the corrections" {
+  book = Codebook(1, Tariff([0; 3]), [[2, 1, 1], [1, 1, 1]])
+  expect_best_choices(book, [0, 1, 1], smallest_buffer(book, 1))
+}
+
+test "room that's left is spent on what a newly chosen shape misses" {
+  book = Codebook(1, Tariff([0; 5]), [[2, 2, 1, 1, 1], [2, 1, 2, 2, 1]])
+  expect_best_choices(book, [2, 2, 4, 4, 0], 8)
+}
+
+test "a spike that's too far off to correct doesn't stop nearer corrections" {
+  book = flat_book(1, Tariff([0; 40]))
+  day = List.filled_by(40, at => u32(at == 1 or at == 39))
+  for spare in 0..3 {
+    expect_best_choices(book, day, smallest_buffer(book, 1) + spare)
+  }
 }
 
 test "odd days keep their totals and peaks" {

@@ -14,7 +14,9 @@ import ./fractions { FractionSum }
 import ./summary { Summary }
 import ./tariff { Interval, max_intervals }
 
-// An estimate cuts a period's Σx to this many bits, so that its arithmetic fits in 64.
+// An estimate works in 256ths of a watt-hour, so that it can tell apart shapes that all fit well.
+// It then cuts a period's Σx to 23 bits, so that its arithmetic fits in 64.
+const fraction_bits = 8
 const total_bits = 23
 
 // A day, of which the peak and the corrected intervals don't count.
@@ -67,24 +69,26 @@ inline fn estimates_of(book: Codebook, group: Size, day: Day) -> Estimates {
     sums = sums_of(book.groups[group], intervals, day)
     if sums.fit_any_shape() { continue }
 
-    dropped_bits = max(sums.total.bit_width() - total_bits, 0)
+    dropped_bits = max(sums.total.bit_width() + fraction_bits - total_bits, 0)
     unit = 1 << (2 * dropped_bits)
-    total = sums.total >> dropped_bits
+    total = cut(sums.total, dropped_bits)
     for lane in 0..group_size {
       scaled_squares = total * sums.squares[lane] / sums.weights[lane]
-      slope = scaled_squares - 2 * (Int(sums.products[lane]) >> dropped_bits)
+      slope = scaled_squares - 2 * cut(Int(sums.products[lane]), dropped_bits)
       distances[lane] += i128(total * slope / sums.weights[lane]) * unit
     }
 
     // The first division takes off less than the scale, and the second is within 1 either way.
     // Cutting Σx and Σxw takes off less than 2 Σx + 1, or adds less than 3 Σx + 2.
     rounding = total / sums.count + 3
-    cutting = if dropped_bits > 0 { 5 * total + 3 } else { 0 }
+    cutting = if dropped_bits > fraction_bits { 5 * total + 3 } else { 0 }
     slack += i128(rounding + cutting) * unit
   }
 
   Estimates { distances, slack }
 }
+
+inline fn cut(sum: Int, dropped_bits: Int) -> Int { (sum << fraction_bits) >> dropped_bits }
 
 // Whether a shape is closer than its rival, with no rounding.
 simd fn is_closer(book: Codebook, shape: Size, rival: Size, day: Day) -> Bool {

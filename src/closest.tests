@@ -1,53 +1,13 @@
 import big { Integer }
 import random
 import ../households
+import ./plain { plain_closest, plain_distance }
 import ./tariff { Tariff, max_periods }
 
 fn closest(book: Codebook, readings: [u32], corrected: [Int] = []) -> Size {
   var corrections = Corrections.none_yet()
   for at in corrected { corrections = corrections.plus(Interval(at)) }
   closest_shape(book, readings, Summary.of_day(book.tariff, readings), corrections)
-}
-
-data Ratio { numerator: Integer, denominator: Integer }
-
-// The plain version scales the shape, and adds up the squared errors with no rounding.
-fn plain_distance(tariff: Tariff, weights: [u8], readings: [u32], corrected: [Int]) -> Ratio {
-  peak_at = readings.find(readings.max() else 0)
-  var numerator = Integer.from_int(0), denominator = Integer.from_int(1)
-  for intervals in tariff.intervals {
-    others = intervals.filter(at => Int(at) != peak_at and not corrected.has(at))
-    if others.is_empty() { continue }
-    total = others.sum(at => Int(readings[at]))
-    weight_sum = others.sum(at => Int(weights[at]))
-
-    // Each error is multiplied by the sum of the weights, to make it whole.
-    var squares = i128(0)
-    for at in others {
-      error = i128(readings[at]) * weight_sum - total * weights[at]
-      squares += error * error
-    }
-
-    numerator =
-      numerator.mul_int(weight_sum * weight_sum).add(Integer.from_i128(squares).mul(denominator))
-    denominator = denominator.mul_int(weight_sum * weight_sum)
-  }
-
-  Ratio { numerator, denominator }
-}
-
-fn plain_closest(tariff: Tariff, shapes: [List<u8>], readings: [u32], corrected: [Int]) -> Size {
-  distances = shapes.map(weights => plain_distance(tariff, weights, readings, corrected))
-  var best: Size = 0
-  for shape, distance in distances {
-    least = distances[best]
-    if distance.numerator.mul(least.denominator).compare(least.numerator.mul(distance.denominator))
-        < 0 {
-      best = shape
-    }
-  }
-
-  best
 }
 
 fn expect_closest(tariff: Tariff, shapes: [List<u8>], readings: [u32], corrected: [Int]) {
@@ -146,13 +106,13 @@ test "estimates are within their slack, which is small next to the distances" (s
     a = plain_distance(tariff, shapes[0], readings, [])
     b = plain_distance(tariff, shapes[1], readings, [])
     common = a.denominator.mul(b.denominator)
-    lead = a.numerator.mul(b.denominator).sub(b.numerator.mul(a.denominator))
+    lead = a.numerator.mul(b.denominator).sub(b.numerator.mul(a.denominator)).shl(2 * fraction_bits)
     estimated = Integer.from_i128(estimates.distances[0] - estimates.distances[1]).mul(common)
     error = estimated.sub(lead).abs()
     expect error.is_zero() or error.compare(Integer.from_i128(estimates.slack).mul(common)) < 0
 
     // A wide slack would still give the right shape, but by the slow way.
     total = i128(readings[1..].sum(reading => Int(reading)))
-    expect estimates.slack <= (1 << bits) + 3 + total * total / 500_000
+    expect estimates.slack >> (2 * fraction_bits) <= (1 << bits) / 256 + total * total / 500_000
   }
 }

@@ -33,17 +33,28 @@ pub fn Corrections.least_size_with_another(self, level_bits: LevelBits) -> Int {
   @size(level_bits) + level_bits - 1
 }
 
+// Returns how many bits they would take with this one too.
+pub fn Corrections.size_with(self, at: Interval, level_bits: LevelBits) -> Int {
+  require not @has(at)
+
+  @size(level_bits) + @added_gap_bits(at) + level_bits
+}
+
 // Returns these corrections and one more.
 pub fn Corrections.plus(self, at: Interval) -> Corrections {
   require not @has(at)
 
-  before = @last_before(at) else -1
-  var gap_bits = @gap_bits + gap_size(at - before)
-  if @first_from(at) is some(after) { gap_bits += gap_size(after - at) - gap_size(after - before) }
-
   var words = @words
   words[at / 64] |= u64(1) << (at % 64)
-  Corrections { words, count: @count + 1, gap_bits }
+  Corrections { words, count: @count + 1, gap_bits: @gap_bits + @added_gap_bits(at) }
+}
+
+fn Corrections.added_gap_bits(self, at: Interval) -> Int {
+  require not @has(at)
+
+  before = @last_before(at) else -1
+  after = @first_from(at) else return gap_size(at - before)
+  gap_size(at - before) + gap_size(after - at) - gap_size(after - before)
 }
 
 // Returns the first corrected interval that isn't before `start`.

@@ -10,28 +10,33 @@ import ./summary { Summary }
 
 // Chooses the closest shape, and as many corrections as fit in `room` bits.
 pub fn choose(book: Codebook, readings: [u32], summary: Summary, room: Int) -> Plan {
-  shape = closest_shape(book, readings, summary, Corrections.none_yet())
-  fit = Fit { book, shape, readings }
-  (plan, is_perfect) = best_levels(fit, summary, room)
-  if is_perfect { return plan }
+  first_shape = closest_shape(book, readings, summary, Corrections.none_yet())
+  var plan = best_levels(Fit { book, shape: first_shape, readings }, summary, room)
 
-  // That shape may have won by matching a spike, which is now corrected anyway.
-  corrections = topped_up(fit, summary, plan, room)
-  if corrections.count == 0 { return plan }
-  Plan { ..plan, shape: closest_shape(book, readings, summary, corrections), corrections }
+  // That shape may have won by matching a spike, which is now corrected anyway. And the one that
+  // replaces it may miss some interval that it got right, for which there's still room.
+  var count_at_last_search = 0
+  loop {
+    plan.corrections = topped_up(Fit { book, shape: plan.shape, readings }, summary, plan, room)
+    if plan.corrections.count == count_at_last_search { return plan }
+    count_at_last_search = plan.corrections.count
+
+    shape = closest_shape(book, readings, summary, plan.corrections)
+    if shape == plan.shape { return plan }
+    plan.shape = shape
+  }
 }
 
-// Corrects the most unusual intervals until one doesn't fit, and says whether the shape is perfect
-// for all the others.
+// Corrects the most unusual intervals until one doesn't fit.
 //
 // Coarser levels leave room for more corrections, but make each one rougher. So each time that the
 // room runs out, it estimates the day's error as things stand, takes a bit off the levels and goes
 // on. The levels with the least error win.
-fn best_levels(fit: Fit, summary: Summary, room: Int) -> (Plan, Bool) {
+fn best_levels(fit: Fit, summary: Summary, room: Int) -> Plan {
   hint.no_inline()  // Or its ranking would stay on the stack during the search for a shape.
   var corrections = Corrections.none_yet()
-  var ranking = Ranking(fit, summary, corrections)
-  var best = (Plan { shape: fit.shape, level_bits: 1, corrections }, false)
+  var ranking = Ranking(fit, summary, corrections, _ => true)
+  var best = Plan { shape: fit.shape, level_bits: 1, corrections }
   var best_error = Int.max_value()
   for level_bits in reverse 1..exact_level_bits(summary.runner_up) + 1 {
     // From here on there would only be more corrections, and rougher ones.
@@ -45,10 +50,9 @@ fn best_levels(fit: Fit, summary: Summary, room: Int) -> (Plan, Bool) {
       ranking.remove_worst(fit)
     }
 
-    miss_sum = ranking.miss_sum(fit)
-    error = miss_sum + corrections.count * roughness
+    error = ranking.miss_sum(fit) + corrections.count * roughness
     if error < best_error {
-      best = (Plan { shape: fit.shape, level_bits, corrections }, miss_sum == 0)
+      best = Plan { shape: fit.shape, level_bits, corrections }
       best_error = error
     }
   }
@@ -56,16 +60,16 @@ fn best_levels(fit: Fit, summary: Summary, room: Int) -> (Plan, Bool) {
   best
 }
 
-// Goes on down the ranking, since a less unusual interval may have a cheaper gap and still fit.
+// Adds the most unusual interval that still fits, until none does. A less unusual one may have a
+// cheaper gap than the one that didn't fit.
 fn topped_up(fit: Fit, summary: Summary, plan: Plan, room: Int) -> Corrections {
   hint.no_inline()  // As in best_levels.
   var corrections = plan.corrections
-  var ranking = Ranking(fit, summary, corrections)
   for _ in 0..fit.readings.size {
     if corrections.least_size_with_another(plan.level_bits) > room { break }
-    more = corrections.plus(ranking.worst() else break)
-    if more.size(plan.level_bits) <= room { corrections = more }
-    ranking.remove_worst(fit)
+    ranking =
+      Ranking(fit, summary, corrections, at => corrections.size_with(at, plan.level_bits) <= room)
+    corrections = corrections.plus(ranking.worst() else break)
   }
 
   corrections

@@ -1,19 +1,9 @@
 import ../households
+import ./plain { plain_size }
 import ./tariff { Interval, Tariff }
 
 fn flat_book() -> Codebook {
   Codebook(1, Tariff(List.filled_by(96, at => u8(at / 32))), [List.filled(96, u8(1))])
-}
-
-// The plain version of what some corrections take to write.
-fn plain_size(corrected: [Int], level_bits: Int) -> Int {
-  var size = 0, previous = -1
-  for at in corrected.sorted() {
-    size += 2 * (at - previous).to_radix(2).size - 1 + level_bits
-    previous = at
-  }
-
-  size
 }
 
 test "the corrections fit, and no other unusual interval would" (seed: Int, room: u8) {
@@ -25,7 +15,7 @@ test "the corrections fit, and no other unusual interval would" (seed: Int, room
   expect plain_size(corrected, plan.level_bits) <= room
 
   fit = Fit { book, shape: 0, readings }
-  var ranking = Ranking(fit, summary, Corrections.none_yet())
+  var ranking = Ranking(fit, summary, Corrections.none_yet(), _ => true)
   while ranking.worst() is some(at) {
     expect corrected.has(at) or plain_size(corrected + [Int(at)], plan.level_bits) > room
     ranking.remove_worst(fit)

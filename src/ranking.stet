@@ -18,7 +18,8 @@ type WeightSum = u32 where it <= 255 * max_intervals
 const slot_bits = 9
 const slot_mask = (1 << slot_bits) - 1
 
-// The intervals of a period that are still open, which are in the slots from start up to end.
+// A period's ranked intervals are in the slots from start up to end. The sums are of all its open
+// intervals, whether they're ranked or not.
 type Pool {
   start: Slot = 0,
   end: Slot = 0,
@@ -38,8 +39,13 @@ pub type Ranking {
 // The shape and the readings that are being compared.
 pub data Fit { book: read Codebook, shape: Size, readings: [u32] }
 
-// Ranks every interval but the peak and those that are already corrected.
-pub fn Ranking.new(fit: Fit, summary: Summary, corrections: Corrections) -> Ranking {
+// Ranks the candidates among the open intervals, which are all but the peak and the corrected ones.
+pub fn Ranking.new(
+  fit: Fit,
+  summary: Summary,
+  corrections: Corrections,
+  is_candidate: fn(Interval) -> Bool,
+) -> Ranking {
   var ranking = Ranking {
     intervals: [0; max_intervals],
     weights: [1; max_intervals],
@@ -54,11 +60,12 @@ pub fn Ranking.new(fit: Fit, summary: Summary, corrections: Corrections) -> Rank
     for at in intervals {
       if at == summary.peak_at or corrections.has(at) { continue }
       weight = shape.weight(at)
+      pool.weight_sum += weight
+      pool.total += fit.readings[at]
+      if not is_candidate(at) { continue }
       ranking.intervals[pool.end] = at
       ranking.weights[pool.end] = weight
       pool.end += 1
-      pool.weight_sum += weight
-      pool.total += fit.readings[at]
     }
 
     ranking.pools[period] = pool
@@ -69,7 +76,7 @@ pub fn Ranking.new(fit: Fit, summary: Summary, corrections: Corrections) -> Rank
   ranking
 }
 
-// Returns the open interval with the worst miss, or none if every share is perfect.
+// Returns the ranked interval with the worst miss, or none if every share is perfect.
 pub fn Ranking.worst(self) -> Interval? {
   pool = @pools[@worst_period]
   if pool.worst_miss > 0 { @intervals[pool.worst_slot] } else { none }
@@ -88,7 +95,7 @@ pub fn Ranking.remove_worst(edit self, fit: Fit) {
   @find_worst(fit, @worst_period)
 }
 
-// Returns the sum of the open intervals' misses.
+// Returns the sum of the ranked intervals' misses.
 pub fn Ranking.miss_sum(self, fit: Fit) -> Int {
   var sum = 0
   for pool in @pools[..fit.book.tariff.period_count()] {

@@ -3,7 +3,8 @@ import ./tariff { Tariff }
 fn ranked(periods: [u8], weights: [u8], readings: [u32]) -> List<Interval> {
   book = Codebook(1, Tariff(periods), [copy weights])
   fit = Fit { book, shape: 0, readings }
-  var ranking = Ranking(fit, Summary.of_day(book.tariff, readings), Corrections.none_yet())
+  var ranking =
+    Ranking(fit, Summary.of_day(book.tariff, readings), Corrections.none_yet(), _ => true)
   var order = List<Interval>()
   while ranking.worst() is some(at) {
     order.push(at)

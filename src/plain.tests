@@ -1,0 +1,111 @@
+// Slow and obvious versions of the encoder's rules, for tests to compare it with. They call none of
+// the code that they check.
+
+import big { Integer }
+import cursor/low_bits
+import ./tariff { Tariff }
+
+pub data Ratio { numerator: Integer, denominator: Integer }
+
+// The plain version scales the shape, and adds up the squared errors with no rounding.
+pub fn plain_distance(tariff: Tariff, weights: [u8], readings: [u32], corrected: [Int]) -> Ratio {
+  peak_at = readings.find(readings.max() else 0)
+  var numerator = Integer.from_int(0), denominator = Integer.from_int(1)
+  for intervals in tariff.intervals {
+    others = intervals.filter(at => Int(at) != peak_at and not corrected.has(at))
+    if others.is_empty() { continue }
+    total = others.sum(at => Int(readings[at]))
+    weight_sum = others.sum(at => Int(weights[at]))
+
+    // Each error is multiplied by the sum of the weights, to make it whole.
+    var squares = i128(0)
+    for at in others {
+      error = i128(readings[at]) * weight_sum - total * weights[at]
+      squares += error * error
+    }
+
+    numerator =
+      numerator.mul_int(weight_sum * weight_sum).add(Integer.from_i128(squares).mul(denominator))
+    denominator = denominator.mul_int(weight_sum * weight_sum)
+  }
+
+  Ratio { numerator, denominator }
+}
+
+pub fn plain_closest(
+  tariff: Tariff,
+  shapes: [List<u8>],
+  readings: [u32],
+  corrected: [Int],
+) -> Size {
+  distances = shapes.map(weights => plain_distance(tariff, weights, readings, corrected))
+  var best: Size = 0
+  for shape, distance in distances {
+    least = distances[best]
+    if distance.numerator.mul(least.denominator).compare(least.numerator.mul(distance.denominator))
+        < 0 {
+      best = shape
+    }
+  }
+
+  best
+}
+
+// The plain version of what some corrections take to write.
+pub fn plain_size(corrected: [Int], level_bits: Int) -> Int {
+  var size = 0, previous = -1
+  for at in corrected.sorted() {
+    size += 2 * (at - previous).to_radix(2).size - 1 + level_bits
+    previous = at
+  }
+
+  size
+}
+
+// Returns the intervals that a shape doesn't get exactly right, once the corrected ones are known.
+pub fn plain_missed(tariff: Tariff, weights: [u8], readings: [u32], corrected: [Int]) -> List<Int> {
+  peak_at = readings.find(readings.max() else 0)
+  var missed = List<Int>()
+  for intervals in tariff.intervals {
+    others = intervals.filter(at => Int(at) != peak_at and not corrected.has(at))
+    total = others.sum(at => Int(readings[at]))
+    weight_sum = others.sum(at => Int(weights[at]))
+    for at in others {
+      if Int(readings[at]) * weight_sum != total * weights[at] { missed.push(at) }
+    }
+  }
+
+  missed
+}
+
+// What a message chose. Its fixed bits are all but the corrections and the padding. If it has no
+// corrections, its levels are taken to be exact.
+pub data Choices { shape: Int, level_bits: Int, corrected: List<Int>, fixed_bits: Int }
+
+// Reads a message by the format at the top of message.stet.
+pub fn plain_choices(tariff: Tariff, shape_count: Int, message: [u8]) -> Choices {
+  var reader = low_bits.reader(message[..message.size - 2])
+  reader.skip(16)
+  width = reader.unsigned(5) + 1
+  peak = reader.unsigned(width)
+  reader.skip(digits(tariff.periods.size - 1))
+  exact_bits = max(digits(reader.unsigned(width)), 1)
+  for intervals in tariff.intervals { reader.skip(digits(intervals.size * peak)) }
+  shape = reader.unsigned(digits(shape_count - 1))
+  fixed_bits = reader.position + digits(exact_bits - 1) + 16
+
+  var level_bits = exact_bits, corrected = List<Int>()
+  if reader.peek() != 0 { level_bits = reader.unsigned(digits(exact_bits - 1)) + 1 }
+  while reader.peek() != 0 {
+    zeros = reader.unary()
+    corrected.push((corrected.last() else -1) + (1 << zeros) + reader.unsigned(zeros))
+    reader.skip(level_bits)
+  }
+
+  expect reader.remaining() < 8
+  Choices { shape, level_bits, corrected, fixed_bits }
+}
+
+fn digits(number: Int) -> Int {
+  if number == 0 { 0 } else { number.to_radix(2).size }
+}
