@@ -1,7 +1,7 @@
 import random
 import ./households
 import ./src/checksum
-import ./src/plain { plain_choices, plain_closest, plain_missed, plain_size }
+import ./src/plain { plain_choices, plain_closest, plain_misses, plain_size }
 
 const top = u32.max_value()
 
@@ -96,7 +96,8 @@ fn expect_best_choices(book: Codebook, readings: [u32], buffer_size: Size) {
   shapes = book.shapes()
   sent = plain_choices(book.tariff, shapes.size, encoded(book, readings, buffer_size))
   expect sent.shape == plain_closest(book.tariff, shapes, readings, sent.corrected)
-  for at in plain_missed(book.tariff, shapes[sent.shape], readings, sent.corrected) {
+  for at, miss in plain_misses(book.tariff, shapes[sent.shape], readings, sent.corrected) {
+    if miss == 0 { continue }
     expect sent.fixed_bits + plain_size(sent.corrected + [at], sent.level_bits) > 8 * buffer_size
   }
 }

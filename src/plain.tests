@@ -62,20 +62,22 @@ pub fn plain_size(corrected: [Int], level_bits: Int) -> Int {
   size
 }
 
-// Returns the intervals that a shape doesn't get exactly right, once the corrected ones are known.
-pub fn plain_missed(tariff: Tariff, weights: [u8], readings: [u32], corrected: [Int]) -> List<Int> {
+// Returns how far each reading is from its share, in 256ths of a watt-hour and rounded up, once the
+// peak and the corrected ones are known.
+pub fn plain_misses(tariff: Tariff, weights: [u8], readings: [u32], corrected: [Int]) -> List<Int> {
   peak_at = readings.find(readings.max() else 0)
-  var missed = List<Int>()
+  var misses = List.filled(readings.size, 0)
   for intervals in tariff.intervals {
     others = intervals.filter(at => Int(at) != peak_at and not corrected.has(at))
     total = others.sum(at => Int(readings[at]))
     weight_sum = others.sum(at => Int(weights[at]))
     for at in others {
-      if Int(readings[at]) * weight_sum != total * weights[at] { missed.push(at) }
+      scaled = (Int(readings[at]) * weight_sum - total * weights[at]).abs()
+      misses[at] = (256 * scaled).ceil_div(weight_sum)
     }
   }
 
-  missed
+  misses
 }
 
 // What a message chose. Its fixed bits are all but the corrections and the padding. If it has no
