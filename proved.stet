@@ -1,7 +1,8 @@
 // The package's promises about a whole trip from a meter to the utility. This file has no "pub
 // module" line, so the package's users can't import it.
 
-import ./meterday { Codebook }
+import ./meterday { Codebook, smallest_buffer }
+import ./src/message
 import ./src/summary { is_peak }
 
 // Returns what the utility gets for a day, or none if either side refuses.
@@ -25,4 +26,44 @@ pub fn send_and_receive(
 
   size = meterday.encode(meter, measured, edit buffer) catch _ { return none }
   meterday.decode(utility, buffer[..size]) catch _ { return none }
+}
+
+// A meter can size its buffer once, for the highest reading that it could ever take.
+pub proof fn a_buffer_will_do_for_lower_peaks(book: Codebook, lower: u32, higher: u32) {
+  require lower <= higher
+  claim smallest_buffer(book, lower) <= smallest_buffer(book, higher)
+
+  message.mandatory_bits_grow(book, lower, higher)
+}
+
+// The limit is no more than each field needs, at a width that holds any value of its kind.
+pub proof fn the_smallest_buffer_is_small(
+  book: Codebook,
+  highest_reading: u32,
+  reading_bits: Int,
+  interval_bits: Int,
+  shape_bits: Int,
+) {
+  require 1 <= reading_bits <= 32, highest_reading < 1 << reading_bits
+  require 0 <= interval_bits <= 9, book.tariff.periods.size <= 1 << interval_bits
+  require 0 <= shape_bits <= 8, book.shape_count <= 1 << shape_bits
+  claim smallest_buffer(book, highest_reading)
+    <= (
+      37
+        + 2 * reading_bits
+        + interval_bits
+        + shape_bits
+        + book.tariff.intervals.size * (reading_bits + interval_bits)
+    ).ceil_div(8)
+
+  message.mandatory_bits_are_few(book, highest_reading, reading_bits, interval_bits, shape_bits)
+}
+
+// That's quarter hours, three rates, and a supply of up to 16 kW.
+pub proof fn a_household_needs_17_bytes_at_most(book: Codebook, highest_reading: u32) {
+  require book.tariff.periods.size <= 96, book.tariff.intervals.size <= 3, book.shape_count <= 64
+  require highest_reading <= 4000
+  claim smallest_buffer(book, highest_reading) <= 17
+
+  the_smallest_buffer_is_small(book, highest_reading, 12, 7, 6)
 }

@@ -16,7 +16,7 @@
 // A gap with n + 1 bits is written as n zeros, a one, and then its low n bits. So corrections need
 // no count, since only the padding has no one in it.
 
-part proofs/message
+part proofs/message, proofs/sizes
 
 import cursor/low_bits { number_at }
 import ./bits { Width, agree_before }
@@ -68,8 +68,16 @@ pub spec fn keep_peak(ranges: [Range], summary: Summary) -> Bool {
 
 // Returns how many bits it takes to say everything that's mandatory about a day with this peak.
 pub fn mandatory_bits(book: Codebook, peak: u32) -> Int {
+  claim never panics
+  claim result == shape_end(book, peak) + 8 * checksum.size, 0 <= result <= 800
+
   var count = version_bits + peak_width_bits + 2 * peak_width(peak) + time_width(book.tariff)
-  for period in 0..book.tariff.period_count() { count += total_width(book.tariff, period, peak) }
+  for period in 0..book.tariff.period_count() {
+    invariant count == total_start(book.tariff, peak, period) and count <= 94 + 41 * period
+
+    count += total_width(book.tariff, period, peak)
+  }
+
   count + shape_width(book) + 8 * checksum.size
 }
 

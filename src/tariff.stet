@@ -35,6 +35,17 @@ pub type Tariff {
   claim every list in @intervals {
     every at in list { at < @periods.size }
   }
+  // Each interval is in its own period's list, once, and in no other.
+  claim every period, list in @intervals { is_list_of(@periods, period, list) }
+  claim @intervals.sum(list => list.size) == @periods.size
+
+pub spec fn is_list_of(periods: [Period], period: Int, list: [Interval]) -> Bool {
+  list.size == periods.count(each => each == period)
+    and (every at in list { at < periods.size and periods[at] == period })
+    and (every later in 0..list.size {
+      every earlier in 0..later { list[earlier] < list[later] }
+    })
+}
 
 Tariff is Equal
 
@@ -50,6 +61,10 @@ pub fn Tariff.new(periods: [u8]) -> Tariff fails TariffError {
 
   var checked = List<Period>(), intervals = List<List<Interval>>()
   for at, number in periods {
+    invariant checked.size == at and intervals.sum(list => list.size) == at
+    invariant every period in checked { period < intervals.size }
+    invariant every period, list in intervals { is_list_of(checked, period, list) }
+
     period = Period.of(number) else fail :bad_period(number)
     checked.push(period)
     intervals.grow_to(Int(period) + 1, [])

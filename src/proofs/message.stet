@@ -37,6 +37,10 @@ spec fn summary_end(tariff: Tariff, peak: u32) -> Int {
   total_start(tariff, peak, tariff.intervals.size)
 }
 
+spec fn shape_end(book: Codebook, peak: u32) -> Int {
+  summary_end(book.tariff, peak) + shape_width(book)
+}
+
 spec fn is_within(inner: Range, outer: Range) -> Bool {
   outer.low <= inner.low and inner.high <= outer.high
 }
