@@ -12,7 +12,7 @@ import ./codebook { Codebook, Weight, group_size }
 import ./corrections { Corrections }
 import ./fractions { FractionSum }
 import ./summary { Summary }
-import ./tariff { Interval, max_intervals }
+import ./tariff { Interval, max_intervals, max_periods }
 
 // An estimate works in 256ths of a watt-hour, so that it can tell apart shapes that all fit well.
 // It then cuts a period's Σx to 23 bits, so that its arithmetic fits in 64.
@@ -44,12 +44,18 @@ pub simd fn closest_shape(
   corrections: Corrections,
 ) -> Size {
   require readings.size == book.tariff.interval_count()
+  claim never panics
+  claim result < book.shape_count
 
   day = Day { readings, peak_at: summary.peak_at, corrections }
   var best: Size = 0, best_distance = i128(0)
   for group in 0..book.groups.size {
+    invariant best < book.shape_count and is_estimate(best_distance, max_periods)
+
     estimates = estimates_of(book, group, day)
     for lane in 0..min(group_size, book.shape_count - group * group_size) {
+      invariant best < book.shape_count and is_estimate(best_distance, max_periods)
+
       shape = group * group_size + lane
       lead = best_distance - estimates.distances[lane]
       if shape == 0
@@ -64,17 +70,34 @@ pub simd fn closest_shape(
 }
 
 inline fn estimates_of(book: Codebook, group: Size, day: Day) -> Estimates {
+  proved require group < book.groups.size, day.readings.size == book.tariff.periods.size
+  claim never panics
+  claim is_estimate(result.slack, max_periods)
+  claim every distance in result.distances { is_estimate(distance, max_periods) }
+
   var distances = [i128(0); group_size], slack = i128(0)
-  for intervals in book.tariff.intervals {
+  for done, intervals in book.tariff.intervals {
+    invariant is_estimate(slack, done)
+      and every distance in distances { is_estimate(distance, done) }
+
     sums = sums_of(book.groups[group], intervals, day)
     if sums.fit_any_shape() { continue }
 
     dropped_bits = max(sums.total.bit_width() + fraction_bits - total_bits, 0)
     unit = 1 << (2 * dropped_bits)
     total = cut(sums.total, dropped_bits)
+    prove 0 <= dropped_bits <= 26 and 1 <= unit <= 1 << 52 and 0 <= total < 1 << total_bits
     for lane in 0..group_size {
+      invariant every each in 0..group_size {
+        is_estimate(distances[each], done + Int(each < lane))
+      }
+
+      product = cut(Int(sums.products[lane]), dropped_bits)
+      prove 0 <= product < 1 << (total_bits + 8)
       scaled_squares = total * sums.squares[lane] / sums.weights[lane]
-      slope = scaled_squares - 2 * cut(Int(sums.products[lane]), dropped_bits)
+      prove 0 <= scaled_squares <= 255 * total
+      slope = scaled_squares - 2 * product
+      prove -(1 << 55) <= total * slope <= 1 << 55
       distances[lane] += i128(total * slope / sums.weights[lane]) * unit
     }
 
@@ -88,20 +111,35 @@ inline fn estimates_of(book: Codebook, group: Size, day: Day) -> Estimates {
   Estimates { distances, slack }
 }
 
+// Whether this many periods could add up to a number.
+spec fn is_estimate(number: Int, period_count: Int) -> Bool {
+  -period_count * (1 << 107) <= number <= period_count * (1 << 107)
+}
+
 inline fn cut(sum: Int, dropped_bits: Int) -> Int { (sum << fraction_bits) >> dropped_bits }
 
 // Whether a shape is closer than its rival, with no rounding.
 simd fn is_closer(book: Codebook, shape: Size, rival: Size, day: Day) -> Bool {
+  proved require shape < book.shape_count, rival < book.shape_count
+  proved require day.readings.size == book.tariff.periods.size
+  claim never panics
+
   var difference = FractionSum.zero()
-  for intervals in book.tariff.intervals {
-    for (number, sign) in [(shape, 1), (rival, -1)] {
+  for done, intervals in book.tariff.intervals {
+    invariant difference.count <= 2 * done
+
+    for side, number in [shape, rival] {
+      invariant difference.count <= 2 * done + side
+
       sums = sums_of(book.groups[number / group_size], intervals, day)
       if sums.fit_any_shape() { continue }
 
       lane = number % group_size
       weight_sum = Int(sums.weights[lane])
       slope = i128(sums.total) * sums.squares[lane] - 2 * i128(sums.products[lane]) * weight_sum
-      difference.add(sign * sums.total * slope, weight_sum * weight_sum)
+      prove -(1 << 67) <= slope <= 1 << 67
+      numerator = sums.total * slope
+      difference.add(if side == 0 { numerator } else { -numerator }, weight_sum * weight_sum)
     }
   }
 
@@ -113,6 +151,14 @@ fn Sums.fit_any_shape(self) -> Bool { @count <= 1 or @total == 0 }
 
 inline fn sums_of(rows: [[Weight; group_size]], intervals: [Interval], day: Day) -> Sums {
   require intervals.size <= max_intervals
+  proved require every at in intervals { at < rows.size and at < day.readings.size }
+  claim never panics
+  claim result.count <= max_intervals and 0 <= result.total <= max_intervals * 0xffff_ffff
+  claim every lane in 0..group_size {
+    result.count <= result.weights[lane] <= max_intervals * 255
+      and result.squares[lane] <= 255 * result.weights[lane]
+      and result.products[lane] <= 255 * result.total
+  }
 
   var count = 0, total = 0
   var weights = [u32(0); group_size]
@@ -124,6 +170,13 @@ inline fn sums_of(rows: [[Weight; group_size]], intervals: [Interval], day: Day)
       weights[lane] <= done * 255
         and squares[lane] <= done * 255 * 255
         and products[lane] <= done * 255 * 0xffff_ffff
+    }
+
+    invariant 0 <= count <= done and 0 <= total <= done * 0xffff_ffff
+    invariant every lane in 0..group_size {
+      count <= weights[lane]
+        and squares[lane] <= 255 * weights[lane]
+        and products[lane] <= 255 * total
     }
 
     if at == day.peak_at or day.corrections.has(at) { continue }

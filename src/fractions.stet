@@ -20,11 +20,14 @@ pub type FractionSum {
   fractions: [Fraction; max_terms] = [Fraction { numerator: 0, denominator: 1 }; max_terms],
   pub readonly count: Size = 0,
 } where count <= max_terms
+  claim -@count * (1 << 110) <= @whole <= @count * (1 << 110)
 
 pub fn FractionSum.zero() -> FractionSum { FractionSum {} }
 
 pub fn FractionSum.add(edit self, numerator: Numerator, denominator: Denominator) {
   require @count < max_terms
+  claim never panics
+  claim @count == old @count + 1
 
   @whole += numerator.floor_div(denominator)
   @fractions[@count] = Fraction { numerator: Int(numerator.floor_mod(denominator)), denominator }
@@ -32,6 +35,8 @@ pub fn FractionSum.add(edit self, numerator: Numerator, denominator: Denominator
 }
 
 pub fn FractionSum.is_negative(self) -> Bool {
+  claim never panics
+
   // A sum that isn't 0 is at least 1 over the product of the denominators. So once it's been moved
   // up by this many bits, it's too large for the fractions that are left to change its sign.
   var bits = @count.bit_width()
@@ -41,7 +46,9 @@ pub fn FractionSum.is_negative(self) -> Bool {
   for _ in 0..bits.ceil_div(digit_bits) {
     if not (-@count < whole < 0) { break }
     whole *= 1 << digit_bits
-    for edit fraction in fractions[..@count] {
+    for done, edit fraction in fractions[..@count] {
+      invariant whole <= done << digit_bits
+
       moved = fraction.numerator << digit_bits
       whole += moved / fraction.denominator
       fraction.numerator = moved % fraction.denominator
