@@ -64,10 +64,10 @@ pub fn Corrections.least_size_with_another(self, level_bits: LevelBits) -> Int {
 
 // Returns how many bits they would take with this one too.
 pub fn Corrections.size_with(self, at: Interval, level_bits: LevelBits) -> Int {
-  require not @has(at)
   claim never panics
-  claim result == @plus(at).size(level_bits)
+  claim if not @has(at) { result == @plus(at).size(level_bits) }
 
+  if @has(at) { return @size(level_bits) }
   @size(level_bits) + @added_gap_bits(at) + level_bits
 }
 

@@ -4,6 +4,8 @@
 // its reading no longer counts toward its period's scale, so the others' shares are worked out
 // again. Otherwise one oven would make the whole evening around it look unusually low.
 
+part proofs/ranking
+
 import ./codebook { Codebook, Weight }
 import ./corrections { Corrections }
 import ./summary { Summary }
@@ -38,14 +40,35 @@ pub type Ranking {
 
 // The shape and the readings that are being compared.
 pub data Fit { book: read Codebook, shape: Size, readings: [u32] }
+  where shape < book.shape_count and readings.size == book.tariff.periods.size
+
+// Whether this is a ranking of some of that day's intervals, as its methods need it to be.
+pub spec fn Ranking.is_of(self, fit: Fit) -> Bool {
+  count = fit.book.tariff.intervals.size
+  @has_pools(fit, count)
+    and @worst_period < count
+    and every period in 0..count { knows_worst(@pools[period]) }
+}
+
+pub spec fn Ranking.ranks(self, fit: Fit, at: Interval) -> Bool {
+  at < fit.book.tariff.periods.size and @ranked(fit.book.tariff.periods[at]).has(at)
+}
 
 // Ranks the candidates among the open intervals, which are all but the peak and the corrected ones.
 pub fn Ranking.new(
   fit: Fit,
   summary: Summary,
   corrections: Corrections,
-  is_candidate: fn(Interval) -> Bool,
+  is_candidate: pure fn(Interval) -> Bool,
 ) -> Ranking {
+  claim never panics
+  claim result.is_of(fit)
+  claim every at: Interval {
+    if result.ranks(fit, at) {
+      at != summary.peak_at and not corrections.corrects(at) and is_candidate(at)
+    }
+  }
+
   var ranking = Ranking {
     intervals: [0; max_intervals],
     weights: [1; max_intervals],
@@ -56,8 +79,44 @@ pub fn Ranking.new(
   shape = fit.book.shape(fit.shape)
   var end: Slot = 0
   for period, intervals in fit.book.tariff.intervals {
+    invariant end <= fit.book.tariff.intervals[..period].sum(list => list.size)
+    invariant ranking.has_pools(fit, period)
+      and ranking.worst_period < fit.book.tariff.intervals.size
+    invariant every done in 0..period {
+      ranking.pools[done].end <= end and knows_worst(ranking.pools[done])
+    }
+
+    invariant every done in 0..period {
+      every at in ranking.ranked(done) {
+        at != summary.peak_at and not corrections.corrects(at) and is_candidate(at)
+      }
+    }
+
+    prove end + intervals.size <= max_intervals
+    spec before = ranking
     var pool = Pool { start: end, end }
-    for at in intervals {
+    for done, at in intervals {
+      invariant pool.start == end and end <= pool.end <= end + done
+      invariant pool.weight_sum <= done * 255 and pool.total <= done * 0xffff_ffff
+      invariant ranking.pools == before.pools and ranking.worst_period == before.worst_period
+      invariant ranking.intervals[..end] == before.intervals[..end]
+        and ranking.weights[..end] == before.weights[..end]
+      invariant is_pool(
+        fit,
+        period,
+        pool.weight_sum,
+        pool.total,
+        ranking.intervals[end..pool.end],
+        ranking.weights[end..pool.end],
+      )
+      invariant every each in ranking.intervals[end..pool.end] {
+        done > 0
+          and each <= intervals[done - 1]
+          and each != summary.peak_at
+          and not corrections.corrects(each)
+          and is_candidate(each)
+      }
+
       if at == summary.peak_at or corrections.has(at) { continue }
       weight = shape.weight(at)
       pool.weight_sum += weight
@@ -69,6 +128,7 @@ pub fn Ranking.new(
     }
 
     ranking.pools[period] = pool
+    proof pools_are_kept(ranking, before, fit, period, period)
     ranking.find_worst(fit, period)
     end = pool.end
   }
@@ -84,6 +144,18 @@ pub fn Ranking.worst(self) -> Interval? {
 
 pub fn Ranking.remove_worst(edit self, fit: Fit) {
   require @worst() is not none
+  proved require @is_of(fit)
+  claim never panics
+  claim @is_of(fit)
+  claim every at: Interval {
+    if @ranks(fit, at) { (old self).ranks(fit, at) and (old self).worst() != at }
+  }
+
+  spec was = @pools[@worst_period]
+  spec intervals = @intervals[was.start..was.end]
+  spec weights = @weights[was.start..was.end]
+  spec index = was.worst_slot - was.start
+  proof removal_keeps_pool(fit, @worst_period, was.weight_sum, was.total, intervals, weights, index)
 
   edit pool = @pools[@worst_period]
   slot = Int(pool.worst_slot)
@@ -92,17 +164,34 @@ pub fn Ranking.remove_worst(edit self, fit: Fit) {
   pool.end -= 1
   @intervals.copy_items(slot + 1, slot, pool.end - slot)
   @weights.copy_items(slot + 1, slot, pool.end - slot)
+  prove @intervals[was.start..was.end - 1] == intervals.without(index)
+  prove @weights[was.start..was.end - 1] == weights.without(index)
+  proof pools_are_kept(self, old self, fit, @worst_period, fit.book.tariff.intervals.size)
+  prove @has_pools(fit, fit.book.tariff.intervals.size)
   @find_worst(fit, @worst_period)
 }
 
 // Returns the sum of the ranked intervals' misses.
 pub fn Ranking.miss_sum(self, fit: Fit) -> Int {
+  proved require @is_of(fit)
+  claim never panics
+  claim 0 <= result <= 1 << 62
+
   var sum = 0
-  for pool in @pools[..fit.book.tariff.period_count()] {
+  for period, pool in @pools[..fit.book.tariff.period_count()] {
+    invariant 0 <= sum <= period << 58
+
+    proof slots_are_sound(self, fit, period)
     if pool.worst_miss == 0 { continue }
     var scaled = 0
-    for slot in pool.start..pool.end { scaled += @scaled_miss(fit, pool, slot) }
+    for slot in pool.start..pool.end {
+      invariant 0 <= scaled <= (slot - pool.start) * (Int(pool.weight_sum) << 41)
+
+      scaled += @scaled_miss(fit, pool, slot)
+    }
+
     whole = scaled / pool.weight_sum
+    prove whole <= max_intervals << 41
     sum += whole * miss_unit + (scaled % pool.weight_sum * miss_unit).ceil_div(pool.weight_sum)
   }
 
@@ -111,10 +200,28 @@ pub fn Ranking.miss_sum(self, fit: Fit) -> Int {
 
 // Finds the worst interval of a period that has changed, and then the worst period.
 fn Ranking.find_worst(edit self, fit: Fit, changed: Size) {
+  proved require changed < fit.book.tariff.intervals.size, @is_sound(fit, changed)
+  claim never panics
+  claim @intervals == old @intervals and @weights == old @weights
+  claim every period in 0..max_periods {
+    if period == changed {
+      has_same_contents(@pools[period], (old @pools)[period])
+    } else {
+      @pools[period] == (old @pools)[period]
+    }
+  }
+
+  claim knows_worst(@pools[changed]) and @worst_period < fit.book.tariff.intervals.size
+
+  proof slots_are_sound(self, fit, changed)
+
   // With the slot in the low bits, the earliest of the worst misses can be found without a branch.
   pool = @pools[changed]
   var worst = 0
   for slot in pool.start..pool.end {
+    invariant 0 <= worst < 1 << 60
+    invariant worst == 0 or pool.start <= slot_mask - (worst & slot_mask) < slot
+
     worst = max(worst, (@scaled_miss(fit, pool, slot) << slot_bits) | (slot_mask - slot))
   }
 
@@ -137,5 +244,11 @@ fn Ranking.find_worst(edit self, fit: Fit, changed: Size) {
 
 // Returns a miss times its period's sum of weights, which is exact and needs no division.
 inline fn Ranking.scaled_miss(self, fit: Fit, pool: Pool, slot: Int) -> Int {
+  proved require 0 <= slot < max_intervals,
+    @intervals[slot] < fit.readings.size,
+    @weights[slot] <= pool.weight_sum
+  claim never panics
+  claim 0 <= result <= Int(pool.weight_sum) << 41, result < 1 << 49
+
   (Int(fit.readings[@intervals[slot]]) * pool.weight_sum - pool.total * @weights[slot]).abs()
 }

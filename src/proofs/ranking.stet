@@ -1,0 +1,142 @@
+// What holds of a ranking's pools, so that its sums and indexes stay in range.
+
+part of ranking
+
+spec fn Ranking.ranked(self, period: Int) -> [Interval] {
+  require 0 <= period < max_periods
+
+  pool = @pools[period]
+  if pool.start <= pool.end { @intervals[pool.start..pool.end] } else { [] }
+}
+
+// Whether the first pools are sound, and none shares a slot with another.
+spec fn Ranking.has_pools(self, fit: Fit, count: Int) -> Bool {
+  require 0 <= count <= max_periods
+
+  (every period in 0..count { @is_sound(fit, period) }) and every later in 0..count {
+    every earlier in 0..later { @pools[earlier].end <= @pools[later].start }
+  }
+}
+
+spec fn Ranking.is_sound(self, fit: Fit, period: Int) -> Bool {
+  require 0 <= period < max_periods
+
+  pool = @pools[period]
+  pool.start <= pool.end
+    and is_pool(
+      fit,
+      period,
+      pool.weight_sum,
+      pool.total,
+      @intervals[pool.start..pool.end],
+      @weights[pool.start..pool.end],
+    )
+}
+
+// Whether these intervals are all of one period, are in order, and are covered by its sums.
+spec fn is_pool(
+  fit: Fit,
+  period: Int,
+  weight_sum: Int,
+  total: Int,
+  intervals: [Interval],
+  weights: [Weight],
+) -> Bool {
+  (every at in intervals {
+    at < fit.readings.size and fit.book.tariff.periods[at] == period
+  })
+    and (every later in 0..intervals.size {
+      every earlier in 0..later { intervals[earlier] < intervals[later] }
+    })
+    and weights.sum() <= weight_sum
+    and intervals.sum(at => fit.readings.get(at) else 0) <= total
+}
+
+spec fn knows_worst(pool: Pool) -> Bool {
+  pool.worst_miss == 0 or pool.start <= pool.worst_slot < pool.end
+}
+
+spec fn has_same_contents(a: Pool, b: Pool) -> Bool {
+  a.start == b.start and a.end == b.end and a.weight_sum == b.weight_sum and a.total == b.total
+}
+
+proof fn slots_are_sound(ranking: Ranking, fit: Fit, period: Int) {
+  require 0 <= period < max_periods, ranking.is_sound(fit, period)
+  claim every slot in ranking.pools[period].start..ranking.pools[period].end {
+    ranking.intervals[slot] < fit.readings.size
+      and ranking.weights[slot] <= ranking.pools[period].weight_sum
+      and fit.readings[ranking.intervals[slot]] <= ranking.pools[period].total
+  }
+
+  pool = ranking.pools[period]
+  prove every slot in pool.start..pool.end {
+    ranking.intervals[slot] < fit.readings.size
+      and ranking.weights[slot] <= pool.weight_sum
+      and fit.readings[ranking.intervals[slot]] <= pool.total
+  } by {
+    removal_keeps_pool(
+      fit,
+      period,
+      pool.weight_sum,
+      pool.total,
+      ranking.intervals[pool.start..pool.end],
+      ranking.weights[pool.start..pool.end],
+      slot - pool.start,
+    )
+  }
+}
+
+proof fn removal_keeps_pool(
+  fit: Fit,
+  period: Int,
+  weight_sum: Int,
+  total: Int,
+  intervals: [Interval],
+  weights: [Weight],
+  index: Int,
+) {
+  require is_pool(fit, period, weight_sum, total, intervals, weights),
+    0 <= index < intervals.size,
+    weights.size == intervals.size
+  claim intervals[index] < fit.readings.size,
+    weights[index] <= weight_sum,
+    fit.readings[intervals[index]] <= total
+  claim is_pool(
+    fit,
+    period,
+    weight_sum - weights[index],
+    total - fit.readings[intervals[index]],
+    intervals.without(index),
+    weights.without(index),
+  )
+  claim every at in intervals.without(index) { intervals.has(at) and at != intervals[index] }
+}
+
+// A change to one pool's slots leaves the first `count` of the others as they were.
+proof fn pools_are_kept(ranking: Ranking, before: Ranking, fit: Fit, changed: Int, count: Int) {
+  require 0 <= changed < max_periods, 0 <= count <= max_periods, before.has_pools(fit, count)
+  require every period in 0..count {
+    period == changed
+      or has_same_contents(ranking.pools[period], before.pools[period])
+        and every slot in before.pools[period].start..before.pools[period].end {
+          ranking.intervals[slot] == before.intervals[slot]
+            and ranking.weights[slot] == before.weights[slot]
+        }
+  }
+
+  claim every period in 0..count {
+    period == changed
+      or ranking.is_sound(fit, period) and ranking.ranked(period) == before.ranked(period)
+  }
+
+  prove every period in 0..count {
+    if period != changed {
+      ranking.is_sound(fit, period) and ranking.ranked(period) == before.ranked(period)
+    }
+  } by {
+    prove before.is_sound(fit, period)
+    prove ranking.ranked(period) == before.ranked(period)
+    prove ranking.weights[before.pools[period].start..before.pools[period].end]
+      == before.weights[before.pools[period].start..before.pools[period].end]
+  }
+}
