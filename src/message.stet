@@ -44,6 +44,19 @@ DecodeError is Shown {
 // What the encoder chose to say about a day, besides its summary.
 pub data Plan { shape: Size, level_bits: LevelBits, corrections: Corrections }
 
+// Whether the format can say it. It has no way to correct the peak.
+pub spec fn Plan.is_for(self, book: Codebook, summary: Summary) -> Bool {
+  @shape < book.shape_count
+    and @level_bits <= exact_level_bits(summary.runner_up)
+    and every at: Int {
+      if @corrections.corrects(at) { at < book.tariff.periods.size and at != summary.peak_at }
+    }
+}
+
+pub spec fn Plan.fits(self, room: Int) -> Bool {
+  @corrections.count == 0 or @corrections.size_after(-1, @level_bits) <= room
+}
+
 // What a message says about its day.
 pub data Contents { summary: Summary, shape: Size, ranges: List<Range> }
 

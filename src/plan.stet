@@ -7,9 +7,14 @@ import ./corrections { Corrections, exact_level_bits, level_step }
 import ./message { Plan }
 import ./ranking { Fit, Ranking, miss_unit }
 import ./summary { Summary }
+import ./tariff { Interval, max_intervals }
 
 // Chooses the closest shape, and as many corrections as fit in `room` bits.
 pub fn choose(book: Codebook, readings: [u32], summary: Summary, room: Int) -> Plan {
+  require readings.size == book.tariff.interval_count()
+  claim never panics
+  claim result.is_for(book, summary) and result.fits(room)
+
   first_shape = closest_shape(book, readings, summary, Corrections.none_yet())
   var plan = best_levels(Fit { book, shape: first_shape, readings }, summary, room)
 
@@ -17,6 +22,10 @@ pub fn choose(book: Codebook, readings: [u32], summary: Summary, room: Int) -> P
   // replaces it may miss some interval that it got right, for which there's still room.
   var count_at_last_search = 0
   loop {
+    invariant plan.is_for(book, summary) and plan.fits(room)
+    invariant count_at_last_search <= plan.corrections.count
+    decreases max_intervals - count_at_last_search
+
     plan.corrections = topped_up(Fit { book, shape: plan.shape, readings }, summary, plan, room)
     if plan.corrections.count == count_at_last_search { return plan }
     count_at_last_search = plan.corrections.count
@@ -33,17 +42,27 @@ pub fn choose(book: Codebook, readings: [u32], summary: Summary, room: Int) -> P
 // room runs out, it estimates the day's error as things stand, takes a bit off the levels and goes
 // on. The levels with the least error win.
 fn best_levels(fit: Fit, summary: Summary, room: Int) -> Plan {
+  claim never panics
+  claim result.is_for(fit.book, summary) and result.fits(room)
+
   hint.no_inline()  // Or its ranking would stay on the stack during the search for a shape.
   var corrections = Corrections.none_yet()
   var ranking = Ranking(fit, summary, corrections, _ => true)
   var best = Plan { shape: fit.shape, level_bits: 1, corrections }
   var best_error = Int.max_value()
   for level_bits in reverse 1..exact_level_bits(summary.runner_up) + 1 {
+    invariant best.is_for(fit.book, summary) and best.fits(room)
+    invariant is_in_step(ranking, corrections, fit, summary)
+    invariant corrections.count == 0 or corrections.size_after(-1, level_bits) <= room
+
     // From here on there would only be more corrections, and rougher ones.
     roughness = mean_miss(level_step(summary.runner_up, level_bits))
     if corrections.count * roughness >= best_error { break }
 
     for _ in 0..fit.readings.size {
+      invariant is_in_step(ranking, corrections, fit, summary)
+      invariant corrections.count == 0 or corrections.size_after(-1, level_bits) <= room
+
       more = corrections.plus(ranking.worst() else break)
       if more.size(level_bits) > room { break }
       corrections = more
@@ -60,12 +79,33 @@ fn best_levels(fit: Fit, summary: Summary, room: Int) -> Plan {
   best
 }
 
+// Whether each interval is at most one of these: the peak, corrected or ranked.
+spec fn is_in_step(ranking: Ranking, corrections: Corrections, fit: Fit, summary: Summary) -> Bool {
+  ranking.is_of(fit)
+    and (every at: Int {
+      if corrections.corrects(at) { at < fit.readings.size and at != summary.peak_at }
+    })
+    and every at: Interval {
+      if ranking.ranks(fit, at) { at != summary.peak_at and not corrections.corrects(at) }
+    }
+}
+
 // Adds the most unusual interval that still fits, until none does. A less unusual one may have a
 // cheaper gap than the one that didn't fit.
 fn topped_up(fit: Fit, summary: Summary, plan: Plan, room: Int) -> Corrections {
+  proved require plan.is_for(fit.book, summary) and plan.fits(room)
+  claim never panics
+  claim Plan { ..plan, corrections: result }.is_for(fit.book, summary)
+  claim Plan { ..plan, corrections: result }.fits(room)
+  claim result.count >= plan.corrections.count
+
   hint.no_inline()  // As in best_levels.
   var corrections = plan.corrections
   for _ in 0..fit.readings.size {
+    invariant Plan { ..plan, corrections }.is_for(fit.book, summary)
+    invariant Plan { ..plan, corrections }.fits(room)
+      and corrections.count >= plan.corrections.count
+
     if corrections.least_size_with_another(plan.level_bits) > room { break }
     ranking =
       Ranking(fit, summary, corrections, at => corrections.size_with(at, plan.level_bits) <= room)

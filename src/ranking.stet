@@ -138,6 +138,10 @@ pub fn Ranking.new(
 
 // Returns the ranked interval with the worst miss, or none if every share is perfect.
 pub fn Ranking.worst(self) -> Interval? {
+  claim every fit: Fit {
+    if @is_of(fit) and result is some(at) { @ranks(fit, at) }
+  }
+
   pool = @pools[@worst_period]
   if pool.worst_miss > 0 { @intervals[pool.worst_slot] } else { none }
 }
