@@ -58,6 +58,7 @@ pub fn learn(
 // Writes a message for a day's readings, in watt-hours, at the start of the buffer, and returns its
 // size. The buffer's size is the most that the meter can send.
 pub fn encode(book: Codebook, readings: [u32], edit buffer: [u8]) -> Size fails EncodeError {
+  claim never panics
   claim never allocates
   claim terminates
   claim fails
@@ -65,8 +66,12 @@ pub fn encode(book: Codebook, readings: [u32], edit buffer: [u8]) -> Size fails 
       or buffer.size < smallest_buffer(book, readings.max() else 0))
   claim if fails { buffer == old buffer }
   claim if succeeds {
-    result <= buffer.size
-      and version_of(buffer[..result]) == book.version
+    smallest_buffer(book, readings.max() else 0) <= result <= buffer.size
+      and buffer[result..] == (old buffer)[result..]
+  }
+
+  claim if succeeds {
+    version_of(buffer[..result]) == book.version
       and message.states(book.tariff, buffer[..result], Summary.of_day(book.tariff, readings))
   }
 

@@ -12,9 +12,11 @@ pub type Width = Int where 0 <= it <= 41
 // the field's last byte becomes zeros.
 pub fn put(edit buffer: [u8], edit position: Size, value: Int, width: Width) {
   require 0 <= value < 1 << width, position + width <= 8 * buffer.size
+  claim never panics
   claim position == old position + width
   claim number_at(buffer, old position, width) == value
   claim agree_before(buffer, old buffer, old position)
+  claim every at in position.ceil_div(8)..buffer.size { buffer[at] == (old buffer)[at] }
 
   if width == 0 { return }
   first = position / 8

@@ -38,7 +38,8 @@ pub spec fn Corrections.corrects(self, at: Int) -> Bool { is_set(@words, at) }
 
 // What the corrections that come after an interval take to write.
 pub spec fn Corrections.size_after(self, previous: Int, level_bits: Int) -> Int {
-  require previous >= -1
+  require previous >= -1, level_bits >= 0
+  claim result >= 0
 
   gap_bits_after(@words, previous) + count_after(@words, previous) * level_bits
 }
@@ -151,5 +152,7 @@ pub fn exact_level_bits(runner_up: u32) -> LevelBits { max(Int(runner_up).bit_wi
 
 // Returns how many watt-hours a level spans.
 pub fn level_step(runner_up: u32, level_bits: LevelBits) -> Int {
+  claim 1 <= result <= 1 << 32, runner_up < result * (1 << level_bits)
+
   (Int(runner_up) >> level_bits) + 1
 }

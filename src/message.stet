@@ -22,10 +22,10 @@ import cursor/low_bits { number_at }
 import ./bits { Width, agree_before }
 import ./checksum
 import ./codebook { Codebook }
-import ./corrections { Corrections, Gap, LevelBits, exact_level_bits, level_step }
+import ./corrections { Corrections, Gap, LevelBits, exact_level_bits, gap_size, level_step }
 import ./share { Range }
 import ./summary { Summary }
-import ./tariff { Interval, Tariff, Total, Totals, max_intervals, max_periods }
+import ./tariff { Interval, Tariff, Total, Totals, bill_is_limited, max_intervals, max_periods }
 
 const version_bits = 16
 const peak_width_bits = 5
@@ -66,6 +66,11 @@ pub spec fn states(tariff: Tariff, message: [u8], summary: Summary) -> Bool {
     and has_summary(tariff, message[..message.size - checksum.size], summary)
 }
 
+// How many bits a message takes, apart from its padding.
+pub spec fn size_in_bits(book: Codebook, summary: Summary, plan: Plan) -> Int {
+  shape_end(book, summary.peak) + corrections_size(summary, plan) + 8 * checksum.size
+}
+
 // Whether any readings in these ranges have the summary's peak.
 pub spec fn keep_peak(ranges: [Range], summary: Summary) -> Bool {
   summary.peak_at < ranges.size
@@ -96,6 +101,15 @@ pub fn mandatory_bits(book: Codebook, peak: u32) -> Int {
 
 // Returns how many bits of a buffer are left for gaps and levels. It may be negative.
 pub fn room_for_corrections(book: Codebook, summary: Summary, buffer_size: Size) -> Int {
+  claim never panics
+
+  // It's neither more nor less than the room that there is.
+  claim every plan: Plan {
+    if plan.corrections.count > 0 {
+      plan.fits(result) == (size_in_bits(book, summary, plan) <= 8 * buffer_size)
+    }
+  }
+
   8 * buffer_size - mandatory_bits(book, summary.peak) - level_bits_width(summary)
 }
 
@@ -107,9 +121,19 @@ pub fn write(
   plan: Plan,
   edit buffer: [u8],
 ) -> Size {
-  claim result <= buffer.size
+  proved require summary.is_of(book.tariff, readings), plan.is_for(book, summary)
+  proved require size_in_bits(book, summary, plan) <= 8 * buffer.size
+  claim never panics
+  claim result == size_in_bits(book, summary, plan).ceil_div(8), result <= buffer.size
+  claim every at in result..buffer.size { buffer[at] == (old buffer)[at] }
   claim version_of(buffer[..result]) == book.version
   claim states(book.tariff, buffer[..result], summary)
+
+  prove every period in 0..book.tariff.intervals.size {
+    summary.totals[period] <= book.tariff.intervals[period].size * summary.peak
+  } by {
+    bill_is_limited(book.tariff, readings, period, summary.peak)
+  }
 
   buffer.store_le16(0, book.version)
   spec with_version = buffer
@@ -162,6 +186,14 @@ pub fn read(book: Codebook, message: [u8]) -> Contents fails DecodeError {
 
 fn write_summary(tariff: Tariff, summary: Summary, edit buffer: [u8], edit position: Size) {
   require position == version_bits
+  proved require summary_end(tariff, summary.peak) <= 8 * buffer.size,
+    summary.peak_at < tariff.periods.size
+  proved require every period in 0..tariff.intervals.size {
+    summary.totals[period] <= tariff.intervals[period].size * summary.peak
+  }
+
+  claim never panics
+  claim every at in position.ceil_div(8)..buffer.size { buffer[at] == (old buffer)[at] }
   claim has_summary(tariff, buffer, summary), position == summary_end(tariff, summary.peak)
   claim agree_before(buffer, old buffer, version_bits)
 
@@ -175,7 +207,10 @@ fn write_summary(tariff: Tariff, summary: Summary, edit buffer: [u8], edit posit
     invariant has_peak(tariff, buffer, summary) and agree_before(buffer, old buffer, version_bits)
     invariant every done in 0..period { has_total(tariff, buffer, summary, done) }
 
+    invariant every at in position.ceil_div(8)..buffer.size { buffer[at] == (old buffer)[at] }
+
     proof totals_are_in_order(tariff, summary.peak, period)
+    proof totals_are_in_order(tariff, summary.peak, tariff.intervals.size)
     total = summary.totals[period]
     bits.put(edit buffer, edit position, total, total_width(tariff, period, summary.peak))
   }
@@ -216,7 +251,18 @@ fn write_corrections(
   edit buffer: [u8],
   edit position: Size,
 ) {
+  proved require position + corrections_size(summary, plan) <= 8 * buffer.size
+  proved require plan.level_bits <= exact_level_bits(summary.runner_up)
+  proved require every at: Int {
+    if plan.corrections.corrects(at) {
+      0 <= at < readings.size and at != summary.peak_at and readings[at] <= summary.runner_up
+    }
+  }
+
+  claim never panics
+  claim position == old position + corrections_size(summary, plan)
   claim position >= old position and agree_before(buffer, old buffer, old position)
+  claim every at in position.ceil_div(8)..buffer.size { buffer[at] == (old buffer)[at] }
 
   if plan.corrections.count == 0 { return }
   bits.put(edit buffer, edit position, plan.level_bits - 1, level_bits_width(summary))
@@ -224,7 +270,16 @@ fn write_corrections(
   step = level_step(summary.runner_up, plan.level_bits)
   var previous = -1
   while plan.corrections.first_from(previous + 1) is some(at) {
+    invariant -1 <= previous < max_intervals and position >= old position
+    invariant position + plan.corrections.size_after(previous, plan.level_bits)
+      == old position + corrections_size(summary, plan)
+    invariant every later in position.ceil_div(8)..buffer.size {
+      buffer[later] == (old buffer)[later]
+    }
+
     gap = at - previous
+    prove plan.corrections.size_after(previous, plan.level_bits)
+      == gap_size(gap) + plan.level_bits + plan.corrections.size_after(at, plan.level_bits)
     low_width = gap.bit_width() - 1
     bits.put(edit buffer, edit position, 1 << low_width, low_width + 1)
     bits.put(edit buffer, edit position, gap - (1 << low_width), low_width)

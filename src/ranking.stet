@@ -15,6 +15,7 @@ import ./tariff { Interval, Total, max_intervals, max_periods }
 pub const miss_unit = 256
 
 type Slot = u16 where it <= max_intervals
+type UsedSlot = u16 where it < max_intervals
 type WeightSum = u32 where it <= 255 * max_intervals
 
 const slot_bits = 9
@@ -25,7 +26,7 @@ const slot_mask = (1 << slot_bits) - 1
 type Pool {
   start: Slot = 0,
   end: Slot = 0,
-  worst_slot: Slot = 0,
+  worst_slot: UsedSlot = 0,
   weight_sum: WeightSum = 0,
   total: Total = 0,
   worst_miss: Int = 0,
@@ -36,7 +37,7 @@ pub type Ranking {
   weights: [Weight; max_intervals],
   pools: [Pool; max_periods],
   worst_period: Size,
-}
+} where worst_period < max_periods
 
 // The shape and the readings that are being compared.
 pub data Fit { book: read Codebook, shape: Size, readings: [u32] }
@@ -138,6 +139,7 @@ pub fn Ranking.new(
 
 // Returns the ranked interval with the worst miss, or none if every share is perfect.
 pub fn Ranking.worst(self) -> Interval? {
+  claim never panics
   claim every fit: Fit {
     if @is_of(fit) and result is some(at) { @ranks(fit, at) }
   }
@@ -237,7 +239,7 @@ fn Ranking.find_worst(edit self, fit: Fit, changed: Size) {
   }
 
   if scaled > 0 {
-    @pools[changed].worst_slot = Slot(slot_mask - (worst & slot_mask))
+    @pools[changed].worst_slot = UsedSlot(slot_mask - (worst & slot_mask))
   }
 
   @worst_period = 0

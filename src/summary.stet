@@ -20,13 +20,22 @@ pub spec fn is_peak(readings: [u32], peak_at: Int, peak: Int) -> Bool {
     and (every reading in readings { reading <= peak })
 }
 
+pub spec fn Summary.is_of(self, tariff: Tariff, readings: [u32]) -> Bool {
+  readings.size == tariff.periods.size
+    and is_peak(readings, @peak_at, @peak)
+    and (every at in 0..readings.size { at == @peak_at or readings[at] <= @runner_up })
+    and every period in 0..max_periods { @totals[period] == tariff.billed(readings, period) }
+}
+
 pub fn Summary.of_day(tariff: Tariff, readings: [u32]) -> Summary {
   require readings.size == tariff.interval_count()
-  claim is_peak(readings, result.peak_at, result.peak)
-  claim every period in 0..max_periods { result.totals[period] == tariff.billed(readings, period) }
+  claim never panics
+  claim result.is_of(tariff, readings)
 
   var peak_at = 0, peak = readings[0], runner_up = u32(0)
   for at in 1..readings.size {
+    invariant every done in 0..at { done == peak_at or readings[done] <= runner_up }
+
     runner_up = max(runner_up, min(readings[at], peak))
     if readings[at] > peak { (peak_at, peak) = (at, readings[at]) }
   }

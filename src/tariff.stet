@@ -112,3 +112,26 @@ pub spec fn Tariff.billed_before(self, readings: [u32], period: Int, end: Int) -
   @billed_before(readings, period, end - 1)
     + if is_in_period { readings.get(end - 1) else 0 } else { 0 }
 }
+
+pub proof fn bill_is_limited(tariff: Tariff, readings: [u32], period: Int, peak: u32) {
+  require 0 <= period < tariff.intervals.size, every reading in readings { reading <= peak }
+  claim tariff.billed(readings, period) <= tariff.intervals[period].size * peak
+
+  start_of_bill_is_limited(tariff, readings, period, peak, tariff.periods.size)
+}
+
+proof fn start_of_bill_is_limited(
+  tariff: Tariff,
+  readings: [u32],
+  period: Int,
+  peak: u32,
+  end: Int,
+) {
+  require 0 <= end <= tariff.periods.size, every reading in readings { reading <= peak }
+  claim tariff.billed_before(readings, period, end)
+    <= tariff.periods[..end].count(each => each == period) * peak
+
+  if end > 0 {
+    start_of_bill_is_limited(tariff, readings, period, peak, end - 1)
+  }
+}

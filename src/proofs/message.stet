@@ -41,6 +41,11 @@ spec fn shape_end(book: Codebook, peak: u32) -> Int {
   summary_end(book.tariff, peak) + shape_width(book)
 }
 
+spec fn corrections_size(summary: Summary, plan: Plan) -> Int {
+  if plan.corrections.count == 0 { return 0 }
+  level_bits_width(summary) + plan.corrections.size_after(-1, plan.level_bits)
+}
+
 spec fn is_within(inner: Range, outer: Range) -> Bool {
   outer.low <= inner.low and inner.high <= outer.high
 }
