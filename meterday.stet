@@ -71,8 +71,7 @@ pub fn encode(book: Codebook, readings: [u32], edit buffer: [u8]) -> Size fails 
   }
 
   claim if succeeds {
-    version_of(buffer[..result]) == book.version
-      and message.states(book.tariff, buffer[..result], Summary.of_day(book.tariff, readings))
+    message.describes(book, buffer[..result], readings, Summary.of_day(book.tariff, readings))
   }
 
   interval_count = book.tariff.interval_count()

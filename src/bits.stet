@@ -17,6 +17,7 @@ pub fn put(edit buffer: [u8], edit position: Size, value: Int, width: Width) {
   claim number_at(buffer, old position, width) == value
   claim agree_before(buffer, old buffer, old position)
   claim every at in position.ceil_div(8)..buffer.size { buffer[at] == (old buffer)[at] }
+  claim if width > 0 or is_padded(old buffer, old position) { is_padded(buffer, position) }
 
   if width == 0 { return }
   first = position / 8
@@ -35,6 +36,10 @@ pub fn put(edit buffer: [u8], edit position: Size, value: Int, width: Width) {
   // And the word began with the bits that its first byte already had.
   prove every bit in 8 * first..position { bit_at(buffer, bit) == bit_at(old buffer, bit) } by {
     word_keeps_start((old buffer)[first], kept, u64(value), bit % 8)
+  }
+
+  prove every bit in position + width..8 * end { bit_at(buffer, bit) == 0 } by {
+    word_ends_in_zeros((old buffer)[first], kept, u64(value), width, bit - 8 * first)
   }
 
   proof same_bits_agree(buffer, old buffer, position)
@@ -56,6 +61,11 @@ pub inline fn get(bytes: [u8], edit position: Size, width: Width) -> Int? {
   value = reader.unsigned(width) catch _ { return none }
   position += width
   value
+}
+
+// Whether the byte that this position is inside has only zeros from there on.
+pub spec fn is_padded(bytes: [u8], position: Int) -> Bool {
+  every bit in position..8 * position.ceil_div(8) { bit_at(bytes, bit) == 0 }
 }
 
 // Whether every field that ends by this position is the same in both.

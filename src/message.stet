@@ -16,7 +16,7 @@
 // A gap with n + 1 bits is written as n zeros, a one, and then its low n bits. So corrections need
 // no count, since only the padding has no one in it.
 
-part proofs/message, proofs/sizes
+part proofs/levels, proofs/message, proofs/sizes
 
 import cursor/low_bits { number_at }
 import ./bits { Width, agree_before }
@@ -29,6 +29,9 @@ import ./tariff { Interval, Tariff, Total, Totals, bill_is_limited, max_interval
 
 const version_bits = 16
 const peak_width_bits = 5
+
+// The zeros that begin a gap, and the one after them, take at most this many bits.
+const longest_run = max_intervals.bit_width()
 
 pub type DecodeError = other_version(u16) | damaged
 
@@ -64,6 +67,20 @@ pub data Contents { summary: Summary, shape: Size, ranges: List<Range> }
 pub spec fn states(tariff: Tariff, message: [u8], summary: Summary) -> Bool {
   message.size >= checksum.size
     and has_summary(tariff, message[..message.size - checksum.size], summary)
+}
+
+// Whether a message is whole and well formed, and all that it says is true of this day.
+pub spec fn describes(book: Codebook, message: [u8], day: [u32], summary: Summary) -> Bool {
+  end = message.size - checksum.size
+  summary.is_of(book.tariff, day)
+    and states(book.tariff, message, summary)
+    and version_of(message) == book.version
+    and message.size <= 1 << 48
+    and message.load_le16(end) == checksum.of(message[..end], earlier: book.fingerprint)
+    and shape_end(book, summary.peak) <= 8 * end
+    and number_at(message[..end], summary_end(book.tariff, summary.peak), shape_width(book))
+      < book.shape_count
+    and has_corrections(message[..end], shape_end(book, summary.peak), truth_of(day, summary))
 }
 
 // How many bits a message takes, apart from its padding.
@@ -126,8 +143,7 @@ pub fn write(
   claim never panics
   claim result == size_in_bits(book, summary, plan).ceil_div(8), result <= buffer.size
   claim every at in result..buffer.size { buffer[at] == (old buffer)[at] }
-  claim version_of(buffer[..result]) == book.version
-  claim states(book.tariff, buffer[..result], summary)
+  claim describes(book, buffer[..result], readings, summary)
 
   prove every period in 0..book.tariff.intervals.size {
     summary.totals[period] <= book.tariff.intervals[period].size * summary.peak
@@ -149,6 +165,12 @@ pub fn write(
   proof bits.same_bytes_agree(buffer[..end], unsealed, end)
   proof summary_is_kept(book.tariff, buffer[..end], with_summary, summary)
   proof version_is_kept(unsealed, with_version)
+  prove buffer[..end] == unsealed[..end]
+  prove buffer[..end + checksum.size][..end] == unsealed[..end]
+  prove version_of(buffer[..end + checksum.size]) == book.version
+  prove states(book.tariff, buffer[..end + checksum.size], summary)
+  prove number_at(buffer[..end], summary_end(book.tariff, summary.peak), shape_width(book))
+    == plan.shape
   end + checksum.size
 }
 
@@ -194,6 +216,7 @@ fn write_summary(tariff: Tariff, summary: Summary, edit buffer: [u8], edit posit
 
   claim never panics
   claim every at in position.ceil_div(8)..buffer.size { buffer[at] == (old buffer)[at] }
+  claim bits.is_padded(buffer, position)
   claim has_summary(tariff, buffer, summary), position == summary_end(tariff, summary.peak)
   claim agree_before(buffer, old buffer, version_bits)
 
@@ -206,7 +229,7 @@ fn write_summary(tariff: Tariff, summary: Summary, edit buffer: [u8], edit posit
     invariant position == total_start(tariff, summary.peak, period)
     invariant has_peak(tariff, buffer, summary) and agree_before(buffer, old buffer, version_bits)
     invariant every done in 0..period { has_total(tariff, buffer, summary, done) }
-
+    invariant bits.is_padded(buffer, position)
     invariant every at in position.ceil_div(8)..buffer.size { buffer[at] == (old buffer)[at] }
 
     proof totals_are_in_order(tariff, summary.peak, period)
@@ -252,6 +275,7 @@ fn write_corrections(
   edit position: Size,
 ) {
   proved require position + corrections_size(summary, plan) <= 8 * buffer.size
+  proved require bits.is_padded(buffer, position)
   proved require plan.level_bits <= exact_level_bits(summary.runner_up)
   proved require every at: Int {
     if plan.corrections.corrects(at) {
@@ -263,8 +287,14 @@ fn write_corrections(
   claim position == old position + corrections_size(summary, plan)
   claim position >= old position and agree_before(buffer, old buffer, old position)
   claim every at in position.ceil_div(8)..buffer.size { buffer[at] == (old buffer)[at] }
+  claim has_corrections(buffer[..position.ceil_div(8)], old position, truth_of(readings, summary))
 
-  if plan.corrections.count == 0 { return }
+  if plan.corrections.count == 0 {
+    proof padding_is_the_end(buffer, position)
+    return
+  }
+
+  spec truth = truth_of(readings, summary)
   bits.put(edit buffer, edit position, plan.level_bits - 1, level_bits_width(summary))
 
   step = level_step(summary.runner_up, plan.level_bits)
@@ -277,6 +307,11 @@ fn write_corrections(
       buffer[later] == (old buffer)[later]
     }
 
+    invariant bits.is_padded(buffer, position)
+    invariant leads_to(buffer, old position, position, previous, plan.level_bits, truth)
+
+    spec before = buffer
+    spec start = position
     gap = at - previous
     prove plan.corrections.size_after(previous, plan.level_bits)
       == gap_size(gap) + plan.level_bits + plan.corrections.size_after(at, plan.level_bits)
@@ -284,8 +319,21 @@ fn write_corrections(
     bits.put(edit buffer, edit position, 1 << low_width, low_width + 1)
     bits.put(edit buffer, edit position, gap - (1 << low_width), low_width)
     bits.put(edit buffer, edit position, readings[at] / step, plan.level_bits)
+    proof one_more_leads_on(
+      buffer,
+      before,
+      old position,
+      start,
+      previous,
+      at,
+      plan.level_bits,
+      truth,
+    )
     previous = at
   }
+
+  proof padding_is_the_end(buffer, position)
+  prove has_levels(buffer[..position.ceil_div(8)], position, previous, plan.level_bits, truth)
 }
 
 // Narrows each corrected interval's range to its level.
@@ -312,7 +360,7 @@ fn read_corrections(summary: Summary, body: [u8], edit position: Size, edit rang
 
 fn read_gap(body: [u8], edit position: Size) -> Gap fails DecodeError {
   low_width = low_bits.peek_at(body, position).trailing_zeros()
-  if low_width >= max_intervals.bit_width() { fail :damaged }
+  if low_width >= longest_run { fail :damaged }
   low_part = field(body, edit position, 2 * low_width + 1) >> (low_width + 1)
   Gap.of((1 << low_width) + low_part) else fail :damaged
 }

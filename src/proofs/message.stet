@@ -13,6 +13,7 @@ spec fn has_peak(tariff: Tariff, body: [u8], summary: Summary) -> Bool {
   number_at(body, version_bits, peak_width_bits) == width - 1
     and number_at(body, start, width) == summary.peak
     and number_at(body, start + width, time_width(tariff)) == summary.peak_at
+    and number_at(body, start + width + time_width(tariff), width) == summary.runner_up
 }
 
 spec fn has_total(tariff: Tariff, body: [u8], summary: Summary, period: Int) -> Bool {
