@@ -109,7 +109,22 @@ pub fn decode(book: Codebook, bytes: [u8]) -> List<u32> fails DecodeError {
     }
   }
 
+  // It refuses no message that's true of some day, as each of encode's is.
+  claim every day: [u32] {
+    every stated: Summary {
+      if message.describes(book, bytes, day, stated) { succeeds }
+    }
+  }
+
   contents = message.read(book, bytes)
+  prove every day: [u32] {
+    if share.is_shared_out(book.tariff, contents.summary.totals, contents.ranges, day) {
+      share.is_in_reach(book.tariff, contents.summary.totals, contents.ranges)
+    }
+  } by {
+    share.true_totals_are_in_reach(book.tariff, contents.summary.totals, contents.ranges, day)
+  }
+
   shape = book.shape(contents.shape)
   share.share_out(book.tariff, shape, contents.summary.totals, contents.ranges) else fail :damaged
 }

@@ -12,6 +12,19 @@ pub fn send_and_receive(
   measured: [u32],
   edit buffer: [u8],
 ) -> List<u32>? {
+  claim never panics
+  claim terminates
+
+  // No day is lost, so long as the buffer suits some reading that the day doesn't go over.
+  claim every limit: u32 {
+    if identical(meter, utility)
+        and measured.size == meter.tariff.periods.size
+        and (every reading in measured { reading <= limit })
+        and buffer.size >= smallest_buffer(meter, limit) {
+      result is not none
+    }
+  }
+
   claim if meter.version != utility.version { result is none }
   claim if result is some(decoded) and identical(meter.tariff, utility.tariff) {
     decoded.size == measured.size
@@ -22,6 +35,15 @@ pub fn send_and_receive(
         is_peak(decoded, at, decoded[at]) == is_peak(measured, at, measured[at])
           and if is_peak(measured, at, measured[at]) { decoded[at] == measured[at] }
       }
+  }
+
+  spec peak = measured.max() else 0
+  prove every limit: u32 {
+    if peak <= limit {
+      smallest_buffer(meter, peak) <= smallest_buffer(meter, limit)
+    }
+  } by {
+    a_buffer_will_do_for_lower_peaks(meter, peak, limit)
   }
 
   size = meterday.encode(meter, measured, edit buffer) catch _ { return none }

@@ -23,7 +23,7 @@ import ./bits { Width, agree_before }
 import ./checksum
 import ./codebook { Codebook }
 import ./corrections { Corrections, Gap, LevelBits, exact_level_bits, gap_size, level_step }
-import ./share { Range }
+import ./share { Range, are_in_ranges }
 import ./summary { Summary }
 import ./tariff { Interval, Tariff, Total, Totals, bill_is_limited, max_intervals, max_periods }
 
@@ -188,6 +188,14 @@ pub fn read(book: Codebook, message: [u8]) -> Contents fails DecodeError {
       and keep_peak(result.ranges, result.summary)
   }
 
+  claim every day: [u32] {
+    every stated: Summary {
+      if describes(book, message, day, stated) {
+        succeeds and share.is_shared_out(book.tariff, result.summary.totals, result.ranges, day)
+      }
+    }
+  }
+
   version = version_of(message) else fail :damaged
   if version != book.version { fail :other_version(version) }
   end = message.size - checksum.size
@@ -242,7 +250,17 @@ fn write_summary(tariff: Tariff, summary: Summary, edit buffer: [u8], edit posit
 fn read_summary(tariff: Tariff, body: [u8], edit position: Size) -> Summary fails DecodeError {
   require position == version_bits
   claim if succeeds {
-    has_summary(tariff, body, result) and result.peak_at < tariff.periods.size
+    has_summary(tariff, body, result)
+      and result.peak_at < tariff.periods.size
+      and position == summary_end(tariff, result.peak)
+  }
+
+  claim every stated: Summary {
+    if has_summary(tariff, body, stated)
+        and stated.peak_at < tariff.periods.size
+        and summary_end(tariff, stated.peak) <= 8 * body.size {
+      succeeds
+    }
   }
 
   width = field(body, edit position, peak_width_bits) + 1
@@ -260,6 +278,7 @@ fn read_summary(tariff: Tariff, body: [u8], edit position: Size) -> Summary fail
         == totals[done]
     }
 
+    proof totals_are_in_order(tariff, peak, tariff.intervals.size)
     total = field(body, edit position, total_width(tariff, period, peak))
     totals[period] = Total.of(total) else fail :damaged
   }
@@ -339,7 +358,14 @@ fn write_corrections(
 // Narrows each corrected interval's range to its level.
 fn read_corrections(summary: Summary, body: [u8], edit position: Size, edit ranges: [Range])
     fails DecodeError {
+  proved require every at in 0..ranges.size { at == summary.peak_at or ranges[at].is_open }
   claim every at in 0..ranges.size { is_within(ranges[at], (old ranges)[at]) }
+  claim every day: [u32] {
+    if are_in_ranges(day, old ranges)
+        and has_corrections(body, old position, truth_of(day, summary)) {
+      succeeds and are_in_ranges(day, ranges)
+    }
+  }
 
   if is_at_padding(body, position) { return }
   level_bits = field(body, edit position, level_bits_width(summary)) + 1
@@ -348,6 +374,19 @@ fn read_corrections(summary: Summary, body: [u8], edit position: Size, edit rang
   step = level_step(summary.runner_up, level_bits)
   var at = -1
   while not is_at_padding(body, position) {
+    invariant -1 <= at < max(ranges.size, 0)
+    invariant every later in at + 1..ranges.size {
+      later == summary.peak_at or ranges[later].is_open
+    }
+
+    invariant every day: [u32] {
+      if are_in_ranges(day, old ranges)
+          and has_corrections(body, old position, truth_of(day, summary)) {
+        are_in_ranges(day, ranges)
+          and has_levels(body, position, at, level_bits, truth_of(day, summary))
+      }
+    }
+
     at += read_gap(body, edit position)
     if at >= ranges.size or not ranges[at].is_open { fail :damaged }
     level = field(body, edit position, level_bits)
@@ -359,8 +398,17 @@ fn read_corrections(summary: Summary, body: [u8], edit position: Size, edit rang
 }
 
 fn read_gap(body: [u8], edit position: Size) -> Gap fails DecodeError {
-  low_width = low_bits.peek_at(body, position).trailing_zeros()
+  spec zeros = zeros_at(body, old position)
+  spec gap = (1 << zeros) + number_at(body, old position + zeros + 1, zeros)
+  claim succeeds
+    == (zeros < longest_run
+      and old position + 2 * zeros + 1 <= 8 * body.size
+      and gap <= max_intervals)
+  claim if succeeds { result == gap and position == old position + 2 * zeros + 1 }
+
+  low_width = peek(body, position).trailing_zeros()
   if low_width >= longest_run { fail :damaged }
+  proof low_bits.number_splits(body, position, low_width + 1, low_width)
   low_part = field(body, edit position, 2 * low_width + 1) >> (low_width + 1)
   Gap.of((1 << low_width) + low_part) else fail :damaged
 }
@@ -370,7 +418,18 @@ inline fn field(body: [u8], edit position: Size, width: Width) -> Int fails Deco
 }
 
 fn is_at_padding(body: [u8], position: Size) -> Bool {
-  8 * body.size - position < 8 and low_bits.peek_at(body, position) == 0
+  claim result == is_end(body, position)
+
+  8 * body.size - position < 8 and peek(body, position) == 0
+}
+
+// Returns enough of the next bits to have a gap's first one in them, with zeros past the end.
+inline fn peek(body: [u8], position: Size) -> u64 {
+  claim result == number_at(body, position, longest_run)
+
+  word = low_bits.peek_at(body, position)
+  proof low_bits.buffer_has_number(word, body, position, 64 - (position & 7), longest_run)
+  word & ((1 << longest_run) - 1)
 }
 
 fn peak_width(peak: u32) -> Width { max(Int(peak).bit_width(), 1) }

@@ -21,8 +21,7 @@ pub spec fn is_shared_out(
   ranges: [Range],
   readings: [u32],
 ) -> Bool {
-  readings.size == ranges.size
-    and (every at in 0..ranges.size { ranges[at].low <= readings[at] <= ranges[at].high })
+  are_in_ranges(readings, ranges)
     and (every period in 0..tariff.intervals.size {
       tariff.billed(readings, period) == totals[period]
     })
@@ -35,6 +34,11 @@ pub spec fn is_in_reach(tariff: Tariff, totals: Totals, ranges: [Range]) -> Bool
       <= totals[period]
       <= tariff.billed(highs_of(ranges), period)
   }
+}
+
+pub spec fn are_in_ranges(readings: [u32], ranges: [Range]) -> Bool {
+  readings.size == ranges.size
+    and every at in 0..ranges.size { ranges[at].low <= readings[at] <= ranges[at].high }
 }
 
 pub spec fn lows_of(ranges: [Range]) -> [u32] { ranges.map(range => range.low) }
@@ -174,4 +178,26 @@ proof fn same_start_bills_the_same(tariff: Tariff, a: [u32], b: [u32], period: I
   claim tariff.billed_before(a, period, end) == tariff.billed_before(b, period, end)
 
   if end > 0 { same_start_bills_the_same(tariff, a, b, period, end - 1) }
+}
+
+// The totals of any day that's in the ranges can be met.
+pub proof fn true_totals_are_in_reach(tariff: Tariff, totals: Totals, ranges: [Range], day: [u32]) {
+  require ranges.size == tariff.periods.size, is_shared_out(tariff, totals, ranges, day)
+  claim is_in_reach(tariff, totals, ranges)
+
+  prove every period in 0..tariff.intervals.size {
+    tariff.billed(lows_of(ranges), period)
+      <= totals[period]
+      <= tariff.billed(highs_of(ranges), period)
+  } by {
+    less_bills_less(tariff, lows_of(ranges), day, period, day.size)
+    less_bills_less(tariff, day, highs_of(ranges), period, day.size)
+  }
+}
+
+proof fn less_bills_less(tariff: Tariff, less: [u32], more: [u32], period: Int, end: Int) {
+  require 0 <= end <= less.size, end <= more.size, every at in 0..end { less[at] <= more[at] }
+  claim tariff.billed_before(less, period, end) <= tariff.billed_before(more, period, end)
+
+  if end > 0 { less_bills_less(tariff, less, more, period, end - 1) }
 }
