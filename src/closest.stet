@@ -95,7 +95,6 @@ inline fn estimates_of(book: Codebook, group: Size, day: Day) -> Estimates {
       product = cut(Int(sums.products[lane]), dropped_bits)
       prove 0 <= product < 1 << (total_bits + 8)
       scaled_squares = total * sums.squares[lane] / sums.weights[lane]
-      prove 0 <= scaled_squares <= 255 * total
       slope = scaled_squares - 2 * product
       prove -(1 << 55) <= total * slope <= 1 << 55
       distances[lane] += i128(total * slope / sums.weights[lane]) * unit
@@ -126,8 +125,6 @@ simd fn is_closer(book: Codebook, shape: Size, rival: Size, day: Day) -> Bool {
 
   var difference = FractionSum.zero()
   for done, intervals in book.tariff.intervals {
-    invariant difference.count <= 2 * done
-
     for side, number in [shape, rival] {
       invariant difference.count <= 2 * done + side
 
@@ -137,7 +134,6 @@ simd fn is_closer(book: Codebook, shape: Size, rival: Size, day: Day) -> Bool {
       lane = number % group_size
       weight_sum = Int(sums.weights[lane])
       slope = i128(sums.total) * sums.squares[lane] - 2 * i128(sums.products[lane]) * weight_sum
-      prove -(1 << 67) <= slope <= 1 << 67
       numerator = sums.total * slope
       difference.add(if side == 0 { numerator } else { -numerator }, weight_sum * weight_sum)
     }
@@ -170,13 +166,6 @@ inline fn sums_of(rows: [[Weight; group_size]], intervals: [Interval], day: Day)
       weights[lane] <= done * 255
         and squares[lane] <= done * 255 * 255
         and products[lane] <= done * 255 * 0xffff_ffff
-    }
-
-    invariant 0 <= count <= done and 0 <= total <= done * 0xffff_ffff
-    invariant every lane in 0..group_size {
-      count <= weights[lane]
-        and squares[lane] <= 255 * weights[lane]
-        and products[lane] <= 255 * total
     }
 
     if at == day.peak_at or day.corrections.has(at) { continue }

@@ -30,7 +30,6 @@ pub type Corrections {
 pub fn Corrections.none_yet() -> Corrections {
   claim result.count == 0 and every at: Int { not result.corrects(at) }
 
-  proof zeros_have_none([0; word_count])
   Corrections {}
 }
 
@@ -81,7 +80,6 @@ pub fn Corrections.plus(self, at: Interval) -> Corrections {
 
   var words = @words
   words[at / 64] |= u64(1) << (at % 64)
-  prove is_one_more(words, @words, at)
   proof one_more_adds(words, @words, at, -1)
   Corrections { words, count: @count + 1, gap_bits: @gap_bits + @added_gap_bits(at) }
 }

@@ -165,12 +165,6 @@ pub fn write(
   proof bits.same_bytes_agree(buffer[..end], unsealed, end)
   proof summary_is_kept(book.tariff, buffer[..end], with_summary, summary)
   proof version_is_kept(unsealed, with_version)
-  prove buffer[..end] == unsealed[..end]
-  prove buffer[..end + checksum.size][..end] == unsealed[..end]
-  prove version_of(buffer[..end + checksum.size]) == book.version
-  prove states(book.tariff, buffer[..end + checksum.size], summary)
-  prove number_at(buffer[..end], summary_end(book.tariff, summary.peak), shape_width(book))
-    == plan.shape
   end + checksum.size
 }
 
@@ -236,9 +230,9 @@ fn write_summary(tariff: Tariff, summary: Summary, edit buffer: [u8], edit posit
   for period in 0..tariff.period_count() {
     invariant position == total_start(tariff, summary.peak, period)
     invariant has_peak(tariff, buffer, summary) and agree_before(buffer, old buffer, version_bits)
+
+    // Each total leaves the earlier ones as they were written.
     invariant every done in 0..period { has_total(tariff, buffer, summary, done) }
-    invariant bits.is_padded(buffer, position)
-    invariant every at in position.ceil_div(8)..buffer.size { buffer[at] == (old buffer)[at] }
 
     proof totals_are_in_order(tariff, summary.peak, period)
     proof totals_are_in_order(tariff, summary.peak, tariff.intervals.size)
@@ -322,11 +316,7 @@ fn write_corrections(
     invariant -1 <= previous < max_intervals and position >= old position
     invariant position + plan.corrections.size_after(previous, plan.level_bits)
       == old position + corrections_size(summary, plan)
-    invariant every later in position.ceil_div(8)..buffer.size {
-      buffer[later] == (old buffer)[later]
-    }
 
-    invariant bits.is_padded(buffer, position)
     invariant leads_to(buffer, old position, position, previous, plan.level_bits, truth)
 
     spec before = buffer

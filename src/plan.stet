@@ -22,7 +22,6 @@ pub fn choose(book: Codebook, readings: [u32], summary: Summary, room: Int) -> P
   // replaces it may miss some interval that it got right, for which there's still room.
   var count_at_last_search = 0
   loop {
-    invariant plan.is_for(book, summary) and plan.fits(room)
     invariant count_at_last_search <= plan.corrections.count
     decreases max_intervals - count_at_last_search
 
@@ -51,8 +50,9 @@ fn best_levels(fit: Fit, summary: Summary, room: Int) -> Plan {
   var best = Plan { shape: fit.shape, level_bits: 1, corrections }
   var best_error = Int.max_value()
   for level_bits in reverse 1..exact_level_bits(summary.runner_up) + 1 {
-    invariant best.is_for(fit.book, summary) and best.fits(room)
     invariant is_in_step(ranking, corrections, fit, summary)
+
+    // Corrections that fitted with finer levels still fit.
     invariant corrections.count == 0 or corrections.size_after(-1, level_bits) <= room
 
     // From here on there would only be more corrections, and rougher ones.
@@ -102,10 +102,6 @@ fn topped_up(fit: Fit, summary: Summary, plan: Plan, room: Int) -> Corrections {
   hint.no_inline()  // As in best_levels.
   var corrections = plan.corrections
   for _ in 0..fit.readings.size {
-    invariant Plan { ..plan, corrections }.is_for(fit.book, summary)
-    invariant Plan { ..plan, corrections }.fits(room)
-      and corrections.count >= plan.corrections.count
-
     if corrections.least_size_with_another(plan.level_bits) > room { break }
     ranking =
       Ranking(fit, summary, corrections, at => corrections.size_with(at, plan.level_bits) <= room)

@@ -173,7 +173,6 @@ pub fn Ranking.remove_worst(edit self, fit: Fit) {
   prove @intervals[was.start..was.end - 1] == intervals.without(index)
   prove @weights[was.start..was.end - 1] == weights.without(index)
   proof pools_are_kept(self, old self, fit, @worst_period, fit.book.tariff.intervals.size)
-  prove @has_pools(fit, fit.book.tariff.intervals.size)
   @find_worst(fit, @worst_period)
 }
 
@@ -187,7 +186,6 @@ pub fn Ranking.miss_sum(self, fit: Fit) -> Int {
   for period, pool in @pools[..fit.book.tariff.period_count()] {
     invariant 0 <= sum <= period << 58
 
-    proof slots_are_sound(self, fit, period)
     if pool.worst_miss == 0 { continue }
     var scaled = 0
     for slot in pool.start..pool.end {
@@ -197,7 +195,6 @@ pub fn Ranking.miss_sum(self, fit: Fit) -> Int {
     }
 
     whole = scaled / pool.weight_sum
-    prove whole <= max_intervals << 41
     sum += whole * miss_unit + (scaled % pool.weight_sum * miss_unit).ceil_div(pool.weight_sum)
   }
 
@@ -218,8 +215,6 @@ fn Ranking.find_worst(edit self, fit: Fit, changed: Size) {
   }
 
   claim knows_worst(@pools[changed]) and @worst_period < fit.book.tariff.intervals.size
-
-  proof slots_are_sound(self, fit, changed)
 
   // With the slot in the low bits, the earliest of the worst misses can be found without a branch.
   pool = @pools[changed]

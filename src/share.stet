@@ -184,20 +184,4 @@ proof fn same_start_bills_the_same(tariff: Tariff, a: [u32], b: [u32], period: I
 pub proof fn true_totals_are_in_reach(tariff: Tariff, totals: Totals, ranges: [Range], day: [u32]) {
   require ranges.size == tariff.periods.size, is_shared_out(tariff, totals, ranges, day)
   claim is_in_reach(tariff, totals, ranges)
-
-  prove every period in 0..tariff.intervals.size {
-    tariff.billed(lows_of(ranges), period)
-      <= totals[period]
-      <= tariff.billed(highs_of(ranges), period)
-  } by {
-    less_bills_less(tariff, lows_of(ranges), day, period, day.size)
-    less_bills_less(tariff, day, highs_of(ranges), period, day.size)
-  }
-}
-
-proof fn less_bills_less(tariff: Tariff, less: [u32], more: [u32], period: Int, end: Int) {
-  require 0 <= end <= less.size, end <= more.size, every at in 0..end { less[at] <= more[at] }
-  claim tariff.billed_before(less, period, end) <= tariff.billed_before(more, period, end)
-
-  if end > 0 { less_bills_less(tariff, less, more, period, end - 1) }
 }

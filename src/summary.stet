@@ -34,8 +34,6 @@ pub fn Summary.of_day(tariff: Tariff, readings: [u32]) -> Summary {
 
   var peak_at = 0, peak = readings[0], runner_up = u32(0)
   for at in 1..readings.size {
-    invariant every done in 0..at { done == peak_at or readings[done] <= runner_up }
-
     runner_up = max(runner_up, min(readings[at], peak))
     if readings[at] > peak { (peak_at, peak) = (at, readings[at]) }
   }

@@ -61,10 +61,6 @@ pub fn Tariff.new(periods: [u8]) -> Tariff fails TariffError {
 
   var checked = List<Period>(), intervals = List<List<Interval>>()
   for at, number in periods {
-    invariant checked.size == at and intervals.sum(list => list.size) == at
-    invariant every period in checked { period < intervals.size }
-    invariant every period, list in intervals { is_list_of(checked, period, list) }
-
     period = Period.of(number) else fail :bad_period(number)
     checked.push(period)
     intervals.grow_to(Int(period) + 1, [])

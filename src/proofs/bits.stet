@@ -45,11 +45,3 @@ proof fn word_ends_in_zeros(start: u8, kept: Int, value: u64, width: Int, bit: I
   require 0 <= kept < 8, 0 <= width <= 41, value < 1 << width, kept + width <= bit < 64
   claim bit_of((u64(start) & ((u64(1) << kept) - 1)) | (value << kept), bit) == 0 by bits
 }
-
-pub proof fn zeros_make_zero(bytes: [u8], start: Int, width: Int) {
-  require every bit in start..start + width { bit_at(bytes, bit) == 0 }
-  claim number_at(bytes, start, width) == 0
-  decreases width
-
-  if width > 0 { zeros_make_zero(bytes, start + 1, width - 1) }
-}

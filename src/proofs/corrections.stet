@@ -59,12 +59,6 @@ spec fn is_one_more(more: Words, words: Words, at: Int) -> Bool {
     and every other: Int { is_set(more, other) == (other == at or is_set(words, other)) }
 }
 
-proof fn zeros_have_none(words: Words) {
-  require every word in words { word == 0 }
-  claim every at: Int { not is_set(words, at) }
-  claim count_after(words, -1) == 0
-}
-
 proof fn one_more_adds(more: Words, words: Words, at: Interval, previous: Int) {
   require is_one_more(more, words, at), previous < at, previous == -1 or is_set(words, previous)
   claim count_after(more, previous) == count_after(words, previous) + 1
@@ -76,9 +70,6 @@ proof fn one_more_adds(more: Words, words: Words, at: Interval, previous: Int) {
     prove next_set(more, previous + 1) == next
     one_more_adds(more, words, at, next)
   } else {
-    prove next_set(more, previous + 1) == at
-    prove last_set(words, at) == previous
-    prove next_set(words, at + 1) == next
     later_ones_are_the_same(more, words, at, at)
   }
 }
@@ -90,7 +81,6 @@ proof fn later_ones_are_the_same(more: Words, words: Words, at: Interval, previo
   decreases max_intervals - previous
 
   next = next_set(words, previous + 1)
-  prove next_set(more, previous + 1) == next
   if next < max_intervals { later_ones_are_the_same(more, words, at, next) }
 }
 

@@ -123,10 +123,7 @@ proof fn one_more_leads_on(
       has_corrections(body, start, truth)
     }
   } by {
-    prove agree_before(body, before, position)
-    prove has_correction(body, position, previous, at, level_bits, truth)
     run_is_found(body, position, (at - previous).bit_width() - 1)
-    prove has_levels(body, position, previous, level_bits, truth)
   }
 }
 
@@ -144,7 +141,5 @@ proof fn padding_is_the_end(buffer: [u8], position: Int) {
   claim agree_before(buffer[..position.ceil_div(8)], buffer, position)
 
   body = buffer[..position.ceil_div(8)]
-  bits.same_bytes_agree(body, buffer, body.size)
   prove every bit in position..position + longest_run { low_bits.bit_at(body, bit) == 0 }
-  bits.zeros_make_zero(body, position, longest_run)
 }

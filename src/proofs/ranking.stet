@@ -60,32 +60,6 @@ spec fn has_same_contents(a: Pool, b: Pool) -> Bool {
   a.start == b.start and a.end == b.end and a.weight_sum == b.weight_sum and a.total == b.total
 }
 
-proof fn slots_are_sound(ranking: Ranking, fit: Fit, period: Int) {
-  require 0 <= period < max_periods, ranking.is_sound(fit, period)
-  claim every slot in ranking.pools[period].start..ranking.pools[period].end {
-    ranking.intervals[slot] < fit.readings.size
-      and ranking.weights[slot] <= ranking.pools[period].weight_sum
-      and fit.readings[ranking.intervals[slot]] <= ranking.pools[period].total
-  }
-
-  pool = ranking.pools[period]
-  prove every slot in pool.start..pool.end {
-    ranking.intervals[slot] < fit.readings.size
-      and ranking.weights[slot] <= pool.weight_sum
-      and fit.readings[ranking.intervals[slot]] <= pool.total
-  } by {
-    removal_keeps_pool(
-      fit,
-      period,
-      pool.weight_sum,
-      pool.total,
-      ranking.intervals[pool.start..pool.end],
-      ranking.weights[pool.start..pool.end],
-      slot - pool.start,
-    )
-  }
-}
-
 proof fn removal_keeps_pool(
   fit: Fit,
   period: Int,
@@ -127,16 +101,5 @@ proof fn pools_are_kept(ranking: Ranking, before: Ranking, fit: Fit, changed: In
   claim every period in 0..count {
     period == changed
       or ranking.is_sound(fit, period) and ranking.ranked(period) == before.ranked(period)
-  }
-
-  prove every period in 0..count {
-    if period != changed {
-      ranking.is_sound(fit, period) and ranking.ranked(period) == before.ranked(period)
-    }
-  } by {
-    prove before.is_sound(fit, period)
-    prove ranking.ranked(period) == before.ranked(period)
-    prove ranking.weights[before.pools[period].start..before.pools[period].end]
-      == before.weights[before.pools[period].start..before.pools[period].end]
   }
 }

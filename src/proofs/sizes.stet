@@ -13,10 +13,7 @@ proof fn total_start_grows(tariff: Tariff, lower: u32, higher: u32, period: Int)
   require lower <= higher, 0 <= period <= tariff.intervals.size
   claim total_start(tariff, lower, period) <= total_start(tariff, higher, period)
 
-  if period > 0 {
-    total_start_grows(tariff, lower, higher, period - 1)
-    prove tariff.intervals[period - 1].size * lower <= tariff.intervals[period - 1].size * higher
-  }
+  if period > 0 { total_start_grows(tariff, lower, higher, period - 1) }
 }
 
 pub proof fn mandatory_bits_are_few(
