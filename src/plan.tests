@@ -1,12 +1,12 @@
 import ../households
-import ./plain { plain_size }
+import ./plain { plain_misses, plain_size }
 import ./tariff { Interval, Tariff }
 
 fn flat_book() -> Codebook {
   Codebook(1, Tariff(List.filled_by(96, at => u8(at / 32))), [List.filled(96, u8(1))])
 }
 
-test "the corrections fit, and no other unusual interval would" (seed: Int, room: u8) {
+fn expect_room_is_filled(seed: Int, room: Int) -> List<Int> {
   book = flat_book()
   readings = households.days(seed, 1, 1)[0]
   summary = Summary.of_day(book.tariff, readings)
@@ -14,12 +14,26 @@ test "the corrections fit, and no other unusual interval would" (seed: Int, room
   corrected = List.filled_by(96, at => at).filter(at => plan.corrections.has(Interval(at)))
   expect plain_size(corrected, plan.level_bits) <= room
 
+  misses = plain_misses(book.tariff, book.shapes()[0], readings, corrected)
   fit = Fit { book, shape: 0, readings }
   var ranking = Ranking(fit, summary, Corrections.none_yet(), _ => true)
   while ranking.worst() is some(at) {
-    expect corrected.has(at) or plain_size(corrected + [Int(at)], plan.level_bits) > room
+    expect corrected.has(at)
+      or misses[at] == 0
+      or plain_size(corrected + [Int(at)], plan.level_bits) > room
     ranking.remove_worst(fit)
   }
+
+  corrected
+}
+
+test "the corrections fit, and no other unusual interval would" (seed: Int, room: u8) {
+  _ = expect_room_is_filled(seed, room)
+}
+
+test "an interval that the shape gets exactly right isn't corrected, even if it would fit" {
+  // Interval 9 would take the last two bits.
+  expect expect_room_is_filled(-7105412492, 20) == [0, 1, 2, 3, 4, 5, 6, 7, 8]
 }
 
 test "a few spikes are corrected exactly, and many are corrected roughly" {
