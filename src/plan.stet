@@ -1,6 +1,5 @@
 // Decides how to spend a message's spare bits.
 
-import hint
 import ./closest { closest_shape }
 import ./codebook { Codebook }
 import ./corrections { Corrections, exact_level_bits, level_step }
@@ -40,11 +39,13 @@ pub fn choose(book: Codebook, readings: [u32], summary: Summary, room: Int) -> P
 // Coarser levels leave room for more corrections, but make each one rougher. So each time that the
 // room runs out, it estimates the day's error as things stand, takes a bit off the levels and goes
 // on. The levels with the least error win.
-fn best_levels(fit: Fit, summary: Summary, room: Int) -> Plan {
+//
+// This and topped_up are `simd` since such a call isn't inlined. Their rankings would otherwise
+// stay on the stack during the search for a shape, and test/firmware.sh would fail.
+simd fn best_levels(fit: Fit, summary: Summary, room: Int) -> Plan {
   claim never panics
   claim result.is_for(fit.book, summary) and result.fits(room)
 
-  hint.no_inline()  // Or its ranking would stay on the stack during the search for a shape.
   var corrections = Corrections.none_yet()
   var ranking = Ranking(fit, summary, corrections, _ => true)
   var best = Plan { shape: fit.shape, level_bits: 1, corrections }
@@ -92,14 +93,13 @@ spec fn is_in_step(ranking: Ranking, corrections: Corrections, fit: Fit, summary
 
 // Adds the most unusual interval that still fits, until none does. A less unusual one may have a
 // cheaper gap than the one that didn't fit.
-fn topped_up(fit: Fit, summary: Summary, plan: Plan, room: Int) -> Corrections {
+simd fn topped_up(fit: Fit, summary: Summary, plan: Plan, room: Int) -> Corrections {
   proved require plan.is_for(fit.book, summary) and plan.fits(room)
   claim never panics
   claim Plan { ..plan, corrections: result }.is_for(fit.book, summary)
   claim Plan { ..plan, corrections: result }.fits(room)
   claim result.count >= plan.corrections.count
 
-  hint.no_inline()  // As in best_levels.
   var corrections = plan.corrections
   for _ in 0..fit.readings.size {
     if corrections.least_size_with_another(plan.level_bits) > room { break }
