@@ -136,6 +136,19 @@ test "a simple day's message has the closest shape, and no room for another corr
   }
 }
 
+test "a day that has one of the shapes gets no corrections, however much room there is" (
+  slots: Slots,
+  scales: [u16; max_periods],
+) {
+  (book, _) = book_and_day(slots)
+  for shape in book.shapes() {
+    day = List.filled_by(shape.size, at => u32(shape[at]) * u32(scales[book.tariff.periods[at]]))
+    bytes = encoded(book, day, 2000)
+    expect plain_choices(book.tariff, book.shape_count, bytes).corrected.is_empty()
+    expect decode(book, bytes) == day
+  }
+}
+
 test "a tie goes to the first shape, even if a later one was closer before the corrections" {
   book = Codebook(1, Tariff([0; 3]), [[2, 1, 1], [1, 1, 1]])
   expect_best_choices(book, [0, 1, 1], smallest_buffer(book, 1))
