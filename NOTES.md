@@ -18,14 +18,19 @@
    and no earlier one is as high.
 4. **A message built with another codebook version is refused.**
 5. **A meter never runs out of room.** Encoding uses only integers, takes nothing from the heap, and
-   stays inside the buffer that it's given.
+   stays inside the buffer that it's given. Its own frames take at most 4,096 bytes of stack on x86-64.
 6. **No message can crash the utility's decoder,** however it was damaged or forged.
+7. **No day is lost.** With a buffer of `smallest_buffer` bytes or more, a meter can encode any day
+   that stays within that reading, and a utility with the same codebook accepts the message.
 
 ## Other rules
 - The closest shape is the one with the least squared error once each period is scaled to its total.
   The peak and the corrected intervals don't count, and a tie goes to the first shape.
 - The most unusual intervals are corrected first. The encoder chooses how coarse a day's corrections
   are, and sends none for intervals that the shape already gets exactly right.
+- A message has no room left, at that coarseness, to correct any other interval that its shape
+  misses. An interval is missed if its reading isn't exactly its share of what the peak and the
+  corrected readings leave of its period's total.
 - A highest reading that was alone stays alone: no decoded reading ties with it.
 - `encode` leaves the buffer past the returned size as it was. Only that many bytes may be sent, as
   a padded message is refused.

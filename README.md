@@ -48,23 +48,31 @@ This is the share of energy that lands in a wrong quarter hour, from the demo. I
 |-:|-:|-:|
 | 18 | 9.3% | 19.9% |
 | 24 | 5.7% | 9.6% |
-| 32 | 3.4% | 4.6% |
+| 32 | 3.5% | 4.6% |
 | 48 | 1.7% | 1.8% |
 
-On one core of a server, such a day takes about 10 µs to encode and 1.5 µs to decode, and learning from 10,000 days takes under a second on four. bench/main.stet measures that. The encoder uses only integers, and its own frames take about 3.5 KB of stack on x86-64. Both facts were read from a build, and no test checks them.
+On one core of a server, such a day takes 10 to 20 µs to encode and about 2 µs to decode, and learning from 10,000 days takes about a second on four. bench/main.stet measures that. The encoder uses only integers, and its own frames take about 3 KB of stack on x86-64.
 
 ## What's proved
-For any day, codebook and buffer, if `encode` writes a message and `decode` accepts it with a codebook of the same tariff (proved.stet):
+No day is lost (proved.stet). If a day has one reading for each interval, and the buffer is at least `smallest_buffer` for a limit that none of them goes over, then `encode` writes a message and `decode` accepts it with the same codebook.
+
+Whenever `decode` accepts what `encode` wrote, even with another codebook of the same tariff:
 - The decoded readings add up to exactly the measured total in every period. None is negative, by their type.
 - The day's highest reading has the same value and time, and if several tie, that's the earliest.
 
 And also:
 - `decode` refuses every message that was encoded with another codebook version.
 - `decode` always ends, and no bytes can make it or `Codebook.from_bytes` panic.
-- `encode` always ends, never allocates, and returns a size within the buffer. It fails only for a wrong number of readings or a buffer below `smallest_buffer`, and then writes nothing.
+- `encode` always ends, never panics and never allocates. It returns a size within the buffer, and leaves the rest of the buffer as it was. It fails only for a wrong number of readings or a buffer below `smallest_buffer` for the day's peak, and then writes nothing.
+- `smallest_buffer` is never more for a lower reading, and no message is shorter than it is for that day's peak. It's at most 17 bytes for up to 96 intervals, 3 periods, 64 shapes and readings of 4,000 Wh. proved.stet has the bound for any codebook.
+- The room that's worked out for corrections is exactly what a buffer has left, to the bit, and the chosen ones fit in it. That they fill it is only tested.
+
+The proofs say nothing about the stack, or about how close the curve is. They start from a `Codebook` and the bytes that `encode` wrote, so they don't cover getting either to the other side.
 
 ## What's only tested
-- That `decode` accepts every message that `encode` writes with the same codebook, and that `encode` never panics. Its indexes and sums are checked as it runs.
-- That the shape is the closest, that no more corrections would fit, and that a day comes back exactly if there's room enough.
-- That learning gives better curves than a flat shape at 24 bytes, and that a codebook survives being saved.
+- That the shape in a message is exactly the closest, or the first of a tie, and that there's no room to correct another interval that it misses. Both are read from real messages, and compared with the plain versions in src/plain.tests.
+- That intervals are ranked from the most unusual to the least, which is compared with a plain version too, and that a day that has one of the shapes gets no corrections.
+- That the encoder uses no floating point, and at most 4,096 bytes of stack for its own frames. test/firmware.sh reads both from a build for x86-64 Linux, and is skipped on other machines or without objdump.
+- That a day comes back exactly if there's room enough, and that a highest reading that was alone stays alone.
+- That learning gives better curves than a flat shape at 24 bytes, and that a codebook survives being saved. The indexes and sums of `learn` and `households` are checked as they run.
 - That damaged messages are refused. A 16-bit checksum does that, so about 1 in 65,536 badly damaged ones gets past it. It's no defense against forgery.
