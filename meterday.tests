@@ -159,6 +159,23 @@ test "room that's left is spent on what a newly chosen shape misses" {
   expect_best_choices(book, [2, 2, 4, 4, 0], 8)
 }
 
+// Apart from its spike at interval 1, this day has the second shape. The first has that spike too,
+// so it's the closest until the spike is corrected.
+const spiked_day: [u32; 12] = [3000, 2000, 100, 100, 100, 100, 300, 300, 300, 500, 500, 500]
+
+fn spiked_book() -> Codebook {
+  Codebook(1, Tariff([0; 12]), [
+    [1, 9, 1, 1, 1, 1, 1, 1, 1, 1, 1, 1],
+    [1, 1, 1, 1, 1, 1, 3, 3, 3, 5, 5, 5],
+  ])
+}
+
+test "what a newly chosen shape gets exactly right isn't corrected" {
+  book = spiked_book()
+  sent = plain_choices(book.tariff, 2, encoded(book, spiked_day, each(12, 13, 14)))
+  expect sent.shape == 1 and sent.corrected == [1]
+}
+
 test "a spike that's too far off to correct doesn't stop nearer corrections" {
   book = flat_book(1, Tariff([0; 40]))
   day = List.filled_by(40, at => u32(at == 1 or at == 39))
