@@ -27,7 +27,9 @@
 - The closest shape is the one with the least squared error once each period is scaled to its total.
   The peak and the corrected intervals don't count, and a tie goes to the first shape.
 - The most unusual intervals are corrected first. The encoder chooses how coarse a day's corrections
-  are, and sends none for intervals that the shape already gets exactly right.
+  are, and sends none for intervals that the shape already gets exactly right. That last rule gives
+  way on the rare day when it goes in circles with the one above and the one below, as when leaving
+  a correction out makes another shape the closest, and that shape misses the interval.
 - A message has no room left, at that coarseness, to correct any other interval that its shape
   misses. An interval is missed if its reading isn't exactly its share of what the peak and the
   corrected readings leave of its period's total.

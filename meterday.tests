@@ -1,7 +1,7 @@
 import random
 import ./households
 import ./src/checksum
-import ./src/plain { plain_choices, plain_closest, plain_misses, plain_size }
+import ./src/plain { plain_choices, plain_closest, plain_misses, plain_needless, plain_size }
 
 const top = u32.max_value()
 
@@ -102,12 +102,13 @@ fn expect_best_choices(book: Codebook, readings: [u32], buffer_size: Size) {
   }
 }
 
+fn household_book() -> Codebook {
+  days = households.days(0, 5, 1)
+  Codebook(1, three_rates(), days.map(day => day.map(reading => u8(min(reading / 4 + 1, 255)))))
+}
+
 test "a household's message has the closest shape, and no room for another correction" (seed: Int) {
-  book = Codebook(
-    1,
-    three_rates(),
-    households.days(0, 5, 1).map(day => day.map(reading => u8(min(reading / 4 + 1, 255)))),
-  )
+  book = household_book()
   day = households.days(seed, 1, 1)[0]
   for size in [18, 24, 32, 48, 64, 128] { expect_best_choices(book, day, size) }
 }
@@ -121,18 +122,44 @@ test "any day's message has the closest shape, and no room for another correctio
 }
 
 // Few values make for ties, and for shapes that are right in some periods and not in others.
-test "a simple day's message has the closest shape, and no room for another correction" (
-  seed: Int,
-) {
+fn simple_book_and_day(seed: Int) -> (Codebook, List<u32>) {
   var rng = random.new(seed)
   size = rng.between(3, 12)
   period_count = rng.between(1, 3)
   tariff = Tariff(List.filled_by(size, at => u8(at % period_count)))
   book =
     Codebook(1, tariff, List.filled_by(4, _ => List.filled_by(size, _ => u8(rng.between(1, 2)))))
-  day = List.filled_by(size, _ => [u32(2), 2, 4, 4, 0, 9][rng.below(6)])
+  (book, List.filled_by(size, _ => [u32(2), 2, 4, 4, 0, 9][rng.below(6)]))
+}
+
+test "a simple day's message has the closest shape, and no room for another correction" (
+  seed: Int,
+) {
+  (book, day) = simple_book_and_day(seed)
   for spare in 0..6 {
     expect_best_choices(book, day, smallest_buffer(book, day.max() else 0) + spare)
+  }
+}
+
+fn expect_each_correction_is_needed(book: Codebook, readings: [u32], buffer_size: Size) {
+  sent = plain_choices(book.tariff, book.shape_count, encoded(book, readings, buffer_size))
+  expect plain_needless(book.tariff, book.shapes()[sent.shape], readings, sent.corrected) == []
+}
+
+test "a household's message corrects only what its shape misses" (seed: Int) {
+  book = household_book()
+  day = households.days(seed, 1, 1)[0]
+  for size in [18, 24, 32, 48, 64, 128] { expect_each_correction_is_needed(book, day, size) }
+}
+
+// The seeds are fixed because about one in 150,000 gives a day on which this rule has to give way
+// to those on the closest shape and a full message, as NOTES.md says.
+test "a simple day's message corrects only what its shape misses" {
+  for seed in 0..500 {
+    (book, day) = simple_book_and_day(seed)
+    for spare in 0..6 {
+      expect_each_correction_is_needed(book, day, smallest_buffer(book, day.max() else 0) + spare)
+    }
   }
 }
 

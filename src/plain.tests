@@ -80,6 +80,18 @@ pub fn plain_misses(tariff: Tariff, weights: [u8], readings: [u32], corrected: [
   misses
 }
 
+// Returns the corrected intervals that would get exactly their readings if they were left open.
+pub fn plain_needless(
+  tariff: Tariff,
+  weights: [u8],
+  readings: [u32],
+  corrected: [Int],
+) -> List<Int> {
+  corrected.filter(at => {
+    plain_misses(tariff, weights, readings, corrected.filter(other => other != at))[at] == 0
+  })
+}
+
 // What a message chose. Its fixed bits are all but the corrections and the padding. If it has no
 // corrections, its levels are taken to be exact.
 pub data Choices { shape: Int, level_bits: Int, corrected: List<Int>, fixed_bits: Int }
