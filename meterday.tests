@@ -163,6 +163,13 @@ test "a simple day's message corrects only what its shape misses" {
   }
 }
 
+test "the closest shape and a full message win, if taking corrections back goes in circles" {
+  (book, day) = simple_book_and_day(each(220_196, 1_237_174))
+  for spare in 0..6 {
+    expect_best_choices(book, day, smallest_buffer(book, day.max() else 0) + spare)
+  }
+}
+
 test "a day that has one of the shapes gets no corrections, however much room there is" (
   slots: Slots,
   scales: [u16; max_periods],

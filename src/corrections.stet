@@ -68,7 +68,7 @@ pub fn Corrections.size_with(self, at: Interval, level_bits: LevelBits) -> Int {
   claim if not @has(at) { result == @plus(at).size(level_bits) }
 
   if @has(at) { return @size(level_bits) }
-  @size(level_bits) + @added_gap_bits(at) + level_bits
+  @size(level_bits) + @gap_bits_of(at) + level_bits
 }
 
 // Returns these corrections and one more.
@@ -81,16 +81,31 @@ pub fn Corrections.plus(self, at: Interval) -> Corrections {
   var words = @words
   words[at / 64] |= u64(1) << (at % 64)
   proof one_more_adds(words, @words, at, -1)
-  Corrections { words, count: @count + 1, gap_bits: @gap_bits + @added_gap_bits(at) }
+  Corrections { words, count: @count + 1, gap_bits: @gap_bits + @gap_bits_of(at) }
 }
 
-fn Corrections.added_gap_bits(self, at: Interval) -> Int {
-  require not @has(at)
+// Returns these corrections without one of them.
+pub fn Corrections.minus(self, at: Interval) -> Corrections {
+  require @has(at)
+  claim never panics
+  claim every other: Int { result.corrects(other) == (other != at and @corrects(other)) }
+  claim every level_bits: LevelBits {
+    result.size_after(-1, level_bits) <= @size_after(-1, level_bits)
+  }
+
+  var words = @words
+  words[at / 64] &= ~(u64(1) << (at % 64))
+  proof one_more_adds(@words, words, at, -1)
+  Corrections { words, count: @count - 1, gap_bits: @gap_bits - @gap_bits_of(at) }
+}
+
+// Returns how many more bits the gaps take with this interval than without it.
+fn Corrections.gap_bits_of(self, at: Interval) -> Int {
   claim never panics
   claim result == gap_bits_for(@words, at)
 
   before = @last_before(at) else -1
-  after = @first_from(at) else return gap_size(at - before)
+  after = @first_from(Int(at) + 1) else return gap_size(at - before)
   gap_size(at - before) + gap_size(after - at) - gap_size(after - before)
 }
 

@@ -2,11 +2,15 @@
 
 import ./closest { closest_shape }
 import ./codebook { Codebook }
-import ./corrections { Corrections, exact_level_bits, level_step }
+import ./corrections { Corrections, LevelBits, exact_level_bits, level_step }
 import ./message { Plan }
 import ./ranking { Fit, Ranking, miss_unit }
 import ./summary { Summary }
 import ./tariff { Interval, max_intervals }
+
+// Taking corrections back has to stop somewhere, since it can go in circles: without a correction
+// another shape is the closest, that one misses the interval, and so it's corrected again.
+const max_takebacks = 8
 
 // Chooses the closest shape, and as many corrections as fit in `room` bits.
 pub fn choose(book: Codebook, readings: [u32], summary: Summary, room: Int) -> Plan {
@@ -16,20 +20,39 @@ pub fn choose(book: Codebook, readings: [u32], summary: Summary, room: Int) -> P
 
   first_shape = closest_shape(book, readings, summary, Corrections.none_yet())
   var plan = best_levels(Fit { book, shape: first_shape, readings }, summary, room)
+  fill(book, readings, summary, room, edit plan)
 
-  // That shape may have won by matching a spike, which is now corrected anyway. And the one that
+  // The shape, or its scale, may now be exactly right for an interval that was corrected earlier.
+  for _ in 0..max_takebacks {
+    needed = still_missed(Fit { book, shape: plan.shape, readings }, summary, plan.corrections)
+    if needed.count == plan.corrections.count { break }
+    plan.corrections = needed
+    fill(book, readings, summary, room, edit plan)
+  }
+
+  plan
+}
+
+// Adds corrections and changes the shape, until it's the closest and no other correction fits.
+fn fill(book: Codebook, readings: [u32], summary: Summary, room: Int, edit plan: Plan) {
+  proved require readings.size == book.tariff.periods.size
+  proved require plan.is_for(book, summary) and plan.fits(room)
+  claim never panics
+  claim plan.is_for(book, summary) and plan.fits(room)
+
+  // A shape may have won by matching a spike, which is now corrected anyway. And the one that
   // replaces it may miss some interval that it got right, for which there's still room.
-  var count_at_last_search = 0
+  var count_at_last_search = -1
   loop {
     invariant count_at_last_search <= plan.corrections.count
     decreases max_intervals - count_at_last_search
 
     plan.corrections = topped_up(Fit { book, shape: plan.shape, readings }, summary, plan, room)
-    if plan.corrections.count == count_at_last_search { return plan }
+    if plan.corrections.count == count_at_last_search { return }
     count_at_last_search = plan.corrections.count
 
     shape = closest_shape(book, readings, summary, plan.corrections)
-    if shape == plan.shape { return plan }
+    if shape == plan.shape { return }
     plan.shape = shape
   }
 }
@@ -109,6 +132,37 @@ simd fn topped_up(fit: Fit, summary: Summary, plan: Plan, room: Int) -> Correcti
   }
 
   corrections
+}
+
+// Leaves out each correction whose reading is exactly its share. That changes no period's scale.
+fn still_missed(fit: Fit, summary: Summary, corrections: Corrections) -> Corrections {
+  claim never panics
+  claim every at: Int {
+    if result.corrects(at) { corrections.corrects(at) }
+  }
+
+  claim every level_bits: LevelBits {
+    result.size_after(-1, level_bits) <= corrections.size_after(-1, level_bits)
+  }
+
+  shape = fit.book.shape(fit.shape)
+  var missed = corrections
+  for intervals in fit.book.tariff.intervals {
+    var total = 0, weight_sum = 0
+    for at in intervals {
+      if at == summary.peak_at or corrections.has(at) { continue }
+      total += fit.readings[at]
+      weight_sum += shape.weight(at)
+    }
+
+    for at in intervals {
+      if missed.has(at) and Int(fit.readings[at]) * weight_sum == total * shape.weight(at) {
+        missed = missed.minus(at)
+      }
+    }
+  }
+
+  missed
 }
 
 // Returns about how far a reading is from the middle of its level. That's a quarter of a step, or

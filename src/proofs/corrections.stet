@@ -46,7 +46,7 @@ spec fn gap_bits_after(words: Words, previous: Int) -> Int {
   if at == max_intervals { 0 } else { gap_size(at - previous) + gap_bits_after(words, at) }
 }
 
-// What an interval that isn't set would add to the gaps.
+// What an interval adds to the gaps between the others.
 spec fn gap_bits_for(words: Words, at: Interval) -> Int {
   before = last_set(words, at)
   after = next_set(words, at + 1)
