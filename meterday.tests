@@ -210,6 +210,11 @@ test "what a newly chosen shape gets exactly right isn't corrected" {
   expect sent.shape == 1 and sent.corrected == [1]
 }
 
+test "a spike is corrected as finely as a newly chosen shape leaves room for" {
+  book = spiked_book()
+  expect decode(book, encoded(book, spiked_day, each(12, 13, 14))) == spiked_day[..]
+}
+
 test "a spike that's too far off to correct doesn't stop nearer corrections" {
   book = flat_book(1, Tariff([0; 40]))
   day = List.filled_by(40, at => u32(at == 1 or at == 39))
