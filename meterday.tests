@@ -183,6 +183,37 @@ test "a day that has one of the shapes gets no corrections, however much room th
   }
 }
 
+// The day is built from a known answer. Its shape is even enough for the spikes to be its most
+// unusual intervals, and each rival has some of the spikes, so that it may be the closest at first.
+test "a shape plus spikes comes back exactly, if that shape is sent and the spikes fit" (
+  seed: Int,
+) {
+  var rng = random.new(seed)
+  size = rng.between(48, 96)
+  tariff = Tariff(List.filled_by(size, at => u8(at % 2)))
+  usual = List.filled_by(size, _ => u8(rng.between(20, 40)))
+  spikes = rng.sample(List.filled_by(size, at => at), rng.between(2, 4))
+  scale = u32(rng.between(1, 1 << rng.below(24)))
+  var day = usual.map(weight => scale * u32(weight))
+  for at in spikes { day[at] += scale * u32(rng.between(100, 200)) }
+
+  rivals = List.filled_by(3, _ => List.filled_by(size, at => {
+    u8(if spikes.has(at) and rng.below(3) > 0 { rng.between(120, 240) } else { 30 })
+  }))
+
+  book = Codebook(1, tariff, rivals + [usual])
+  peak = day.max() else panic("no day is empty")
+  for spare in 0..40 {
+    buffer_size = smallest_buffer(book, peak) + spare
+    bytes = encoded(book, day, buffer_size)
+    sent = plain_choices(tariff, book.shape_count, bytes)
+    exact_size = sent.fixed_bits + plain_size(spikes, Int(peak).bit_width())
+    if sent.shape == rivals.size and exact_size <= 8 * buffer_size {
+      expect decode(book, bytes) == day
+    }
+  }
+}
+
 test "a tie goes to the first shape, even if a later one was closer before the corrections" {
   book = Codebook(1, Tariff([0; 3]), [[2, 1, 1], [1, 1, 1]])
   expect_best_choices(book, [0, 1, 1], smallest_buffer(book, 1))
