@@ -18,8 +18,30 @@ pub fn choose(book: Codebook, readings: [u32], summary: Summary, room: Int) -> P
   claim never panics
   claim result.is_for(book, summary) and result.fits(room)
 
-  first_shape = closest_shape(book, readings, summary, Corrections.none_yet())
-  var plan = best_levels(Fit { book, shape: first_shape, readings }, summary, room)
+  var start = closest_shape(book, readings, summary, Corrections.none_yet())
+  var plan = plan_from(book, readings, summary, room, start)
+
+  // A plan that ends with another shape has levels that were chosen for the first one, and may be
+  // much too coarse. So it starts again from that shape, for as long as that gives less error.
+  while plan.shape != start {
+    decreases error_of(book, readings, summary, plan)
+
+    start = plan.shape
+    again = plan_from(book, readings, summary, room, start)
+    if error_of(book, readings, summary, again) >= error_of(book, readings, summary, plan) { break }
+    plan = again
+  }
+
+  plan
+}
+
+// Chooses the levels that suit one shape, and then the corrections and the shape that's sent.
+fn plan_from(book: Codebook, readings: [u32], summary: Summary, room: Int, start: Size) -> Plan {
+  proved require readings.size == book.tariff.periods.size, start < book.shape_count
+  claim never panics
+  claim result.is_for(book, summary) and result.fits(room)
+
+  var plan = best_levels(Fit { book, shape: start, readings }, summary, room)
   fill(book, readings, summary, room, edit plan)
 
   // The shape, or its scale, may now be exactly right for an interval that was corrected earlier.
@@ -63,8 +85,8 @@ fn fill(book: Codebook, readings: [u32], summary: Summary, room: Int, edit plan:
 // room runs out, it estimates the day's error as things stand, takes a bit off the levels and goes
 // on. The levels with the least error win.
 //
-// This and topped_up are `simd` since such a call isn't inlined. Their rankings would otherwise
-// stay on the stack during the search for a shape, and test/firmware.sh would fail.
+// This, topped_up and error_of are `simd` since such a call isn't inlined. Their rankings would
+// otherwise stay on the stack during the search for a shape, and test/firmware.sh would fail.
 simd fn best_levels(fit: Fit, summary: Summary, room: Int) -> Plan {
   claim never panics
   claim result.is_for(fit.book, summary) and result.fits(room)
@@ -163,6 +185,18 @@ fn still_missed(fit: Fit, summary: Summary, corrections: Corrections) -> Correct
   }
 
   missed
+}
+
+// Estimates a day's error with this plan, as best_levels does.
+simd fn error_of(book: Codebook, readings: [u32], summary: Summary, plan: Plan) -> Int {
+  proved require readings.size == book.tariff.periods.size, plan.shape < book.shape_count
+  claim never panics
+  claim result >= 0
+
+  fit = Fit { book, shape: plan.shape, readings }
+  roughness = mean_miss(level_step(summary.runner_up, plan.level_bits))
+  Ranking(fit, summary, plan.corrections, _ => true).miss_sum(fit)
+    + plan.corrections.count * roughness
 }
 
 // Returns about how far a reading is from the middle of its level. That's a quarter of a step, or
