@@ -64,6 +64,18 @@ test "a day that has one of the shapes comes back exactly" {
   expect decode(book, encoded(book, [900, 7, 14, 60, 20], 12)) == [900, 7, 14, 60, 20]
 }
 
+test "each shape of a full codebook can be sent, and brings its day back exactly" {
+  var rng = random.new(1)
+  shapes = List.filled_by(max_shapes, _ => List.filled_by(96, _ => u8(rng.between(1, 255))))
+  book = Codebook(1, three_rates(), shapes)
+  for number, shape in shapes {
+    day = shape.map(weight => 3 * u32(weight))
+    bytes = encoded(book, day, 32)
+    expect plain_choices(book.tariff, max_shapes, bytes).shape == number
+    expect decode(book, bytes) == day
+  }
+}
+
 test "made-up households keep their totals and peaks" {
   book = flat_book(1, three_rates())
   buffer_size = each(18, 24, 48)
@@ -307,6 +319,12 @@ test "a message built with another codebook version is refused" (ours: u16, thei
   if ours != theirs {
     expect decode(flat_book(ours, three_rates()), bytes) fails :other_version(theirs)
   }
+}
+
+test "a learned codebook has the version and the tariff that it was given" (version: u16) {
+  tariff = Tariff([0, 1, 1, 0])
+  book = learn(version, tariff, [[1, 2, 3, 4]], 32, shape_count: 2, rounds: 1)
+  expect book.version == version and book.tariff == tariff
 }
 
 test "a message is refused if its version was reused for another tariff" {

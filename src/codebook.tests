@@ -1,3 +1,6 @@
+import random
+import ./tariff { max_intervals, max_periods }
+
 fn small() -> Codebook {
   Codebook(0x0107, Tariff([0, 1, 0]), [[1, 2, 3], [255, 5, 6]])
 }
@@ -14,6 +17,23 @@ test "shapes come back as they went in, at the edges of a group" {
   book = Codebook(1, Tariff([0; 7]), shapes)
   expect book.shapes() == shapes
   expect Codebook.from_bytes(book.to_bytes()) == book
+}
+
+test "a codebook of any size survives being saved" (version: u16, seed: Int) {
+  var rng = random.new(seed)
+  size = [1, 255, 256, max_intervals, rng.between(1, max_intervals)][rng.below(5)]
+  shape_count = [1, max_shapes, rng.between(1, max_shapes)][rng.below(3)]
+  period_count = rng.between(1, min(size, max_periods))
+  var periods = List.filled_by(size, at => u8(at % period_count))
+  rng.shuffle(edit periods)
+  shapes = List.filled_by(shape_count, _ => List.filled_by(size, _ => u8(rng.between(1, 255))))
+
+  book = Codebook(version, Tariff(periods), shapes)
+  loaded = Codebook.from_bytes(book.to_bytes())
+  expect loaded == book
+  expect loaded.version == version
+    and loaded.tariff == Tariff(periods)
+    and loaded.shapes() == shapes
 }
 
 test "impossible shapes are refused" {
