@@ -1,6 +1,18 @@
 # Notes
 
 ## Open questions about the spec
+- **Is a better checksum worth a new format?** Either change would refuse the messages of meters that
+  are already installed, so we've made neither.
+  - Its two bytes are sent in the order that makes a CRC weaker. So about 1 in 5,000 messages that
+    are padded with two bytes of 0xff is accepted, with the right totals. So is one pattern of damage
+    to the two bytes where the checksum begins. With the bytes swapped, neither got past in a million.
+  - It has 16 bits. Of 6 million messages with up to four damaged bytes, 7 gave a wrong bill. So can
+    a version number that's reused for another tariff. Two bytes more would make both far rarer.
+- **Should a correction be sent even if it makes the curve worse?** The spec says as many as fit, so
+  we send it. About 1 message in 1,000 is then further off than it would be with no corrections.
+- **Must more bytes give a better curve for every day?** We take it that on average will do. The
+  encoder doesn't try every shape with its own corrections, so it can stay with one that only matched
+  a spike. `spiked_day` in meterday.tests is exact at 12 to 14 bytes, but not at 15 to 21.
 - **Which reading is "the highest" when several tie?** We keep the earliest. Keeping them all can't
   be promised in a few dozen bytes.
 - **What if the totals and the highest reading don't fit in the message?** We refuse to encode the
@@ -35,8 +47,9 @@
   corrected readings leave of its period's total.
 - A highest reading that was alone stays alone: no decoded reading ties with it.
 - `encode` leaves the buffer past the returned size as it was. Only that many bytes may be sent, as
-  a padded message is refused.
+  a padded message counts as damaged.
 - A message names a version, and not a meter or a date. Those are the transport's job.
 - If one version number is given to two different codebooks, the checksum refuses the other's
-  messages as `:damaged`, apart from about 1 pair of codebooks in 65,536.
+  messages as `:damaged`, apart from about 1 pair of codebooks in 65,536, or 1 in 35,000 of those
+  that differ only in a tariff's hours.
 - The same days and settings always learn the same codebook.

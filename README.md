@@ -47,11 +47,13 @@ This is the share of energy that lands in a wrong quarter hour, from the demo. I
 | Bytes | 64 learned shapes | One flat shape |
 |-:|-:|-:|
 | 18 | 9.3% | 19.9% |
-| 24 | 5.7% | 9.6% |
-| 32 | 3.5% | 4.6% |
-| 48 | 1.7% | 1.8% |
+| 24 | 5.6% | 9.6% |
+| 32 | 3.3% | 4.6% |
+| 48 | 1.6% | 1.8% |
 
-On one core of a server, such a day takes 10 to 20 µs to encode and about 2 µs to decode, and learning from 10,000 days takes about a second on four. bench/main.stet measures that. The encoder uses only integers, and its own frames take about 3 KB of stack on x86-64.
+Those are averages, and one day's curve can get worse with more bytes. Shapes help most in small messages: one flat shape does as well from about 64 bytes, or 32 for half-hourly readings.
+
+On one core of a server, such a day takes 10 to 20 µs to encode and about 2 µs to decode, and learning from 10,000 days takes about a second on four. bench/main.stet measures that. A codebook full of equal shapes makes encoding 10 to 40 times slower. The encoder uses only integers, and its own frames take about 3.4 KB of stack on x86-64.
 
 ## What's proved
 No day is lost (proved.stet). If a day has one reading for each interval, and the buffer is at least `smallest_buffer` for a limit that none of them goes over, then `encode` writes a message and `decode` accepts it with the same codebook.
@@ -70,9 +72,9 @@ And also:
 The proofs say nothing about the stack, or about how close the curve is. They start from a `Codebook` and the bytes that `encode` wrote, so they don't cover getting either to the other side.
 
 ## What's only tested
-- That the shape in a message is exactly the closest, or the first of a tie, and that there's no room to correct another interval that it misses. Both are read from real messages, and compared with the plain versions in src/plain.tests.
+- That the shape in a message is exactly the closest, or the first of a tie, that there's no room to correct another interval that it misses, and that it misses each one that is corrected (NOTES.md has a rare exception). These are read from real messages, and compared with the plain versions in src/plain.tests.
 - That intervals are ranked from the most unusual to the least, which is compared with a plain version too, and that a day that has one of the shapes gets no corrections.
 - That the encoder uses no floating point, and at most 4,096 bytes of stack for its own frames. test/firmware.sh reads both from a build for x86-64 Linux, and is skipped on other machines or without objdump.
-- That a day comes back exactly if there's room enough, and that a highest reading that was alone stays alone.
+- That a day comes back exactly if there's room enough, or if it's the message's shape plus a few spikes that fit, and that a highest reading that was alone stays alone.
 - That learning gives better curves than a flat shape at 24 bytes, and that a codebook survives being saved. The indexes and sums of `learn` and `households` are checked as they run.
-- That damaged messages are refused. A 16-bit checksum does that, so about 1 in 65,536 badly damaged ones gets past it. It's no defense against forgery.
+- That damaged messages are refused. A 16-bit checksum does that, so about 1 in 65,536 badly damaged ones gets past it, and may give a wrong bill. Some kinds of damage get past more often (see NOTES.md). It's no defense against forgery.
