@@ -344,6 +344,41 @@ test "a message that was cut short, padded or had a bit flipped is refused" {
   }
 }
 
+fn small_book() -> Codebook { flat_book(1, Tariff([0, 0, 1, 1])) }
+
+fn six_interval_book() -> Codebook { flat_book(1, Tariff([0, 0, 0, 1, 1, 1])) }
+
+const small_day: [u32; 4] = [100, 300, 100, 200]
+const six_interval_day: [u32; 6] = [110, 120, 90, 190, 30, 290]
+
+// Flips the bits that are set in `flips`, in this byte and the next. Its high byte is the first's.
+fn with_flips(bytes: [u8], at: Size, flips: u16) -> List<u8> {
+  var damaged = copy bytes
+  damaged.store_be16(at, bytes.load_be16(at) ^ flips)
+  damaged
+}
+
+test "a message is refused if it's damaged on both sides of where its checksum begins" {
+  book = small_book()
+  bytes = encoded(book, small_day, 10)
+  expect bytes.size == 10 and smallest_buffer(book, 300) == 10
+  expect decode(book, bytes) == [100, 300, 150, 150]
+  expect decode(book, with_flips(bytes, bytes.size - 3, 0x89a1)) fails :damaged
+}
+
+test "a saved codebook is refused if it's damaged on both sides of where its checksum begins" {
+  bytes = small_book().to_bytes()
+  expect bytes.size == 20 and Codebook.from_bytes(bytes) == small_book()
+  expect Codebook.from_bytes(with_flips(bytes, bytes.size - 3, 0x89a1)) fails :damaged
+}
+
+test "two bytes of 0xff after a message aren't taken for more corrections" {
+  book = six_interval_book()
+  bytes = encoded(book, six_interval_day, 10)
+  expect decode(book, bytes) == [107, 106, 107, 110, 110, 290]
+  expect decode(book, bytes + [0xff, 0xff]) fails :damaged
+}
+
 test "a forged message is refused if no day could have its totals" {
   book = flat_book(1, Tariff([0, 0, 0, 1]))
 
