@@ -379,6 +379,50 @@ test "two bytes of 0xff after a message aren't taken for more corrections" {
   expect decode(book, bytes + [0xff, 0xff]) fails :damaged
 }
 
+fn expect_refused(book: Codebook, damaged: [u8]) {
+  version = version_of(damaged) else panic("the damage leaves its size as it was")
+  if version == book.version {
+    expect decode(book, damaged) fails :damaged
+  } else {
+    expect decode(book, damaged) fails :other_version(version)
+  }
+}
+
+test "a small message is refused after every change to two neighbouring bytes" {
+  book = small_book()
+  bytes = encoded(book, small_day, 10)
+  for at in 0..bytes.size - 1 {
+    for flips in 1..=0xffff { expect_refused(book, with_flips(bytes, at, u16(flips))) }
+  }
+}
+
+test "a small saved codebook is refused after every change to two neighbouring bytes" {
+  bytes = small_book().to_bytes()
+  for at in 0..bytes.size - 1 {
+    for flips in 1..=0xffff {
+      expect Codebook.from_bytes(with_flips(bytes, at, u16(flips))) fails :damaged
+    }
+  }
+}
+
+fn expect_padding_is_refused(book: Codebook, bytes: [u8]) {
+  for fill in [u8(0x00), 0xff] {
+    for count in 1..=64 {
+      expect decode(book, bytes + List.filled(count, fill)) fails :damaged
+    }
+  }
+}
+
+test "a small message is refused with 1 to 64 bytes of 0x00 or of 0xff after it" {
+  expect_padding_is_refused(small_book(), encoded(small_book(), small_day, 10))
+  expect_padding_is_refused(six_interval_book(), encoded(six_interval_book(), six_interval_day, 10))
+}
+
+test "households' messages are refused with 1 to 64 bytes of 0x00 or of 0xff after them" {
+  book = household_book()
+  for day in households.days(1, 600, 5) { expect_padding_is_refused(book, encoded(book, day, 18)) }
+}
+
 test "a forged message is refused if no day could have its totals" {
   book = flat_book(1, Tariff([0, 0, 0, 1]))
 

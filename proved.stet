@@ -50,6 +50,60 @@ pub fn send_and_receive(
   meterday.decode(utility, buffer[..size]) catch _ { return none }
 }
 
+// Whether there's damage, and all of it is in the byte at `at` and the one after it.
+spec fn is_damaged_in_pair(sent: [u8], received: [u8], at: Int) -> Bool {
+  received.size == sent.size
+    and 0 <= at < sent.size - 1
+    and (received[at] != sent[at] or received[at + 1] != sent[at + 1])
+    and every other in 0..sent.size {
+      other == at or other == at + 1 or received[other] == sent[other]
+    }
+}
+
+// Whether 1 to 64 bytes were added, which are all 0x00 or all 0xff.
+spec fn is_padded(sent: [u8], received: [u8], fill: u8) -> Bool {
+  (fill == 0x00 or fill == 0xff)
+    and 1 <= received.size - sent.size <= 64
+    and (every at in 0..sent.size { received[at] == sent[at] })
+    and every at in sent.size..received.size { received[at] == fill }
+}
+
+// This covers any message that `decode` accepts, and so all that `encode` writes.
+pub fn two_damaged_bytes_never_reach_a_bill(
+  book: Codebook,
+  sent: [u8],
+  received: [u8],
+  at: Size,
+) -> Bool {
+  proved require is_damaged_in_pair(sent, received, at)
+  claim result
+
+  _ = meterday.decode(book, sent) catch _ { return true }
+  _ = meterday.decode(book, received) catch e {
+    is_renamed = meterday.version_of(received) != book.version
+    return if is_renamed { e is :other_version(_) } else { e is :damaged }
+  }
+
+  false
+}
+
+pub fn a_padded_message_is_refused(book: Codebook, sent: [u8], received: [u8], fill: u8) -> Bool {
+  proved require is_padded(sent, received, fill)
+  claim result
+
+  _ = meterday.decode(book, sent) catch _ { return true }
+  _ = meterday.decode(book, received) catch e { return e is :damaged }
+  false
+}
+
+pub fn two_damaged_bytes_never_reach_a_meter(book: Codebook, received: [u8], at: Size) -> Bool {
+  proved require is_damaged_in_pair(book.to_bytes(), received, at)
+  claim result
+
+  _ = Codebook.from_bytes(received) catch e { return e is :damaged }
+  false
+}
+
 // A meter can size its buffer once, for the highest reading that it could ever take.
 pub proof fn a_buffer_will_do_for_lower_peaks(book: Codebook, lower: u32, higher: u32) {
   require lower <= higher
