@@ -28,7 +28,7 @@ fn encoded(book: Codebook, readings: [u32], buffer_size: Size) -> List<u8> {
 }
 
 fn with_checksum(book: Codebook, body: [u8]) -> List<u8> {
-  concat([body, checksum.of(body, earlier: book.fingerprint).le_bytes()])
+  concat([body, checksum.of(body, earlier: book.fingerprint).be_bytes()])
 }
 
 // The spec's promises, in its own words.
@@ -421,6 +421,14 @@ test "a small message is refused with 1 to 64 bytes of 0x00 or of 0xff after it"
 test "households' messages are refused with 1 to 64 bytes of 0x00 or of 0xff after them" {
   book = household_book()
   for day in households.days(1, 600, 5) { expect_padding_is_refused(book, encoded(book, day, 18)) }
+}
+
+// This is the small codebook, and the small day's message, with the checksum's low byte first.
+test "what was written in the first format is refused" {
+  saved = concat(["MDC1", [1, 0, 4, 0, 1, 0], [0, 0, 1, 1], [1, 1, 1, 1], [0x2c, 0x06]])
+  expect Codebook.from_bytes(saved) fails :damaged
+  bytes: List<u8> = [0x01, 0x00, 0x88, 0x65, 0xc8, 0x20, 0x63, 0x09, 0x5c, 0xa9]
+  expect decode(small_book(), bytes) fails :damaged
 }
 
 test "a forged message is refused if no day could have its totals" {

@@ -13,3 +13,18 @@ pub fn of(bytes: [u8], earlier: u16 = 0) -> u16 {
 
   ~register
 }
+
+// Writes the checksum of the other bytes into the last two. Its high byte goes first, as that's the
+// order in which this CRC takes bits. In any other, some short bursts of damage would get past it.
+pub fn seal(edit bytes: [u8], earlier: u16 = 0) {
+  require bytes.size >= size
+
+  end = bytes.size - size
+  bytes.store_be16(end, of(bytes[..end], earlier))
+}
+
+// Whether the last two bytes are the checksum of the others.
+pub fn is_sealed(bytes: [u8], earlier: u16 = 0) -> Bool {
+  end = bytes.size - size
+  end >= 0 and bytes.load_be16(end) == of(bytes[..end], earlier)
+}

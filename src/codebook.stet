@@ -4,15 +4,15 @@
 // A shape has a weight for each interval. Only the ratios between weights in the same period
 // matter, since every period is scaled to its own total.
 //
-// As bytes, with each number's low byte first:
+// As bytes, with each number's low byte first, apart from the checksum's:
 //
-//   4 bytes   "MDC1"
+//   4 bytes   "MDC2"
 //   2 bytes   the version
 //   2 bytes   the number of intervals, n
 //   2 bytes   the number of shapes
 //   n bytes   the period of each interval
 //   n bytes   the weights of a shape, for each shape
-//   2 bytes   the checksum of all of the above
+//   2 bytes   the checksum of all of the above, high byte first
 
 import ./checksum
 import ./tariff { Tariff }
@@ -23,7 +23,7 @@ pub const max_shapes = 256
 // Shapes are stored side by side in groups of this many, so that a search can try a group at once.
 pub const group_size = 16
 
-const magic = "MDC1"
+const magic = "MDC2"
 const header_size = 10
 
 // No weight is 0, so any set of intervals can be given a share of a total.
@@ -102,7 +102,8 @@ pub fn Codebook.shapes(self) -> List<List<u8>> {
 // Returns the bytes to keep in a file, or to put in a meter.
 pub fn Codebook.to_bytes(self) -> List<u8> {
   var bytes = contents(@version, @tariff, @shapes())
-  bytes.put_le16(@fingerprint)
+  bytes.grow_by(checksum.size, 0)
+  checksum.seal(edit bytes)
   bytes
 }
 
@@ -113,8 +114,7 @@ pub fn Codebook.from_bytes(bytes: [u8]) -> Codebook fails CodebookError {
   interval_count = Int(bytes.load_le16(6))
   shapes_start = header_size + interval_count
   shapes_end = shapes_start + Int(bytes.load_le16(8)) * interval_count
-  if bytes.size != shapes_end + checksum.size { fail :damaged }
-  if bytes.load_le16(shapes_end) != checksum.of(bytes[..shapes_end]) { fail :damaged }
+  if bytes.size != shapes_end + checksum.size or not checksum.is_sealed(bytes) { fail :damaged }
 
   tariff = Tariff(bytes[header_size..shapes_start]) catch _ { fail :damaged }
   shapes = bytes[shapes_start..shapes_end].chunks(tariff.interval_count()).map(row => copy row)

@@ -6,8 +6,8 @@ fn small() -> Codebook {
 }
 
 test "a codebook's bytes, worked by hand" {
-  body = concat(["MDC1", [7, 1, 3, 0, 2, 0], [0, 1, 0], [1, 2, 3], [255, 5, 6]])
-  expect small().to_bytes() == concat([body, checksum.of(body).le_bytes()])
+  body = concat(["MDC2", [7, 1, 3, 0, 2, 0], [0, 1, 0], [1, 2, 3], [255, 5, 6]])
+  expect small().to_bytes() == concat([body, checksum.of(body).be_bytes()])
   expect Codebook.from_bytes(small().to_bytes()) == small()
 }
 
@@ -56,6 +56,6 @@ test "bytes that were cut short, padded or had a bit flipped are refused" {
 }
 
 test "a right checksum doesn't excuse a day with no intervals" {
-  body = concat(["MDC1", [1, 0, 0, 0, 1, 0]])
-  expect Codebook.from_bytes(concat([body, checksum.of(body).le_bytes()])) fails :damaged
+  body = concat(["MDC2", [1, 0, 0, 0, 1, 0]])
+  expect Codebook.from_bytes(concat([body, checksum.of(body).be_bytes()])) fails :damaged
 }

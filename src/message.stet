@@ -11,7 +11,7 @@
 //   level bits  how wide a level is, less 1. It's left out if there are no corrections
 //   corrections for each, in order of time, its gap from the one before and then its level
 //   padding     zeros, up to a whole byte
-//   checksum    16 bits, of the codebook's bytes and then all of the above
+//   checksum    16 bits, of the codebook's bytes and then all of the above, high byte first
 //
 // A gap with n + 1 bits is written as n zeros, a one, and then its low n bits. So corrections need
 // no count, since only the padding has no one in it.
@@ -76,7 +76,7 @@ pub spec fn describes(book: Codebook, message: [u8], day: [u32], summary: Summar
     and states(book.tariff, message, summary)
     and version_of(message) == book.version
     and message.size <= 1 << 48
-    and message.load_le16(end) == checksum.of(message[..end], earlier: book.fingerprint)
+    and message.load_be16(end) == checksum.of(message[..end], earlier: book.fingerprint)
     and shape_end(book, summary.peak) <= 8 * end
     and number_at(message[..end], summary_end(book.tariff, summary.peak), shape_width(book))
       < book.shape_count
@@ -161,7 +161,7 @@ pub fn write(
 
   end = position.ceil_div(8)
   spec unsealed = buffer
-  buffer.store_le16(end, checksum.of(buffer[..end], earlier: book.fingerprint))
+  checksum.seal(edit buffer[..end + checksum.size], earlier: book.fingerprint)
   proof bits.same_bytes_agree(buffer[..end], unsealed, end)
   proof summary_is_kept(book.tariff, buffer[..end], with_summary, summary)
   proof version_is_kept(unsealed, with_version)
@@ -192,12 +192,9 @@ pub fn read(book: Codebook, message: [u8]) -> Contents fails DecodeError {
 
   version = version_of(message) else fail :damaged
   if version != book.version { fail :other_version(version) }
-  end = message.size - checksum.size
-  if message.load_le16(end) != checksum.of(message[..end], earlier: book.fingerprint) {
-    fail :damaged
-  }
+  if not checksum.is_sealed(message, earlier: book.fingerprint) { fail :damaged }
 
-  body = message[..end]
+  body = message[..message.size - checksum.size]
   var position: Size = version_bits
   summary = read_summary(book.tariff, body, edit position)
   shape = field(body, edit position, shape_width(book))

@@ -23,7 +23,7 @@ fn forged(book: Codebook, fields: Str) -> List<u8> {
   }
 
   body = writer.finish()
-  concat([body, checksum.of(body, earlier: book.fingerprint).le_bytes()])
+  concat([body, checksum.of(body, earlier: book.fingerprint).be_bytes()])
 }
 
 // The peak has 4 bits and is 15, at interval 1. The runner-up is 11, and the total is 36.
