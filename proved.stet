@@ -2,6 +2,7 @@
 // module" line, so the package's users can't import it.
 
 import ./meterday { Codebook, smallest_buffer }
+import ./src/checksum
 import ./src/message
 import ./src/summary { is_peak }
 
@@ -78,6 +79,7 @@ pub fn two_damaged_bytes_never_reach_a_bill(
   proved require is_damaged_in_pair(sent, received, at)
   claim result
 
+  proof checksum.damage_to_a_pair_breaks_the_seal(sent, received, at, book.fingerprint)
   _ = meterday.decode(book, sent) catch _ { return true }
   _ = meterday.decode(book, received) catch e {
     is_renamed = meterday.version_of(received) != book.version
@@ -91,6 +93,7 @@ pub fn a_padded_message_is_refused(book: Codebook, sent: [u8], received: [u8], f
   proved require is_padded(sent, received, fill)
   claim result
 
+  proof checksum.padding_breaks_the_seal(sent, received, fill, book.fingerprint)
   _ = meterday.decode(book, sent) catch _ { return true }
   _ = meterday.decode(book, received) catch e { return e is :damaged }
   false
@@ -100,6 +103,7 @@ pub fn two_damaged_bytes_never_reach_a_meter(book: Codebook, received: [u8], at:
   proved require is_damaged_in_pair(book.to_bytes(), received, at)
   claim result
 
+  proof checksum.damage_to_a_pair_breaks_the_seal(book.to_bytes(), received, at, 0)
   _ = Codebook.from_bytes(received) catch e { return e is :damaged }
   false
 }
