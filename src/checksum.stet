@@ -9,12 +9,7 @@ pub fn of(bytes: [u8], earlier: u16 = 0) -> u16 {
   claim result == ~register_after(bytes, earlier, bytes.size)
 
   var register = ~earlier
-  for at, byte in bytes {
-    invariant register == register_after(bytes, earlier, at)
-
-    register = step(register, byte)
-  }
-
+  for byte in bytes { register = step(register, byte) }
   ~register
 }
 

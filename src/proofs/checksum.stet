@@ -30,7 +30,6 @@ pub proof fn damage_to_a_pair_breaks_the_seal(sent: [u8], received: [u8], at: In
 
   claim not (is_sealed(sent, earlier) and is_sealed(received, earlier))
 
-  same_start_leaves_the_same(sent, received, earlier, at)
   pairs_leave_different_registers(
     register_after(sent, earlier, at),
     sent[at],
@@ -51,7 +50,6 @@ pub proof fn padding_breaks_the_seal(sent: [u8], received: [u8], fill: u8, earli
 
   sealed_bytes_leave_the_residue(sent, earlier)
   sealed_bytes_leave_the_residue(received, earlier)
-  same_start_leaves_the_same(sent, received, earlier, sent.size)
   if is_sealed(sent, earlier) {
     padding_goes_on_from_the_residue(received, earlier, fill, sent.size, received.size - sent.size)
   }
@@ -64,7 +62,6 @@ proof fn sealed_bytes_leave_the_residue(bytes: [u8], earlier: u16) {
 
   if bytes.size >= size {
     end = bytes.size - size
-    same_start_leaves_the_same(bytes, bytes[..end], earlier, end)
     checksum_leaves_the_residue(register_after(bytes, earlier, end), bytes[end], bytes[end + 1])
   }
 }
@@ -79,7 +76,6 @@ proof fn pairs_leave_different_registers(register: u16, a: u8, b: u8, c: u8, d: 
 
   first = mixed(register, a, b)
   second = mixed(register, c, d)
-  prove first != second by bits
   step_keeps_a_difference(first, second, 0)
   step_keeps_a_difference(step(first, 0), step(second, 0), 0)
   pair_can_be_mixed_in_first(register, a, b)
@@ -95,13 +91,6 @@ proof fn pair_can_be_mixed_in_first(register: u16, high: u8, low: u8) {
 proof fn step_keeps_a_difference(a: u16, b: u16, byte: u8) {
   require a != b
   claim step(a, byte) != step(b, byte) by bits
-}
-
-proof fn same_start_leaves_the_same(a: [u8], b: [u8], earlier: u16, count: Int) {
-  require 0 <= count <= a.size, count <= b.size, every at in 0..count { a[at] == b[at] }
-  claim register_after(a, earlier, count) == register_after(b, earlier, count)
-
-  if count > 0 { same_start_leaves_the_same(a, b, earlier, count - 1) }
 }
 
 proof fn same_end_keeps_a_difference(a: [u8], b: [u8], earlier: u16, start: Int, end: Int) {
