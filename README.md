@@ -36,10 +36,21 @@ The demo draws a day before and after: `stet build demo/main.stet -o tmp/demo &&
 | `encode(book, readings, edit buffer)` | Fills as much of the buffer as is useful, and returns the size to send. It fails if even the totals and the peak don't fit. |
 | `smallest_buffer(book, highest_reading)` | Says how many bytes are sure to be enough for those. |
 | `decode(book, message)` | Returns the readings, or fails with `:other_version` or `:damaged`. |
-| `version_of(message)` | Says which codebook a message needs. |
+| `version_of(message)` | Says which codebook a message names. It doesn't check for damage. |
 | `households.days(seed, household_count, day_count)` | Makes up days, by default of 96 readings. |
 
 A reading is a `u32`. So that the encoder's arrays have a fixed size, a day has at most 300 intervals and 16 periods, and a codebook at most 256 shapes. Firmware with no heap can load its codebook when it's built, with `const saved: [u8] = embed "book.bin"` and `const book = Codebook.from_bytes(saved)`. The message format is at the top of src/message.stet.
+
+Keep a codebook's bytes, and never learn it again under its old version. Another release of this package may learn other shapes from the same days.
+
+## Damaged bytes
+Messages and saved codebooks end in a 16-bit checksum. These are always refused:
+- A message or a saved codebook whose damage is all within two neighbouring bytes, wherever they are. The error is `:damaged`, or `:other_version` for a message that now names another version.
+- A message with 1 to 64 bytes added, all 0x00 or all 0xff. The error is `:damaged`.
+
+About 1 in 65,536 of the rest gets past the checksum, and may give a wrong bill, so **the link should have a check of its own.** The checksum is no defense against forgery.
+
+If you have several codebooks, decode with the one that the meter should have used on that day. If you pick one by `version_of` alone, damage to the version can lead you to another of yours, and that counts among the rest.
 
 ## How good and how fast
 This is the share of energy that lands in a wrong quarter hour, from the demo. It has three periods, and is tried on made-up households that it didn't learn from. Real ones are noisier, so expect more.
@@ -62,6 +73,10 @@ Whenever `decode` accepts what `encode` wrote, even with another codebook of the
 - The decoded readings add up to exactly the measured total in every period. None is negative, by their type.
 - The day's highest reading has the same value and time, and if several tie, that's the earliest.
 
+Damage is refused (proved.stet):
+- If `decode` accepts a message, then with the same codebook it refuses that message after any change within two neighbouring bytes, or with 1 to 64 bytes of 0x00 or of 0xff added. It gives the errors above.
+- `Codebook.from_bytes` fails with `:damaged` for what `to_bytes` wrote, after any change within two neighbouring bytes. That it loads the undamaged bytes is only tested.
+
 And also:
 - `decode` refuses every message that was encoded with another codebook version.
 - `decode` always ends, and no bytes can make it or `Codebook.from_bytes` panic.
@@ -69,7 +84,7 @@ And also:
 - `smallest_buffer` is never more for a lower reading, and no message is shorter than it is for that day's peak. It's at most 17 bytes for up to 96 intervals, 3 periods, 64 shapes and readings of 4,000 Wh. proved.stet has the bound for any codebook.
 - The room that's worked out for corrections is exactly what a buffer has left, to the bit, and the chosen ones fit in it. That they fill it is only tested.
 
-The proofs say nothing about the stack, or about how close the curve is. They start from a `Codebook` and the bytes that `encode` wrote, so they don't cover getting either to the other side.
+The proofs say nothing about the stack, or about how close the curve is. Apart from the damage above, they start from a `Codebook` and the bytes that `encode` wrote, so they don't cover getting either to the other side.
 
 ## What's only tested
 - That the shape in a message is exactly the closest, or the first of a tie, that there's no room to correct another interval that it misses, and that it misses each one that is corrected (NOTES.md has a rare exception). These are read from real messages, and compared with the plain versions in src/plain.tests.
@@ -77,4 +92,4 @@ The proofs say nothing about the stack, or about how close the curve is. They st
 - That the encoder uses no floating point, and at most 4,096 bytes of stack for its own frames. test/firmware.sh reads both from a build for x86-64 Linux, and is skipped on other machines or without objdump.
 - That a day comes back exactly if there's room enough, or if it's the message's shape plus a few spikes that fit, and that a highest reading that was alone stays alone.
 - That learning gives better curves than a flat shape at 24 bytes, and that a codebook survives being saved. The indexes and sums of `learn` and `households` are checked as they run.
-- That damaged messages are refused. A 16-bit checksum does that, so about 1 in 65,536 badly damaged ones gets past it, and may give a wrong bill. Some kinds of damage get past more often (see NOTES.md). It's no defense against forgery.
+- That a message or a saved codebook that was cut short is refused, and so is a padded codebook, or a message whose version was reused for another tariff. Each is tried on one example.

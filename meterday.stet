@@ -129,6 +129,6 @@ pub fn decode(book: Codebook, bytes: [u8]) -> List<u32> fails DecodeError {
   share.share_out(book.tariff, shape, contents.summary.totals, contents.ranges) else fail :damaged
 }
 
-// Returns the version that a message names, so that a utility with several codebooks can pick the
-// right one. It's none if the message is too short to have one.
+// Returns the version that a message names, or none if it's too short to have one. Damage can make
+// it name another, so a utility with several codebooks is safest with the one that it expects.
 pub fn version_of(bytes: [u8]) -> u16? { message.version_of(bytes) }
