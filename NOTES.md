@@ -4,6 +4,9 @@
 None.
 
 ## Rules that must always hold
+These hold for days with breaks too. A break is a whole run of neighbouring intervals that the meter
+marked as all no supply, or all not measured. It may cross periods, or fill the day.
+
 1. **Nobody's bill changes.** In every tariff period, the decoded readings add up to exactly what
    the meter measured.
 2. **No decoded reading is negative,** and each is a whole number of watt-hours.
@@ -14,25 +17,42 @@ None.
    stays inside the buffer that it's given. Its own frames take at most 4,096 bytes of stack on x86-64.
 6. **No message can crash the utility's decoder,** however it was damaged or forged.
 7. **No day is lost.** With a buffer of `smallest_buffer` bytes or more, a meter can encode any day
-   that stays within that reading, and a utility with the same codebook accepts the message.
+   that stays within that reading, however many breaks it has, and a utility with the same codebook
+   accepts the message. The buffer for a number of breaks lists at least that many, or all there are.
 8. **Damage within two neighbouring bytes never reaches a bill or a meter's codebook,** even if
    it's in the checksum. The error is `:damaged`, or `:other_version` for a message that now names
    another version. For a message, this needs the utility to decode with the codebook that the
    meter used. Picking one by a damaged version is only as safe as any other damage, since 16 bits
    can't both keep every two versions apart and notice a reused one, which would change bills too.
 9. **A message with 1 to 64 bytes added, all 0x00 or all 0xff, is refused** as `:damaged`.
+10. **What the utility is told is true.** Each listed break is exactly one that the meter marked,
+    every other interval's reading at the meter is within its bounds, and the message says that
+    breaks were left out exactly when they were.
 
 ## Other rules
 - The checksum has 16 bits, and stays that size to leave room for corrections.
 - The earliest of tied peaks is the one that's kept.
 - A day whose totals and peak don't fit is refused, with the size that it needs. Nothing that a bill
   depends on is ever rounded or left out.
+- A day is refused for the first of these that applies: a wrong number of readings, a wrong number
+  of marks (even none at all), a reading in a break that isn't 0, and too small a buffer. That
+  reading is refused even if its break would have been left out.
+- Breaks get the room that the totals and the peak leave, and corrections get the rest. The longest
+  breaks are listed, and the earliest on a tie, until one doesn't fit. The intervals of those that
+  are left out count as measured zeros.
+- Saying that a day has no breaks takes 2 bits. They're part of `smallest_buffer`, which is a byte
+  more for some readings than it was before there were breaks.
+- Asking for room for more breaks than a day has intervals gives the buffer for one in each.
+- A message from before there were breaks is refused as `:damaged`.
 - Each tariff and each length of day has a codebook of its own, with its own version. That includes
   weekend tariffs, and the days on which the clocks change.
 - As many corrections as fit are sent, even on the rare day that's worse for them. They may be coarse.
 - More bytes need only give a better curve on average, and not for every day.
 - The closest shape is the one with the least squared error once each period is scaled to its total.
-  The peak and the corrected intervals don't count, and a tie goes to the first shape.
+  The peak, the listed breaks and the corrected intervals don't count, and a tie goes to the first
+  shape.
+- An interval in a listed break gets no correction and no share of a total. A day that has one of
+  the shapes outside its listed breaks gets no corrections.
 - The most unusual intervals are corrected first. The encoder chooses how coarse a day's corrections
   are, and sends none for intervals that the shape already gets exactly right. That last rule gives
   way on the rare day when it goes in circles with the one above and the one below, as when leaving
@@ -41,6 +61,10 @@ None.
   misses. An interval is missed if its reading isn't exactly its share of what the peak and the
   corrected readings leave of its period's total. For this rule, a message with no corrections
   counts as exact.
+- A reading's bounds start as its correction's range, or else as 0 upwards. They're capped at the
+  highest reading besides the peak, and stay below the peak if the interval is earlier. Then they're
+  narrowed as far as the period's total and its other intervals' bounds allow. The peak is exact,
+  unless it's in a listed break.
 - A highest reading that was alone stays alone: no decoded reading ties with it.
 - `encode` leaves the buffer past the returned size as it was. Only that many bytes may be sent, as
   a padded message counts as damaged.
