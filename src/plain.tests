@@ -3,7 +3,40 @@
 
 import big { Integer }
 import cursor/low_bits
+import ./breaks { Mark }
 import ./tariff { Tariff }
+
+// Reads marks from a picture, in which x is no supply and ? is not measured.
+pub fn marks_of(picture: Str) -> List<Mark> {
+  picture.bytes.map(letter => match letter {
+    'x' => Mark.no_supply
+    '?' => :not_measured
+    else => :measured
+  })
+}
+
+// Returns the intervals of each break, in order of time.
+pub fn plain_breaks(marks: [Mark]) -> List<List<Int>> {
+  var found = List<List<Int>>()
+  for at, mark in marks {
+    if mark == :measured { continue }
+    if at == 0 or marks[at - 1] != mark { found.push([]) }
+    found[found.size - 1].push(at)
+  }
+
+  found
+}
+
+// Returns the marks that are left if only this many breaks are listed.
+pub fn plain_listed(marks: [Mark], count: Size) -> List<Mark> {
+  in_order = plain_breaks(marks).sorted_by(intervals => (-intervals.size, intervals[0]))
+  var listed = List.filled(marks.size, Mark.measured)
+  for intervals in in_order.first_items(count) {
+    for at in intervals { listed[at] = marks[at] }
+  }
+
+  listed
+}
 
 pub data Ratio { numerator: Integer, denominator: Integer }
 
