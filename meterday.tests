@@ -28,7 +28,7 @@ fn encoded(book: Codebook, readings: [u32], buffer_size: Size) -> List<u8> {
 }
 
 fn with_checksum(book: Codebook, body: [u8]) -> List<u8> {
-  concat([body, checksum.of(body, earlier: book.fingerprint).be_bytes()])
+  concat([body, checksum.of(body, earlier: ~book.fingerprint).be_bytes()])
 }
 
 // The spec's promises, in its own words.
@@ -49,13 +49,14 @@ test "a message, worked by hand" {
   book = flat_book(0x0107, Tariff([0, 0, 0, 1]))
 
   // The peak has 3 bits and is 6, at interval 1. The runner-up is 3, and the totals are 10 and 2.
-  // From the right, that's 010 01010 011 01 110 00010.
-  bytes = with_checksum(book, [0x07, 0x01, 0b110_00010, 0b010_011_01, 0b010_01])
+  // From the right, that's 010 01010 011 01 110 00010. Two zeros then say that it has no breaks.
+  bytes = with_checksum(book, [0x07, 0x01, 0b110_00010, 0b010_011_01, 0b00_010_01])
   expect decode(book, bytes) == [2, 6, 2, 2]
+  expect encoded(book, [1, 6, 3, 2], 7) == bytes
 
-  // The encoder spends the last three bits on levels of one bit, a gap of 1, and level 0.
-  corrected = with_checksum(book, [0x07, 0x01, 0b110_00010, 0b010_011_01, 0b0_1_0_010_01])
-  expect encoded(book, [1, 6, 3, 2], 7) == corrected
+  // With another byte, the encoder adds levels of two bits, a gap of 1, and level 1.
+  corrected = with_checksum(book, [0x07, 0x01, 0b110_00010, 0b010_011_01, 0b1_00_010_01, 0b01_1])
+  expect encoded(book, [1, 6, 3, 2], 8) == corrected
   expect decode(book, corrected) == [1, 6, 3, 2]
 }
 
@@ -255,7 +256,11 @@ test "what a newly chosen shape gets exactly right isn't corrected" {
 
 test "a spike is corrected as finely as a newly chosen shape leaves room for" {
   book = spiked_book()
-  expect decode(book, encoded(book, spiked_day, each(12, 13, 14))) == spiked_day[..]
+  expect decode(book, encoded(book, spiked_day, each(13, 14))) == spiked_day[..]
+
+  // Here a level gets all of the five bits that its gap leaves.
+  sent = plain_choices(book.tariff, 2, encoded(book, spiked_day, 12))
+  expect sent.level_bits == 5 and sent.fixed_bits + plain_size(sent.corrected, 5) == 8 * 12
 }
 
 test "a spike that's too far off to correct doesn't stop nearer corrections" {
@@ -428,6 +433,14 @@ test "what was written in the first format is refused" {
   saved = concat(["MDC1", [1, 0, 4, 0, 1, 0], [0, 0, 1, 1], [1, 1, 1, 1], [0x2c, 0x06]])
   expect Codebook.from_bytes(saved) fails :damaged
   bytes: List<u8> = [0x01, 0x00, 0x88, 0x65, 0xc8, 0x20, 0x63, 0x09, 0x5c, 0xa9]
+  expect decode(small_book(), bytes) fails :damaged
+}
+
+test "a message from before there were breaks is refused, though its codebook still loads" {
+  saved = concat(["MDC2", [1, 0, 4, 0, 1, 0], [0, 0, 1, 1], [1, 1, 1, 1], [0xe5, 0x09]])
+  bytes: List<u8> = [0x01, 0x00, 0x88, 0x65, 0xc8, 0x20, 0x63, 0x09, 0x06, 0x41]
+  expect checksum.is_sealed(bytes, earlier: small_book().fingerprint)
+  expect Codebook.from_bytes(saved) == small_book()
   expect decode(small_book(), bytes) fails :damaged
 }
 

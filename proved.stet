@@ -79,7 +79,7 @@ pub fn two_damaged_bytes_never_reach_a_bill(
   proved require is_damaged_in_pair(sent, received, at)
   claim result
 
-  proof checksum.damage_to_a_pair_breaks_the_seal(sent, received, at, book.fingerprint)
+  proof checksum.damage_to_a_pair_breaks_the_seal(sent, received, at, message.checksum_start(book))
   _ = meterday.decode(book, sent) catch _ { return true }
   _ = meterday.decode(book, received) catch e {
     is_renamed = meterday.version_of(received) != book.version
@@ -93,7 +93,7 @@ pub fn a_padded_message_is_refused(book: Codebook, sent: [u8], received: [u8], f
   proved require is_padded(sent, received, fill)
   claim result
 
-  proof checksum.padding_breaks_the_seal(sent, received, fill, book.fingerprint)
+  proof checksum.padding_breaks_the_seal(sent, received, fill, message.checksum_start(book))
   _ = meterday.decode(book, sent) catch _ { return true }
   _ = meterday.decode(book, received) catch e { return e is :damaged }
   false
@@ -129,7 +129,7 @@ pub proof fn the_smallest_buffer_is_small(
   require 0 <= shape_bits <= 8, book.shape_count <= 1 << shape_bits
   claim smallest_buffer(book, highest_reading)
     <= (
-      37
+      39
         + 2 * reading_bits
         + interval_bits
         + shape_bits

@@ -46,7 +46,7 @@ pub type Codebook {
   pub readonly version: u16,
   pub readonly tariff: Tariff,
   pub readonly shape_count: Size,
-  // The checksum of the codebook's bytes. Every message's checksum carries on from it.
+  // The checksum of the codebook's bytes. Every message's checksum depends on it.
   pub readonly fingerprint: u16,
   // For each group, a row of weights for each interval. The last group is filled up with ones.
   pub readonly groups: List<List<[Weight; group_size]>>,

@@ -8,18 +8,23 @@
 //   runner-up   the highest of the other readings, up to the peak
 //   totals      one for each period, up to the peak times the period's number of intervals
 //   shape       its place in the codebook, from 0
+//   breaks      for each that's listed, in order of time: a one, then a zero for no supply or a one
+//               for not measured, and then its first and last intervals. A zero ends the list
+//   left out    1 bit, which is set if the day has other breaks
 //   level bits  how wide a level is, less 1. It's left out if there are no corrections
 //   corrections for each, in order of time, its gap from the one before and then its level
 //   padding     zeros, up to a whole byte
-//   checksum    16 bits, of the codebook's bytes and then all of the above, high byte first
+//   checksum    16 bits, of all of the above, high byte first. It carries on from the checksum of
+//               the codebook's bytes, with every bit of that flipped
 //
 // A gap with n + 1 bits is written as n zeros, a one, and then its low n bits. So corrections need
 // no count, since only the padding has no one in it.
 
-part proofs/levels, proofs/message, proofs/sizes
+part proofs/breaks, proofs/levels, proofs/message, proofs/sizes
 
 import cursor/low_bits { number_at }
 import ./bits { Width, agree_before }
+import ./breaks { Break, Breaks, Mark, first_break_from }
 import ./checksum
 import ./codebook { Codebook }
 import ./corrections { Corrections, Gap, LevelBits, exact_level_bits, gap_size, level_step }
@@ -29,6 +34,9 @@ import ./tariff { Interval, Tariff, Total, Totals, bill_is_limited, max_interval
 
 const version_bits = 16
 const peak_width_bits = 5
+
+// Every message has the zero that ends its list of breaks, and the bit after it.
+const end_of_breaks_bits = 2
 
 // The zeros that begin a gap, and the one after them, take at most this many bits.
 const longest_run = max_intervals.bit_width()
@@ -76,16 +84,24 @@ pub spec fn describes(book: Codebook, message: [u8], day: [u32], summary: Summar
     and states(book.tariff, message, summary)
     and version_of(message) == book.version
     and message.size <= 1 << 48
-    and message.load_be16(end) == checksum.of(message[..end], earlier: book.fingerprint)
-    and shape_end(book, summary.peak) <= 8 * end
+    and message.load_be16(end) == checksum.of(message[..end], earlier: checksum_start(book))
+    and breaks_end(book, summary) <= 8 * end
     and number_at(message[..end], summary_end(book.tariff, summary.peak), shape_width(book))
       < book.shape_count
-    and has_corrections(message[..end], shape_end(book, summary.peak), truth_of(day, summary))
+    and has_breaks(
+      book.tariff,
+      message[..end],
+      shape_end(book, summary.peak),
+      0,
+      summary.breaks,
+      breaks_end(book, summary),
+    )
+    and has_corrections(message[..end], breaks_end(book, summary), truth_of(day, summary))
 }
 
 // How many bits a message takes, apart from its padding.
 pub spec fn size_in_bits(book: Codebook, summary: Summary, plan: Plan) -> Int {
-  shape_end(book, summary.peak) + corrections_size(summary, plan) + 8 * checksum.size
+  breaks_end(book, summary) + corrections_size(summary, plan) + 8 * checksum.size
 }
 
 // Whether any readings in these ranges have the summary's peak.
@@ -104,7 +120,7 @@ pub spec fn keep_peak(ranges: [Range], summary: Summary) -> Bool {
 // Returns how many bits it takes to say everything that's mandatory about a day with this peak.
 pub fn mandatory_bits(book: Codebook, peak: u32) -> Int {
   claim never panics
-  claim result == shape_end(book, peak) + 8 * checksum.size, 0 <= result <= 800
+  claim result == shape_end(book, peak) + end_of_breaks_bits + 8 * checksum.size, 0 <= result <= 800
 
   var count = version_bits + peak_width_bits + 2 * peak_width(peak) + time_width(book.tariff)
   for period in 0..book.tariff.period_count() {
@@ -113,8 +129,11 @@ pub fn mandatory_bits(book: Codebook, peak: u32) -> Int {
     count += total_width(book.tariff, period, peak)
   }
 
-  count + shape_width(book) + 8 * checksum.size
+  count + shape_width(book) + end_of_breaks_bits + 8 * checksum.size
 }
+
+// Returns how many bits it takes to list a break.
+pub fn break_bits(tariff: Tariff) -> Int { 2 + 2 * time_width(tariff) }
 
 // Returns how many bits of a buffer are left for gaps and levels. It may be negative.
 pub fn room_for_corrections(book: Codebook, summary: Summary, buffer_size: Size) -> Int {
@@ -127,7 +146,8 @@ pub fn room_for_corrections(book: Codebook, summary: Summary, buffer_size: Size)
     }
   }
 
-  8 * buffer_size - mandatory_bits(book, summary.peak) - level_bits_width(summary)
+  used = mandatory_bits(book, summary.peak) + summary.breaks.count * break_bits(book.tariff)
+  8 * buffer_size - used - level_bits_width(summary)
 }
 
 // Writes a plan that fits in the buffer, and returns the message's size in bytes.
@@ -157,16 +177,21 @@ pub fn write(
   write_summary(book.tariff, summary, edit buffer, edit position)
   spec with_summary = buffer
   bits.put(edit buffer, edit position, plan.shape, shape_width(book))
+  write_breaks(book.tariff, summary.breaks, edit buffer, edit position)
   write_corrections(readings, summary, plan, edit buffer, edit position)
 
   end = position.ceil_div(8)
   spec unsealed = buffer
-  checksum.seal(edit buffer[..end + checksum.size], earlier: book.fingerprint)
+  checksum.seal(edit buffer[..end + checksum.size], earlier: checksum_start(book))
   proof bits.same_bytes_agree(buffer[..end], unsealed, end)
   proof summary_is_kept(book.tariff, buffer[..end], with_summary, summary)
   proof version_is_kept(unsealed, with_version)
   end + checksum.size
 }
+
+// The format from before there were breaks began with the fingerprint itself. The same bytes never
+// have the same checksum from two starts, so none of its messages can be misread as one of these.
+pub fn checksum_start(book: Codebook) -> u16 { ~book.fingerprint }
 
 pub fn version_of(message: [u8]) -> u16? { message.le16(0) }
 
@@ -192,13 +217,15 @@ pub fn read(book: Codebook, message: [u8]) -> Contents fails DecodeError {
 
   version = version_of(message) else fail :damaged
   if version != book.version { fail :other_version(version) }
-  if not checksum.is_sealed(message, earlier: book.fingerprint) { fail :damaged }
+  if not checksum.is_sealed(message, earlier: checksum_start(book)) { fail :damaged }
 
   body = message[..message.size - checksum.size]
   var position: Size = version_bits
-  summary = read_summary(book.tariff, body, edit position)
+  var summary = read_summary(book.tariff, body, edit position)
   shape = field(body, edit position, shape_width(book))
   if shape >= book.shape_count { fail :damaged }
+  summary.breaks = read_breaks(book.tariff, body, edit position)
+  if summary.peak > 0 and summary.breaks.has(summary.peak_at) { fail :damaged }
 
   var ranges = List.filled_by(book.tariff.interval_count(), at => summary.range(at))
   read_corrections(summary, body, edit position, edit ranges)
@@ -275,6 +302,38 @@ fn read_summary(tariff: Tariff, body: [u8], edit position: Size) -> Summary fail
   }
 
   Summary { peak_at: Interval(peak_at), peak, runner_up, totals }
+}
+
+fn write_breaks(tariff: Tariff, breaks: Breaks, edit buffer: [u8], edit position: Size) {
+  var start: Size = 0
+  while first_break_from(breaks.marks[..tariff.interval_count()], start) is some(next) {
+    bits.put(edit buffer, edit position, 1, 1)
+    bits.put(edit buffer, edit position, Int(next.mark == :not_measured), 1)
+    bits.put(edit buffer, edit position, next.first, time_width(tariff))
+    bits.put(edit buffer, edit position, next.last, time_width(tariff))
+    start = Int(next.last) + 1
+  }
+
+  bits.put(edit buffer, edit position, 0, 1)
+  bits.put(edit buffer, edit position, Int(breaks.are_any_left_out), 1)
+}
+
+fn read_breaks(tariff: Tariff, body: [u8], edit position: Size) -> Breaks fails DecodeError {
+  var breaks = Breaks.none_yet(), start: Size = 0
+  while field(body, edit position, 1) == 1 {
+    mark: Mark = if field(body, edit position, 1) == 1 { :not_measured } else { :no_supply }
+    first = field(body, edit position, time_width(tariff))
+    last = field(body, edit position, time_width(tariff))
+    if not (start <= first <= last < tariff.interval_count()) { fail :damaged }
+
+    // A break is a whole run, so it never carries on from the one before.
+    if first > 0 and breaks.marks[first - 1] == mark { fail :damaged }
+    breaks.add(Break { mark, first: Interval(first), last: Interval(last) })
+    start = last + 1
+  }
+
+  breaks.are_any_left_out = field(body, edit position, 1) == 1
+  breaks
 }
 
 fn write_corrections(

@@ -127,7 +127,13 @@ pub fn plain_needless(
 
 // What a message chose. Its fixed bits are all but the corrections and the padding. If it has no
 // corrections, its levels are taken to be exact.
-pub data Choices { shape: Int, level_bits: Int, corrected: List<Int>, fixed_bits: Int }
+pub data Choices {
+  shape: Int,
+  listed: List<Mark>,
+  level_bits: Int,
+  corrected: List<Int>,
+  fixed_bits: Int,
+}
 
 // Reads a message by the format at the top of message.stet.
 pub fn plain_choices(tariff: Tariff, shape_count: Int, message: [u8]) -> Choices {
@@ -139,6 +145,14 @@ pub fn plain_choices(tariff: Tariff, shape_count: Int, message: [u8]) -> Choices
   exact_bits = max(digits(reader.unsigned(width)), 1)
   for intervals in tariff.intervals { reader.skip(digits(intervals.size * peak)) }
   shape = reader.unsigned(digits(shape_count - 1))
+  var listed = List.filled(tariff.periods.size, Mark.measured)
+  while reader.unsigned(1) == 1 {
+    mark = [Mark.no_supply, :not_measured][reader.unsigned(1)]
+    first = reader.unsigned(digits(listed.size - 1))
+    for at in first..=reader.unsigned(digits(listed.size - 1)) { listed[at] = mark }
+  }
+
+  reader.skip(1)
   fixed_bits = reader.position + digits(exact_bits - 1) + 16
 
   var level_bits = exact_bits, corrected = List<Int>()
@@ -150,7 +164,7 @@ pub fn plain_choices(tariff: Tariff, shape_count: Int, message: [u8]) -> Choices
   }
 
   expect reader.remaining() < 8
-  Choices { shape, level_bits, corrected, fixed_bits }
+  Choices { shape, listed, level_bits, corrected, fixed_bits }
 }
 
 fn digits(number: Int) -> Int {

@@ -1,7 +1,8 @@
 // The facts about a day that every message carries exactly.
 
+import ./breaks { Breaks }
 import ./share { Range }
-import ./tariff { Interval, Tariff, Totals, max_periods }
+import ./tariff { Interval, Tariff, Totals, max_intervals, max_periods }
 
 pub data Summary {
   // The earliest of the day's highest readings.
@@ -10,6 +11,7 @@ pub data Summary {
   // The highest of the other readings, which equals the peak if there's a tie.
   runner_up: u32,
   totals: Totals,
+  breaks: Breaks = Breaks.none_yet(),
 } where runner_up <= peak and (peak > 0 or peak_at == 0)
 
 // Whether a day's highest reading has this value, and first has it at this time.
@@ -25,8 +27,12 @@ pub spec fn Summary.is_of(self, tariff: Tariff, readings: [u32]) -> Bool {
     and is_peak(readings, @peak_at, @peak)
     and (every at in 0..readings.size { at == @peak_at or readings[at] <= @runner_up })
     and every period in 0..max_periods { @totals[period] == tariff.billed(readings, period) }
+    and every at in 0..max_intervals {
+      if @breaks.has(at) { at < readings.size and readings[at] == 0 }
+    }
 }
 
+// It lists no breaks, since how many of them fit depends on the peak.
 pub fn Summary.of_day(tariff: Tariff, readings: [u32]) -> Summary {
   require readings.size == tariff.interval_count()
   claim never panics
@@ -43,7 +49,10 @@ pub fn Summary.of_day(tariff: Tariff, readings: [u32]) -> Summary {
 
 // Returns what the summary alone says about one reading.
 pub fn Summary.range(self, at: Size) -> Range {
+  require at < max_intervals
+
   if at == @peak_at { return Range { low: @peak, high: @peak, is_open: false } }
+  if @breaks.has(at) { return Range { low: 0, high: 0, is_open: false } }
   high = if at < @peak_at { min(@runner_up, @peak - 1) } else { @runner_up }
   Range { low: 0, high, is_open: true }
 }

@@ -42,6 +42,12 @@ spec fn shape_end(book: Codebook, peak: u32) -> Int {
   summary_end(book.tariff, peak) + shape_width(book)
 }
 
+spec fn breaks_end(book: Codebook, summary: Summary) -> Int {
+  shape_end(book, summary.peak)
+    + summary.breaks.count * break_bits(book.tariff)
+    + end_of_breaks_bits
+}
+
 spec fn corrections_size(summary: Summary, plan: Plan) -> Int {
   if plan.corrections.count == 0 { return 0 }
   level_bits_width(summary) + plan.corrections.size_after(-1, plan.level_bits)
