@@ -3,6 +3,7 @@
 
 pub module
 
+import ./src/breaks { Breaks }
 import ./src/codebook
 import ./src/learn as learning
 import ./src/message
@@ -26,6 +27,8 @@ pub type Shape = codebook.Shape
 pub type Weight = codebook.Weight
 pub type CodebookError = codebook.CodebookError
 
+pub type Mark = breaks.Mark
+
 pub type ShapeCount = learning.ShapeCount
 pub type LearnError = learning.LearnError
 pub type DecodeError = message.DecodeError
@@ -42,8 +45,22 @@ EncodeError is Shown {
   }
 }
 
+// These have the number of marks that would have done, and the first interval that's at fault.
+// They aren't cases of EncodeError, so that a caller of `encode` doesn't have to match them.
+pub type MarkError = wrong_mark_count(Size) | reading_in_break(Interval)
+
+MarkError is Shown {
+  fn text(self) -> Text {
+    match self {
+      :wrong_mark_count(count) => "this codebook is for days of {count} marks"
+      :reading_in_break(at) => "interval {at} is in a break, but its reading isn't 0"
+    }
+  }
+}
+
 // Learns the shapes that best suit days like these, when they're sent in `message_size` bytes. The
-// codebook works at any other size too. Give each new one a version that you haven't used.
+// codebook works at any other size too. Give each new one a version that you haven't used. Leave
+// out days with breaks, since their zeros would be learned as usage.
 pub fn learn(
   version: u16,
   tariff: Tariff,
@@ -76,20 +93,48 @@ pub fn encode(book: Codebook, readings: [u32], edit buffer: [u8]) -> Size fails 
 
   interval_count = book.tariff.interval_count()
   if readings.size != interval_count { fail :wrong_reading_count(interval_count) }
+  encode_summarized(book, readings, summary_within(book, readings, buffer.size), edit buffer)
+}
+
+// Does the same for a day with a mark for each interval. A break is a whole run of intervals with
+// no supply, or that weren't measured, and its readings have to be 0. The message lists the longest
+// breaks that fit, and says if it leaves any out.
+pub fn encode_marked(book: Codebook, readings: [u32], marks: [Mark], edit buffer: [u8]) -> Size
+    fails EncodeError | MarkError {
+  interval_count = book.tariff.interval_count()
+  if readings.size != interval_count { fail EncodeError.wrong_reading_count(interval_count) }
+  if marks.size != interval_count { fail MarkError.wrong_mark_count(interval_count) }
+  for at, mark in marks {
+    if mark != :measured and readings[at] != 0 { fail MarkError.reading_in_break(Interval(at)) }
+  }
+
+  var summary = summary_within(book, readings, buffer.size)
+  summary.breaks = Breaks.longest(marks, message.room_for_breaks(book, summary.peak, buffer.size))
+  encode_summarized(book, readings, summary, edit buffer)
+}
+
+// Returns a day's summary, if its totals and peak fit in the buffer.
+fn summary_within(book: Codebook, readings: [u32], buffer_size: Size) -> Summary fails EncodeError {
   summary = Summary.of_day(book.tariff, readings)
   needed = smallest_buffer(book, summary.peak)
-  if buffer.size < needed { fail :buffer_too_small(needed) }
+  if buffer_size < needed { fail :buffer_too_small(needed) }
+  summary
+}
 
+fn encode_summarized(book: Codebook, readings: [u32], summary: Summary, edit buffer: [u8]) -> Size {
   room = message.room_for_corrections(book, summary, buffer.size)
   message.write(book, readings, summary, plan.choose(book, readings, summary, room), edit buffer)
 }
 
-// Returns the size of the smallest buffer that will do for every day with no reading above this.
-pub fn smallest_buffer(book: Codebook, highest_reading: u32) -> Size {
-  message.mandatory_bits(book, highest_reading).ceil_div(8)
+// Returns the size of the smallest buffer that will do for every day with no reading above this,
+// and will list this many of its breaks. A day with more is sent too.
+pub fn smallest_buffer(book: Codebook, highest_reading: u32, break_count: Size = 0) -> Size {
+  // No day has more breaks than intervals.
+  break_bits = min(break_count, book.tariff.interval_count()) * message.break_bits(book.tariff)
+  (message.mandatory_bits(book, highest_reading) + break_bits).ceil_div(8)
 }
 
-// Returns a day's readings, in watt-hours.
+// Returns a day's readings, in watt-hours. Those in a listed break are 0.
 pub fn decode(book: Codebook, bytes: [u8]) -> List<u32> fails DecodeError {
   claim never panics
   claim terminates

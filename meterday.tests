@@ -1,7 +1,10 @@
 import random
 import ./households
 import ./src/checksum
-import ./src/plain { plain_choices, plain_closest, plain_misses, plain_needless, plain_size }
+import ./src/plain {
+  marks_of, plain_breaks, plain_choices, plain_closest, plain_listed, plain_misses, plain_needless,
+  plain_size,
+}
 
 const top = u32.max_value()
 
@@ -33,7 +36,10 @@ fn with_checksum(book: Codebook, body: [u8]) -> List<u8> {
 
 // The spec's promises, in its own words.
 fn expect_promises_kept(book: Codebook, readings: [u32], buffer_size: Size) {
-  decoded = decode(book, encoded(book, readings, buffer_size))
+  expect_totals_and_peak(book, readings, decode(book, encoded(book, readings, buffer_size)))
+}
+
+fn expect_totals_and_peak(book: Codebook, readings: [u32], decoded: [u32]) {
   expect decoded.size == readings.size
 
   var differences = [0; max_periods]
@@ -106,10 +112,15 @@ test "with room enough, any day comes back exactly" (slots: Slots) {
 
 // Reads the encoder's choices from the bytes that it sent, and holds them to the spec.
 fn expect_best_choices(book: Codebook, readings: [u32], buffer_size: Size) {
+  expect_best_choices_in(encoded(book, readings, buffer_size), book, readings, buffer_size)
+}
+
+fn expect_best_choices_in(bytes: [u8], book: Codebook, readings: [u32], buffer_size: Size) {
   shapes = book.shapes()
-  sent = plain_choices(book.tariff, shapes.size, encoded(book, readings, buffer_size))
-  expect sent.shape == plain_closest(book.tariff, shapes, readings, sent.corrected)
-  for at, miss in plain_misses(book.tariff, shapes[sent.shape], readings, sent.corrected) {
+  sent = plain_choices(book.tariff, shapes.size, bytes)
+  known = sent.corrected + plain_breaks(sent.listed).flat_map(intervals => intervals)
+  expect sent.shape == plain_closest(book.tariff, shapes, readings, known)
+  for at, miss in plain_misses(book.tariff, shapes[sent.shape], readings, known) {
     if miss == 0 { continue }
     expect sent.fixed_bits + plain_size(sent.corrected + [at], sent.level_bits) > 8 * buffer_size
   }
@@ -479,4 +490,136 @@ test "learned shapes and more bytes both give better curves, for households it h
   expect learned[1] < flat * 4 / 5
   for at in 1..learned.size { expect learned[at] < learned[at - 1] * 3 / 4 }
   expect learned[3] < 25
+}
+
+fn encoded_marked(book: Codebook, readings: [u32], marks: [Mark], buffer_size: Size) -> List<u8> {
+  var buffer = List.filled(buffer_size, u8(0xa5))
+  size = encode_marked(book, readings, marks, edit buffer)
+  expect buffer[size..].all(byte => byte == 0xa5)
+  copy buffer[..size]
+}
+
+fn zeroed_in_breaks(readings: [u32], marks: [Mark]) -> List<u32> {
+  List.filled_by(readings.size, at => if marks[at] == :measured { readings[at] } else { 0 })
+}
+
+// Makes anything from a few long breaks to one in nearly every interval.
+fn random_marks(seed: Int, size: Size) -> List<Mark> {
+  var rng = random.new(seed), marks = List<Mark>()
+  longest = 1 << rng.below(6)
+  while marks.size < size {
+    marks.grow_by(rng.between(1, longest), Mark.all[max(rng.below(5) - 2, 0)])
+  }
+
+  copy marks[..size]
+}
+
+// The ticket's rules for a day with breaks, in its own words.
+fn expect_breaks_are_sent(book: Codebook, readings: [u32], marks: [Mark], buffer_size: Size) {
+  bytes = encoded_marked(book, readings, marks, buffer_size)
+  decoded = decode(book, bytes)
+  expect_totals_and_peak(book, readings, decoded)
+  expect_best_choices_in(bytes, book, readings, buffer_size)
+
+  sent = plain_choices(book.tariff, book.shape_count, bytes)
+  count = plain_breaks(sent.listed).size
+  expect sent.listed == plain_listed(marks, count)
+  expect decoded == zeroed_in_breaks(decoded, sent.listed)
+  expect sent.corrected.all(at => sent.listed[at] == :measured)
+
+  // A break is only left out for lack of room.
+  peak = readings.max() else panic("no day is empty")
+  expect buffer_size >= smallest_buffer(book, peak, count)
+  expect sent.listed == marks or buffer_size < smallest_buffer(book, peak, count + 1)
+}
+
+test "any day with any breaks is sent, with any codebook and buffer" (
+  slots: Slots,
+  seed: Int,
+  spare: u8,
+) {
+  (book, usual) = book_and_day(slots)
+  marks = random_marks(seed, usual.size)
+  day = zeroed_in_breaks(usual, marks)
+  for extra in [0, spare % 16, spare] {
+    expect_breaks_are_sent(book, day, marks, smallest_buffer(book, day.max() else 0) + extra)
+  }
+}
+
+test "a household's day with breaks is sent" (seed: Int) {
+  marks = random_marks(seed, 96)
+  day = zeroed_in_breaks(households.days(seed, 1, 1)[0], marks)
+  for size in [17, 19, 32, 64] { expect_breaks_are_sent(household_book(), day, marks, size) }
+}
+
+test "a simple day with breaks is sent" (seed: Int) {
+  (book, usual) = simple_book_and_day(seed)
+  marks = random_marks(seed, usual.size)
+  day = zeroed_in_breaks(usual, marks)
+  for spare in 0..8 {
+    expect_breaks_are_sent(book, day, marks, smallest_buffer(book, day.max() else 0) + spare)
+  }
+}
+
+test "a simple day with breaks has only what its shape misses corrected" {
+  for seed in 0..500 {
+    (book, usual) = simple_book_and_day(seed)
+    marks = random_marks(seed, usual.size)
+    day = zeroed_in_breaks(usual, marks)
+    for spare in 0..8 {
+      bytes = encoded_marked(book, day, marks, smallest_buffer(book, day.max() else 0) + spare)
+      sent = plain_choices(book.tariff, book.shape_count, bytes)
+      known = sent.corrected + plain_breaks(sent.listed).flat_map(intervals => intervals)
+      needless = plain_needless(book.tariff, book.shapes()[sent.shape], day, known)
+      expect not needless.any(at => sent.corrected.has(at))
+    }
+  }
+}
+
+test "a day that has one of the shapes outside its breaks gets no corrections" (
+  slots: Slots,
+  scales: [u16; max_periods],
+  seed: Int,
+) {
+  (book, _) = book_and_day(slots)
+  marks = random_marks(seed, slots.size)
+  for shape in book.shapes() {
+    usual = List.filled_by(shape.size, at => u32(shape[at]) * u32(scales[book.tariff.periods[at]]))
+    day = zeroed_in_breaks(usual, marks)
+    bytes = encoded_marked(book, day, marks, 2000)
+    expect plain_choices(book.tariff, book.shape_count, bytes).corrected.is_empty()
+    expect decode(book, bytes) == day
+  }
+}
+
+test "a day that's marked all measured has the same message as with no marks" (
+  slots: Slots,
+  spare: u8,
+) {
+  (book, day) = book_and_day(slots)
+  size = smallest_buffer(book, day.max() else 0) + spare
+  expect encoded_marked(book, day, List.filled(day.size, Mark.measured), size)
+    == encoded(book, day, size)
+}
+
+test "a break takes two bytes of a household's buffer, and no day has more than 96" {
+  tariff = Tariff(List.filled_by(96, at => u8(at / 33)))
+  book = Codebook(1, tariff, List.filled(64, List.filled(96, u8(1))))
+  for count in 0..=96 { expect smallest_buffer(book, 4000, count) == 17 + 2 * count }
+  expect smallest_buffer(book, 4000, 1 << 56) == 17 + 2 * 96
+}
+
+test "a day that can't be encoded with its marks says why, and writes nothing" {
+  book = six_interval_book()
+  var buffer = [u8(0xa5); 32]
+  wrong: [u32; 6] = [100, 5, 100, 7, 300, 50]
+  day: [u32; 6] = [100, 0, 100, 50, 300, 50]
+  expect encode_marked(book, wrong, marks_of(".x.?.."), edit buffer) fails :reading_in_break(1)
+  expect encode_marked(book, wrong, marks_of("...?.."), edit buffer[..1]) fails :reading_in_break(3)
+  expect encode_marked(book, day, marks_of(".x..."), edit buffer) fails :wrong_mark_count(6)
+  expect encode_marked(book, day, marks_of(".x....."), edit buffer) fails :wrong_mark_count(6)
+  expect encode_marked(book, day, [], edit buffer) fails :wrong_mark_count(6)
+  expect encode_marked(book, day[..5], marks_of(".x..."), edit buffer) fails :wrong_reading_count(6)
+  expect encode_marked(book, day, marks_of(".x...."), edit buffer[..9]) fails :buffer_too_small(10)
+  expect buffer == [0xa5; 32]
 }

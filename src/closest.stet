@@ -19,8 +19,8 @@ import ./tariff { Interval, max_intervals, max_periods }
 const fraction_bits = 8
 const total_bits = 23
 
-// A day, of which the peak and the corrected intervals don't count.
-data Day { readings: [u32], peak_at: Interval, corrections: read Corrections }
+// A day, of which the peak, the listed breaks and the corrected intervals don't count.
+data Day { readings: [u32], summary: read Summary, corrections: read Corrections }
 
 // How many of a period's readings count, their Σx, and Σw, Σw² and Σxw for each shape of a group.
 type Sums {
@@ -35,8 +35,8 @@ type Sums {
 // between any two, even of different groups, is off by less than the slack, or else it's exact.
 type Estimates { distances: [i128; group_size], slack: i128 }
 
-// Returns the closest shape, or the first of them. The peak and the corrected intervals don't
-// count, since the shape doesn't have to describe them.
+// Returns the closest shape, or the first of them. The peak, the listed breaks and the corrected
+// intervals don't count, since the shape doesn't have to describe them.
 pub simd fn closest_shape(
   book: Codebook,
   readings: [u32],
@@ -47,7 +47,7 @@ pub simd fn closest_shape(
   claim never panics
   claim result < book.shape_count
 
-  day = Day { readings, peak_at: summary.peak_at, corrections }
+  day = Day { readings, summary, corrections }
   var best: Size = 0, best_distance = i128(0)
   for group in 0..book.groups.size {
     invariant best < book.shape_count and is_estimate(best_distance, max_periods)
@@ -168,7 +168,7 @@ inline fn sums_of(rows: [[Weight; group_size]], intervals: [Interval], day: Day)
         and products[lane] <= done * 255 * 0xffff_ffff
     }
 
-    if at == day.peak_at or day.corrections.has(at) { continue }
+    if day.summary.gives(at) or day.corrections.has(at) { continue }
     reading = day.readings[at]
     count += 1
     total += reading

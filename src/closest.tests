@@ -100,7 +100,8 @@ test "estimates are within their slack, which is small next to the distances" (s
   for bits in [2, 12, 20, 26, 31] {
     var readings = List.filled_by(size, _ => u32(rng.below(1 << bits)))
     readings[0] = u32.max_value()
-    day = Day { readings, peak_at: 0, corrections: Corrections.none_yet() }
+    summary = Summary.of_day(tariff, readings)
+    day = Day { readings, summary, corrections: Corrections.none_yet() }
     estimates = estimates_of(Codebook(1, tariff, shapes), 0, day)
 
     a = plain_distance(tariff, shapes[0], readings, [])

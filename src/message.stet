@@ -55,12 +55,14 @@ DecodeError is Shown {
 // What the encoder chose to say about a day, besides its summary.
 pub data Plan { shape: Size, level_bits: LevelBits, corrections: Corrections }
 
-// Whether the format can say it. It has no way to correct the peak.
+// Whether the format can say it. It has no way to correct the peak, or a listed break.
 pub spec fn Plan.is_for(self, book: Codebook, summary: Summary) -> Bool {
   @shape < book.shape_count
     and @level_bits <= exact_level_bits(summary.runner_up)
     and every at: Int {
-      if @corrections.corrects(at) { at < book.tariff.periods.size and at != summary.peak_at }
+      if @corrections.corrects(at) {
+        at < book.tariff.periods.size and not summary.gives(Interval(at))
+      }
     }
 }
 
@@ -134,6 +136,11 @@ pub fn mandatory_bits(book: Codebook, peak: u32) -> Int {
 
 // Returns how many bits it takes to list a break.
 pub fn break_bits(tariff: Tariff) -> Int { 2 + 2 * time_width(tariff) }
+
+// Returns how many breaks a buffer can list, after all that's mandatory about a day with this peak.
+pub fn room_for_breaks(book: Codebook, peak: u32, buffer_size: Size) -> Int {
+  (8 * buffer_size - mandatory_bits(book, peak)) / break_bits(book.tariff)
+}
 
 // Returns how many bits of a buffer are left for gaps and levels. It may be negative.
 pub fn room_for_corrections(book: Codebook, summary: Summary, buffer_size: Size) -> Int {

@@ -125,14 +125,14 @@ simd fn best_levels(fit: Fit, summary: Summary, room: Int) -> Plan {
   best
 }
 
-// Whether each interval is at most one of these: the peak, corrected or ranked.
+// Whether each interval is at most one of these: given by the summary, corrected or ranked.
 spec fn is_in_step(ranking: Ranking, corrections: Corrections, fit: Fit, summary: Summary) -> Bool {
   ranking.is_of(fit)
     and (every at: Int {
-      if corrections.corrects(at) { at < fit.readings.size and at != summary.peak_at }
+      if corrections.corrects(at) { at < fit.readings.size and not summary.gives(Interval(at)) }
     })
     and every at: Interval {
-      if ranking.ranks(fit, at) { at != summary.peak_at and not corrections.corrects(at) }
+      if ranking.ranks(fit, at) { not summary.gives(at) and not corrections.corrects(at) }
     }
 }
 
@@ -172,7 +172,7 @@ fn still_missed(fit: Fit, summary: Summary, corrections: Corrections) -> Correct
   for intervals in fit.book.tariff.intervals {
     var total = 0, weight_sum = 0
     for at in intervals {
-      if at == summary.peak_at or corrections.has(at) { continue }
+      if summary.gives(at) or corrections.has(at) { continue }
       total += fit.readings[at]
       weight_sum += shape.weight(at)
     }

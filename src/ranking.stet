@@ -55,7 +55,8 @@ pub spec fn Ranking.ranks(self, fit: Fit, at: Interval) -> Bool {
   at < fit.book.tariff.periods.size and @ranked(fit.book.tariff.periods[at]).has(at)
 }
 
-// Ranks the candidates among the open intervals, which are all but the peak and the corrected ones.
+// Ranks the candidates among the open intervals, which are all but the peak, the listed breaks and
+// the corrected ones.
 pub fn Ranking.new(
   fit: Fit,
   summary: Summary,
@@ -66,7 +67,7 @@ pub fn Ranking.new(
   claim result.is_of(fit)
   claim every at: Interval {
     if result.ranks(fit, at) {
-      at != summary.peak_at and not corrections.corrects(at) and is_candidate(at)
+      not summary.gives(at) and not corrections.corrects(at) and is_candidate(at)
     }
   }
 
@@ -89,7 +90,7 @@ pub fn Ranking.new(
 
     invariant every done in 0..period {
       every at in ranking.ranked(done) {
-        at != summary.peak_at and not corrections.corrects(at) and is_candidate(at)
+        not summary.gives(at) and not corrections.corrects(at) and is_candidate(at)
       }
     }
 
@@ -113,12 +114,12 @@ pub fn Ranking.new(
       invariant every each in ranking.intervals[end..pool.end] {
         done > 0
           and each <= intervals[done - 1]
-          and each != summary.peak_at
+          and not summary.gives(each)
           and not corrections.corrects(each)
           and is_candidate(each)
       }
 
-      if at == summary.peak_at or corrections.has(at) { continue }
+      if summary.gives(at) or corrections.has(at) { continue }
       weight = shape.weight(at)
       pool.weight_sum += weight
       pool.total += fit.readings[at]

@@ -47,6 +47,9 @@ pub fn Summary.of_day(tariff: Tariff, readings: [u32]) -> Summary {
   Summary { peak_at: Interval(peak_at), peak, runner_up, totals: tariff.totals(readings) }
 }
 
+// Whether the summary itself gives this reading, so that no shape or correction has to.
+pub inline fn Summary.gives(self, at: Interval) -> Bool { at == @peak_at or @breaks.has(at) }
+
 // Returns what the summary alone says about one reading.
 pub fn Summary.range(self, at: Size) -> Range {
   require at < max_intervals
