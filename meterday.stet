@@ -6,8 +6,9 @@ pub module
 import ./src/breaks { Breaks }
 import ./src/codebook
 import ./src/learn as learning
-import ./src/message
+import ./src/message { Contents }
 import ./src/plan
+import ./src/report
 import ./src/share
 import ./src/summary { Summary, is_peak }
 import ./src/tariff
@@ -28,6 +29,8 @@ pub type Weight = codebook.Weight
 pub type CodebookError = codebook.CodebookError
 
 pub type Mark = breaks.Mark
+pub type Report = report.Report
+pub type Certainty = report.Certainty
 
 pub type ShapeCount = learning.ShapeCount
 pub type LearnError = learning.LearnError
@@ -161,7 +164,17 @@ pub fn decode(book: Codebook, bytes: [u8]) -> List<u32> fails DecodeError {
     }
   }
 
+  readings_of(book, message.read(book, bytes))
+}
+
+// Returns the same readings, how sure each one is, and whether any breaks were left out. It refuses
+// the same messages as `decode`.
+pub fn decode_report(book: Codebook, bytes: [u8]) -> Report fails DecodeError {
   contents = message.read(book, bytes)
+  report.of(book.tariff, contents.summary, contents.ranges, readings_of(book, contents))
+}
+
+fn readings_of(book: Codebook, contents: Contents) -> List<u32> fails DecodeError {
   prove every day: [u32] {
     if share.is_shared_out(book.tariff, contents.summary.totals, contents.ranges, day) {
       share.is_in_reach(book.tariff, contents.summary.totals, contents.ranges)

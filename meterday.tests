@@ -2,8 +2,8 @@ import random
 import ./households
 import ./src/checksum
 import ./src/plain {
-  marks_of, plain_breaks, plain_choices, plain_closest, plain_listed, plain_misses, plain_needless,
-  plain_size,
+  marks_of, plain_bounds, plain_breaks, plain_choices, plain_closest, plain_listed, plain_misses,
+  plain_needless, plain_size,
 }
 
 const top = u32.max_value()
@@ -531,6 +531,18 @@ fn expect_breaks_are_sent(book: Codebook, readings: [u32], marks: [Mark], buffer
   peak = readings.max() else panic("no day is empty")
   expect buffer_size >= smallest_buffer(book, peak, count)
   expect sent.listed == marks or buffer_size < smallest_buffer(book, peak, count + 1)
+
+  told = decode_report(book, bytes)
+  expect told.readings == decoded and told.certainties.size == readings.size
+  expect told.are_breaks_left_out == (sent.listed != marks)
+  for at, (low, high) in plain_bounds(book.tariff, readings, sent) {
+    expect low <= readings[at] <= high and low <= decoded[at] <= high
+    expect told.certainties[at] == match sent.listed[at] {
+      :no_supply => Certainty.no_supply
+      :not_measured => :not_measured
+      :measured => if low == high { :exact } else { :estimated(u32(low), u32(high)) }
+    }
+  }
 }
 
 test "any day with any breaks is sent, with any codebook and buffer" (
@@ -622,4 +634,132 @@ test "a day that can't be encoded with its marks says why, and writes nothing" {
   expect encode_marked(book, day[..5], marks_of(".x..."), edit buffer) fails :wrong_reading_count(6)
   expect encode_marked(book, day, marks_of(".x...."), edit buffer[..9]) fails :buffer_too_small(10)
   expect buffer == [0xa5; 32]
+}
+
+// Only a right checksum gets changed bytes as far as the fields and the totals.
+test "both ways of decoding agree on any message, however it was damaged or forged" (
+  seed: Int,
+  flips: List<u16>,
+) {
+  (book, usual) = simple_book_and_day(seed)
+  marks = random_marks(seed, usual.size)
+  bytes = encoded_marked(book, zeroed_in_breaks(usual, marks), marks, 14)
+  for flip in flips {
+    var damaged = copy bytes
+    damaged[Int(flip) / 8 % bytes.size] ^= u8(1) << (flip % 8)
+    expect_decoders_agree(book, damaged)
+    for end in 0..bytes.size {
+      expect_decoders_agree(book, with_checksum(book, damaged[..end]))
+    }
+  }
+}
+
+fn expect_decoders_agree(book: Codebook, bytes: [u8]) {
+  readings = decode(book, bytes) catch e {
+    _ = decode_report(book, bytes) catch other {
+      expect other == e
+      return
+    }
+
+    panic("only `decode` refused it")
+  }
+
+  expect decode_report(book, bytes).readings == readings
+}
+
+fn reported(book: Codebook, readings: [u32], marks: Str, buffer_size: Size) -> Report {
+  decode_report(book, encoded_marked(book, readings, marks_of(marks), buffer_size))
+}
+
+fn expect_report(told: Report, readings: [u32], certainties: [Certainty]) {
+  expect told.readings == readings and told.certainties == certainties
+  expect not told.are_breaks_left_out
+}
+
+test "a power cut gets no share of its period's total" {
+  book = six_interval_book()
+  day: [u32; 6] = [100, 0, 100, 50, 300, 50]
+  told = reported(book, day, ".x....", each(smallest_buffer(book, 300, 1), 32))
+  rough = Certainty.estimated(0, 100)
+  expect_report(told, day, [:exact, :no_supply, :exact, rough, :exact, rough])
+}
+
+test "a day with no marks has bounds too" {
+  book = small_book()
+  bytes = encoded(book, small_day, 10)
+  rough = Certainty.estimated(100, 200)
+  expect_report(decode_report(book, bytes), [100, 300, 150, 150], [:exact, :exact, rough, rough])
+  expect encoded_marked(book, small_day, marks_of("...."), 10) == bytes
+}
+
+test "a break may cross periods, and be next to one of the other kind" {
+  book = six_interval_book()
+  day: [u32; 6] = [90, 0, 0, 0, 0, 70]
+  told = reported(book, day, ".xxx?.", smallest_buffer(book, 90, 2))
+  expect_report(told, day, [:exact, :no_supply, :no_supply, :no_supply, :not_measured, :exact])
+}
+
+test "a day that wasn't measured is told apart from one with no use" {
+  book = six_interval_book()
+  size = smallest_buffer(book, 0, 1)
+  expect_report(reported(book, [0; 6], "??????", size), [0; 6], [:not_measured; 6])
+  expect_report(decode_report(book, encoded(book, [0; 6], size)), [0; 6], [:exact; 6])
+}
+
+test "a break doesn't count towards the closest shape" {
+  book = Codebook(1, Tariff([0; 6]), [[1, 1, 20, 20, 20, 50], [200, 200, 10, 20, 30, 50]])
+  day: [u32; 6] = [0, 0, 10, 20, 30, 400]
+  bytes = encoded_marked(book, day, marks_of("xx...."), smallest_buffer(book, 400, 1))
+  sent = plain_choices(book.tariff, 2, bytes)
+  expect sent.shape == 1 and sent.corrected.is_empty()
+
+  rough = Certainty.estimated(0, 30)
+  expect_report(decode_report(book, bytes), day, [
+    :no_supply,
+    :no_supply,
+    rough,
+    rough,
+    rough,
+    :exact,
+  ])
+}
+
+fn long_book() -> Codebook { flat_book(1, Tariff([0; 96])) }
+
+test "a day of 48 breaks is sent with room for none, or for all" {
+  book = long_book()
+  day = List.filled_by(96, at => u32(if at % 2 == 0 { 200 } else { 0 }))
+  marks = ".x".repeat(48)
+  short = reported(book, day, marks, smallest_buffer(book, 200, 0))
+  expect book.tariff.total(short.readings, 0) == 9600 and short.are_breaks_left_out
+  expect short.readings[0] == 200 and short.readings.max() == 200
+
+  certainties = List.filled_by(96, at => if at % 2 == 0 { Certainty.exact } else { :no_supply })
+  expect_report(reported(book, day, marks, smallest_buffer(book, 200, 48)), day, certainties)
+}
+
+test "each two bytes more list the longest break that's left, and the earliest on a tie" {
+  book = long_book()
+  in_order = [(40, 51, Mark.no_supply), (70, 81, :not_measured), (10, 11, :no_supply)]
+  var stages = [List.filled(96, Mark.measured); 4]
+  for place, (first, last, mark) in in_order {
+    for edit stage in stages[place + 1..] {
+      for at in first..=last { stage[at] = mark }
+    }
+  }
+
+  day = zeroed_in_breaks([100; 96], stages[3])
+  for size in smallest_buffer(book, 100, 0)..=smallest_buffer(book, 100, 3) {
+    told = decode_report(book, encoded_marked(book, day, stages[3], size))
+    count = (size - smallest_buffer(book, 100, 0)) / 2
+    listed = told.certainties.map(certainty => match certainty {
+      :no_supply => Mark.no_supply
+      :not_measured => :not_measured
+      :exact | :estimated(_, _) => :measured
+    })
+
+    expect listed == stages[count] and size >= smallest_buffer(book, 100, count)
+    expect size < smallest_buffer(book, 100, count + 1)
+    expect book.tariff.total(told.readings, 0) == 7000 and told.are_breaks_left_out == (count < 3)
+  }
 }

@@ -125,6 +125,31 @@ pub fn plain_needless(
   })
 }
 
+// Returns each reading's bounds, given which are in listed breaks and which are corrected.
+pub fn plain_bounds(tariff: Tariff, readings: [u32], sent: Choices) -> List<(Int, Int)> {
+  in_order = readings.sorted().reversed()
+  peak = Int(in_order[0])
+  peak_at = readings.find(in_order[0]) else panic("it's among them")
+  runner_up = Int(in_order.get(1) else 0)
+  step = runner_up / (1 << sent.level_bits) + 1
+  starts = List.filled_by(readings.size, at => {
+    if sent.listed[at] != :measured { return (0, 0) }
+    if at == peak_at { return (peak, peak) }
+    cap = if at < peak_at { min(runner_up, peak - 1) } else { runner_up }
+    if not sent.corrected.has(at) { return (0, cap) }
+    low = readings[at] / step * step
+    (low, min(low + step - 1, cap))
+  })
+
+  List.filled_by(readings.size, at => {
+    intervals = tariff.intervals[tariff.periods[at]]
+    total = intervals.sum(each => Int(readings[each]))
+    others = intervals.filter(other => other != at)
+    low = max(starts[at].0, total - others.sum(other => starts[other].1))
+    (low, min(starts[at].1, total - others.sum(other => starts[other].0)))
+  })
+}
+
 // What a message chose. Its fixed bits are all but the corrections and the padding. If it has no
 // corrections, its levels are taken to be exact.
 pub data Choices {

@@ -59,6 +59,24 @@ pub fn share_out(tariff: Tariff, shape: Shape, totals: Totals, ranges: [Range]) 
   if settle(tariff, totals, ranges, edit readings) { readings } else { none }
 }
 
+// Narrows each range to what its period's total leaves, with the others at their highs or their
+// lows. Every reading that's left is then possible, so a second pass would change nothing.
+pub fn narrowed(tariff: Tariff, totals: Totals, ranges: [Range]) -> List<Range> {
+  require ranges.size == tariff.interval_count()
+
+  lows = tariff.totals(ranges.map(range => range.low))
+  highs = tariff.totals(ranges.map(range => range.high))
+  var bounds = copy ranges
+  for at, period in tariff.periods {
+    range = ranges[at]
+    low = max(Int(range.low), totals[period] - (highs[period] - range.high))
+    high = min(Int(range.high), totals[period] - (lows[period] - range.low))
+    bounds[at] = Range { ..range, low: u32(low), high: u32(high) }
+  }
+
+  bounds
+}
+
 // Gives a period's open intervals what the others leave of its total, in proportion to their
 // weights. One that would get more than its range allows is filled, and the rest share the surplus.
 fn estimate(

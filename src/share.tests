@@ -60,3 +60,25 @@ test "any totals that the ranges allow are met exactly" (slots: Slots) {
   for at, range in ranges { expect range.low <= readings[at] <= range.high }
   for period in 0..2 { expect tariff.total(readings, period) == totals[period] }
 }
+
+data SmallRange { is_night: Bool, low: u8, width: u8, guess: u8 }
+
+test "narrowed ranges go from the least to the most that any day with the totals has" (
+  smalls: [SmallRange; 5],
+) {
+  // The first two intervals make sure that both periods are used.
+  tariff = Tariff(List.filled_by(5, at => u8(if at < 2 { at } else { Int(smalls[at].is_night) })))
+  ranges = smalls.map(small => between(small.low % 4, small.low % 4 + small.width % 4))
+  totals =
+    tariff.totals(smalls.map(small => u32(small.low % 4 + small.guess % (small.width % 4 + 1))))
+
+  days = List.filled_by(1 << 10, digits => {
+    List.filled_by(5, at => min(ranges[at].low + u32((digits >> (2 * at)) % 4), ranges[at].high))
+  })
+
+  possible = days.filter(day => tariff.totals(day) == totals)
+  for at, bounds in narrowed(tariff, totals, ranges) {
+    readings = possible.map(day => day[at])
+    expect bounds.low == readings.min() and bounds.high == readings.max()
+  }
+}
