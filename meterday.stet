@@ -10,7 +10,7 @@ import ./src/message { Contents }
 import ./src/plan
 import ./src/report
 import ./src/share
-import ./src/summary { Summary, is_peak }
+import ./src/summary { Summary }
 import ./src/tariff
 
 pub const max_intervals = tariff.max_intervals
@@ -104,6 +104,37 @@ pub fn encode(book: Codebook, readings: [u32], edit buffer: [u8]) -> Size fails 
 // breaks that fit, and says if it leaves any out.
 pub fn encode_marked(book: Codebook, readings: [u32], marks: [Mark], edit buffer: [u8]) -> Size
     fails EncodeError | MarkError {
+  claim never panics
+  claim never allocates
+  claim terminates
+  claim fails
+    == (readings.size != book.tariff.periods.size
+      or marks.size != readings.size
+      or (any at in 0..marks.size { marks[at] != :measured and readings[at] != 0 })
+      or buffer.size < smallest_buffer(book, readings.max() else 0))
+  claim if fails :reading_in_break(at) {
+    at < marks.size
+      and at < readings.size
+      and marks[at] != :measured
+      and readings[at] != 0
+      and every earlier in 0..Int(at) { marks[earlier] == :measured or readings[earlier] == 0 }
+  }
+
+  claim if fails { buffer == old buffer }
+  claim if succeeds {
+    smallest_buffer(book, readings.max() else 0) <= result <= buffer.size
+      and buffer[result..] == (old buffer)[result..]
+  }
+
+  claim if succeeds {
+    message.describes(
+      book,
+      buffer[..result],
+      readings,
+      message.marked_summary(book, readings, marks, buffer.size),
+    )
+  }
+
   interval_count = book.tariff.interval_count()
   if readings.size != interval_count { fail EncodeError.wrong_reading_count(interval_count) }
   if marks.size != interval_count { fail MarkError.wrong_mark_count(interval_count) }
@@ -125,6 +156,14 @@ fn summary_within(book: Codebook, readings: [u32], buffer_size: Size) -> Summary
 }
 
 fn encode_summarized(book: Codebook, readings: [u32], summary: Summary, edit buffer: [u8]) -> Size {
+  proved require summary.is_of(book.tariff, readings)
+  proved require summary.breaks.count * message.break_bits(book.tariff)
+    <= 8 * buffer.size - message.mandatory_bits(book, summary.peak)
+  claim never panics
+  claim smallest_buffer(book, summary.peak) <= result <= buffer.size
+    and buffer[result..] == (old buffer)[result..]
+  claim message.describes(book, buffer[..result], readings, summary)
+
   room = message.room_for_corrections(book, summary, buffer.size)
   message.write(book, readings, summary, plan.choose(book, readings, summary, room), edit buffer)
 }
@@ -147,13 +186,7 @@ pub fn decode(book: Codebook, bytes: [u8]) -> List<u32> fails DecodeError {
 
   claim if succeeds {
     every stated: Summary {
-      if message.states(book.tariff, bytes, stated) {
-        result.size == book.tariff.periods.size
-          and is_peak(result, stated.peak_at, stated.peak)
-          and every period in 0..book.tariff.intervals.size {
-            book.tariff.billed(result, period) == stated.totals[period]
-          }
-      }
+      if message.states(book.tariff, bytes, stated) { stated.is_kept_by(book.tariff, result) }
     }
   }
 
@@ -170,11 +203,38 @@ pub fn decode(book: Codebook, bytes: [u8]) -> List<u32> fails DecodeError {
 // Returns the same readings, how sure each one is, and whether any breaks were left out. It refuses
 // the same messages as `decode`.
 pub fn decode_report(book: Codebook, bytes: [u8]) -> Report fails DecodeError {
+  claim never panics
+  claim terminates
+  claim if succeeds {
+    every stated: Summary {
+      if message.states(book.tariff, bytes, stated) {
+        stated.is_kept_by(book.tariff, result.readings)
+      }
+    }
+  }
+
+  claim every day: [u32] {
+    every stated: Summary {
+      if message.describes(book, bytes, day, stated) {
+        succeeds and result.is_true_to(day) and report.lists(result, stated.breaks)
+      }
+    }
+  }
+
   contents = message.read(book, bytes)
   report.of(book.tariff, contents.summary, contents.ranges, readings_of(book, contents))
 }
 
 fn readings_of(book: Codebook, contents: Contents) -> List<u32> fails DecodeError {
+  proved require contents.shape < book.shape_count, contents.ranges.size == book.tariff.periods.size
+  claim if succeeds {
+    share.is_shared_out(book.tariff, contents.summary.totals, contents.ranges, result)
+  }
+
+  claim every day: [u32] {
+    if share.is_shared_out(book.tariff, contents.summary.totals, contents.ranges, day) { succeeds }
+  }
+
   prove every day: [u32] {
     if share.is_shared_out(book.tariff, contents.summary.totals, contents.ranges, day) {
       share.is_in_reach(book.tariff, contents.summary.totals, contents.ranges)

@@ -1,10 +1,22 @@
 // The package's promises about a whole trip from a meter to the utility. This file has no "pub
 // module" line, so the package's users can't import it.
 
-import ./meterday { Codebook, smallest_buffer }
+import ./meterday { Codebook, Mark, Report, smallest_buffer }
+import ./src/breaks { break_count_from }
 import ./src/checksum
 import ./src/message
 import ./src/summary { is_peak }
+
+spec fn keeps_bills_and_peak(meter: Codebook, measured: [u32], decoded: [u32]) -> Bool {
+  decoded.size == measured.size
+    and (every period in 0..meter.tariff.intervals.size {
+      meter.tariff.billed(decoded, period) == meter.tariff.billed(measured, period)
+    })
+    and every at in 0..measured.size {
+      is_peak(decoded, at, decoded[at]) == is_peak(measured, at, measured[at])
+        and if is_peak(measured, at, measured[at]) { decoded[at] == measured[at] }
+    }
+}
 
 // Returns what the utility gets for a day, or none if either side refuses.
 pub fn send_and_receive(
@@ -28,14 +40,7 @@ pub fn send_and_receive(
 
   claim if meter.version != utility.version { result is none }
   claim if result is some(decoded) and identical(meter.tariff, utility.tariff) {
-    decoded.size == measured.size
-      and (every period in 0..meter.tariff.intervals.size {
-        meter.tariff.billed(decoded, period) == meter.tariff.billed(measured, period)
-      })
-      and every at in 0..measured.size {
-        is_peak(decoded, at, decoded[at]) == is_peak(measured, at, measured[at])
-          and if is_peak(measured, at, measured[at]) { decoded[at] == measured[at] }
-      }
+    keeps_bills_and_peak(meter, measured, decoded)
   }
 
   spec peak = measured.max() else 0
@@ -49,6 +54,108 @@ pub fn send_and_receive(
 
   size = meterday.encode(meter, measured, edit buffer) catch _ { return none }
   meterday.decode(utility, buffer[..size]) catch _ { return none }
+}
+
+// The marks that the utility is told of. An interval that isn't in a listed break is measured.
+spec fn marks_in(report: Report) -> [Mark] { report.certainties.map(certainty => certainty.mark()) }
+
+// Whether each break that's told is one that was marked, with the same first and last intervals.
+spec fn has_only_marked_breaks(told: [Mark], marks: [Mark]) -> Bool {
+  told.size == marks.size
+    and (every at in 0..marks.size { told[at] == :measured or told[at] == marks[at] })
+    and every at in 1..marks.size {
+      if marks[at - 1] == marks[at] { told[at - 1] == told[at] }
+    }
+}
+
+// The same trip for a day with marks, and the fuller way of decoding it.
+pub fn send_and_report(
+  meter: Codebook,
+  utility: Codebook,
+  measured: [u32],
+  marks: [Mark],
+  edit buffer: [u8],
+) -> Report? {
+  claim never panics
+  claim terminates
+
+  // No day is lost, however many breaks it has, and a buffer lists as many as it was sized for.
+  claim every limit: u32 {
+    every break_count: Size {
+      if identical(meter, utility)
+          and measured.size == meter.tariff.periods.size
+          and marks.size == measured.size
+          and (every at in 0..marks.size { marks[at] == :measured or measured[at] == 0 })
+          and (every reading in measured { reading <= limit })
+          and buffer.size >= smallest_buffer(meter, limit, break_count) {
+        result is some(report)
+          and (not report.are_breaks_left_out
+            or break_count_from(marks_in(report), 0) >= break_count)
+      }
+    }
+  }
+
+  claim if meter.version != utility.version { result is none }
+  claim if result is some(report) and identical(meter.tariff, utility.tariff) {
+    keeps_bills_and_peak(meter, measured, report.readings)
+  }
+
+  // What the utility is told is true.
+  claim if result is some(report) and identical(meter, utility) {
+    report.is_true_to(measured)
+      and has_only_marked_breaks(marks_in(report), marks)
+      and report.are_breaks_left_out
+        == any at in 0..marks.size { marks_in(report)[at] != marks[at] }
+  }
+
+  spec peak = measured.max() else 0
+  prove every limit: u32 {
+    if peak <= limit {
+      message.mandatory_bits(meter, peak) <= message.mandatory_bits(meter, limit)
+    }
+  } by {
+    message.mandatory_bits_grow(meter, peak, limit)
+  }
+
+  size = meterday.encode_marked(meter, measured, marks, edit buffer) catch _ { return none }
+  report = meterday.decode_report(utility, buffer[..size]) catch _ { return none }
+
+  spec listed = message.marked_summary(meter, measured, marks, buffer.size).breaks
+  prove if identical(meter, utility) {
+    break_count_from(marks_in(report), 0) == listed.count
+      and (listed.count < marks.size or not listed.are_any_left_out)
+  } by {
+    breaks.a_longer_day_has_the_same_breaks(marks_in(report), listed.marks, 0)
+  }
+
+  report
+}
+
+// So what's proved here of `decode`, on any bytes, holds for `decode_report` too.
+pub fn both_ways_of_decoding_agree(book: Codebook, bytes: [u8]) -> Bool {
+  claim result
+
+  readings = meterday.decode(book, bytes) catch error {
+    _ = meterday.decode_report(book, bytes) catch other { return other == error }
+    return false
+  }
+
+  report = meterday.decode_report(book, bytes) catch _ { return false }
+  report.readings == readings
+}
+
+// Before there were breaks, a message's checksum carried on from the fingerprint itself.
+pub fn a_message_of_the_old_format_is_refused(book: Codebook, bytes: [u8]) -> Bool {
+  proved require checksum.is_sealed(bytes, earlier: book.fingerprint)
+  claim result
+
+  proof checksum.another_start_breaks_the_seal(
+    bytes,
+    book.fingerprint,
+    message.checksum_start(book),
+  )
+  _ = meterday.decode(book, bytes) catch _ { return true }
+  false
 }
 
 // Whether there's damage, and all of it is in the byte at `at` and the one after it.
@@ -111,7 +218,9 @@ pub fn two_damaged_bytes_never_reach_a_meter(book: Codebook, received: [u8], at:
 // A meter can size its buffer once, for the highest reading that it could ever take.
 pub proof fn a_buffer_will_do_for_lower_peaks(book: Codebook, lower: u32, higher: u32) {
   require lower <= higher
-  claim smallest_buffer(book, lower) <= smallest_buffer(book, higher)
+  claim every break_count: Size {
+    smallest_buffer(book, lower, break_count) <= smallest_buffer(book, higher, break_count)
+  }
 
   message.mandatory_bits_grow(book, lower, higher)
 }
@@ -144,6 +253,9 @@ pub proof fn a_household_needs_17_bytes_at_most(book: Codebook, highest_reading:
   require book.tariff.periods.size <= 96, book.tariff.intervals.size <= 3, book.shape_count <= 64
   require highest_reading <= 4000
   claim smallest_buffer(book, highest_reading) <= 17
+  claim every break_count: Size {
+    smallest_buffer(book, highest_reading, break_count) <= 17 + 2 * break_count
+  }
 
   the_smallest_buffer_is_small(book, highest_reading, 12, 7, 6)
 }

@@ -20,11 +20,11 @@
 // A gap with n + 1 bits is written as n zeros, a one, and then its low n bits. So corrections need
 // no count, since only the padding has no one in it.
 
-part proofs/breaks, proofs/levels, proofs/message, proofs/sizes
+part proofs/levels, proofs/listed, proofs/message, proofs/sizes
 
 import cursor/low_bits { number_at }
 import ./bits { Width, agree_before }
-import ./breaks { Break, Breaks, Mark, first_break_from }
+import ./breaks { Break, Breaks, Mark, break_count_from, each_break_is_found, first_break_from }
 import ./checksum
 import ./codebook { Codebook }
 import ./corrections { Corrections, Gap, LevelBits, exact_level_bits, gap_size, level_step }
@@ -101,6 +101,24 @@ pub spec fn describes(book: Codebook, message: [u8], day: [u32], summary: Summar
     and has_corrections(message[..end], breaks_end(book, summary), truth_of(day, summary))
 }
 
+// The summary of a day with marks, which lists as many breaks as a buffer of this size has room
+// for.
+pub spec fn marked_summary(
+  book: Codebook,
+  day: [u32],
+  marks: [Mark],
+  buffer_size: Size,
+) -> Summary {
+  require day.size == book.tariff.periods.size, marks.size == day.size
+  require 8 * buffer_size >= mandatory_bits(book, day.max() else 0), buffer_size <= 1 << 48
+
+  summary = Summary.of_day(book.tariff, day)
+  Summary {
+    ..summary,
+    breaks: Breaks.longest(marks, room_for_breaks(book, summary.peak, buffer_size)),
+  }
+}
+
 // How many bits a message takes, apart from its padding.
 pub spec fn size_in_bits(book: Codebook, summary: Summary, plan: Plan) -> Int {
   breaks_end(book, summary) + corrections_size(summary, plan) + 8 * checksum.size
@@ -138,7 +156,14 @@ pub fn mandatory_bits(book: Codebook, peak: u32) -> Int {
 pub fn break_bits(tariff: Tariff) -> Int { 2 + 2 * time_width(tariff) }
 
 // Returns how many breaks a buffer can list, after all that's mandatory about a day with this peak.
-pub fn room_for_breaks(book: Codebook, peak: u32, buffer_size: Size) -> Int {
+pub fn room_for_breaks(book: Codebook, peak: u32, buffer_size: Size) -> Size {
+  require 8 * buffer_size >= mandatory_bits(book, peak), buffer_size <= 1 << 48
+  claim never panics
+  claim every count: Size {
+    (count <= result)
+      == (mandatory_bits(book, peak) + count * break_bits(book.tariff) <= 8 * buffer_size)
+  }
+
   (8 * buffer_size - mandatory_bits(book, peak)) / break_bits(book.tariff)
 }
 
@@ -185,6 +210,7 @@ pub fn write(
   spec with_summary = buffer
   bits.put(edit buffer, edit position, plan.shape, shape_width(book))
   write_breaks(book.tariff, summary.breaks, edit buffer, edit position)
+  spec with_breaks = buffer
   write_corrections(readings, summary, plan, edit buffer, edit position)
 
   end = position.ceil_div(8)
@@ -193,6 +219,7 @@ pub fn write(
   proof bits.same_bytes_agree(buffer[..end], unsealed, end)
   proof summary_is_kept(book.tariff, buffer[..end], with_summary, summary)
   proof version_is_kept(unsealed, with_version)
+  prove agree_before(buffer[..end], with_breaks, breaks_end(book, summary))
   end + checksum.size
 }
 
@@ -212,12 +239,20 @@ pub fn read(book: Codebook, message: [u8]) -> Contents fails DecodeError {
       and result.shape < book.shape_count
       and result.ranges.size == book.tariff.periods.size
       and keep_peak(result.ranges, result.summary)
+      and every at in 0..result.ranges.size {
+        if result.summary.breaks.has(at) { result.ranges[at].high == 0 }
+      }
   }
 
   claim every day: [u32] {
     every stated: Summary {
       if describes(book, message, day, stated) {
-        succeeds and share.is_shared_out(book.tariff, result.summary.totals, result.ranges, day)
+        succeeds
+          and share.is_shared_out(book.tariff, result.summary.totals, result.ranges, day)
+          and result.summary.breaks.are_any_left_out == stated.breaks.are_any_left_out
+          and every at in 0..max_intervals {
+            result.summary.breaks.marks[at] == stated.breaks.marks[at]
+          }
       }
     }
   }
@@ -312,8 +347,31 @@ fn read_summary(tariff: Tariff, body: [u8], edit position: Size) -> Summary fail
 }
 
 fn write_breaks(tariff: Tariff, breaks: Breaks, edit buffer: [u8], edit position: Size) {
+  spec end = old position + breaks.count * break_bits(tariff) + end_of_breaks_bits
+  proved require position + breaks.count * break_bits(tariff) + end_of_breaks_bits
+    <= 8 * buffer.size
+  proved require every at in tariff.periods.size..max_intervals { not breaks.has(at) }
+  claim never panics
+  claim position == end and agree_before(buffer, old buffer, old position)
+  claim every at in position.ceil_div(8)..buffer.size { buffer[at] == (old buffer)[at] }
+  claim bits.is_padded(buffer, position)
+  claim every body: [u8] {
+    if agree_before(body, buffer, end) { has_breaks(tariff, body, old position, 0, breaks, end) }
+  }
+
   var start: Size = 0
-  while first_break_from(breaks.marks[..tariff.interval_count()], start) is some(next) {
+  for done in 0..breaks.count {
+    invariant start <= tariff.periods.size
+      and break_count_from(breaks.marks, start) == breaks.count - done
+    invariant start == 0 or start == max_intervals or breaks.marks[start - 1] != breaks.marks[start]
+    invariant position == old position + done * break_bits(tariff)
+    invariant agree_before(buffer, old buffer, old position)
+    invariant every at in position.ceil_div(8)..buffer.size { buffer[at] == (old buffer)[at] }
+    invariant leads_to_breaks(tariff, buffer, old position, position, start, breaks, end)
+
+    proof each_break_is_found(breaks.marks, start)
+    next = first_break_from(breaks.marks, start) else panic("the breaks were counted")
+    prove position + break_bits(tariff) + end_of_breaks_bits <= end
     bits.put(edit buffer, edit position, 1, 1)
     bits.put(edit buffer, edit position, Int(next.mark == :not_measured), 1)
     bits.put(edit buffer, edit position, next.first, time_width(tariff))
@@ -321,13 +379,38 @@ fn write_breaks(tariff: Tariff, breaks: Breaks, edit buffer: [u8], edit position
     start = Int(next.last) + 1
   }
 
+  proof each_break_is_found(breaks.marks, start)
   bits.put(edit buffer, edit position, 0, 1)
   bits.put(edit buffer, edit position, Int(breaks.are_any_left_out), 1)
 }
 
 fn read_breaks(tariff: Tariff, body: [u8], edit position: Size) -> Breaks fails DecodeError {
+  claim every stated: Breaks {
+    every end in 0..8 * body.size + 1 {
+      if has_breaks(tariff, body, old position, 0, stated, end) {
+        succeeds
+          and position == end
+          and result.are_any_left_out == stated.are_any_left_out
+          and every at in 0..max_intervals { result.marks[at] == stated.marks[at] }
+      }
+    }
+  }
+
   var breaks = Breaks.none_yet(), start: Size = 0
   while field(body, edit position, 1) == 1 {
+    invariant start <= tariff.periods.size
+      and every at in start..max_intervals { breaks.marks[at] == :measured }
+    invariant every stated: Breaks {
+      every end in 0..8 * body.size + 1 {
+        if has_breaks(tariff, body, old position, 0, stated, end) {
+          has_breaks(tariff, body, position, start, stated, end)
+            and every at in 0..start { breaks.marks[at] == stated.marks[at] }
+        }
+      }
+    }
+
+    decreases max_intervals - start
+
     mark: Mark = if field(body, edit position, 1) == 1 { :not_measured } else { :no_supply }
     first = field(body, edit position, time_width(tariff))
     last = field(body, edit position, time_width(tariff))
@@ -355,7 +438,9 @@ fn write_corrections(
   proved require plan.level_bits <= exact_level_bits(summary.runner_up)
   proved require every at: Int {
     if plan.corrections.corrects(at) {
-      0 <= at < readings.size and at != summary.peak_at and readings[at] <= summary.runner_up
+      0 <= at < readings.size
+        and not summary.gives(Interval(at))
+        and readings[at] <= summary.runner_up
     }
   }
 
@@ -411,7 +496,8 @@ fn write_corrections(
 // Narrows each corrected interval's range to its level.
 fn read_corrections(summary: Summary, body: [u8], edit position: Size, edit ranges: [Range])
     fails DecodeError {
-  proved require every at in 0..ranges.size { at == summary.peak_at or ranges[at].is_open }
+  proved require ranges.size <= max_intervals
+  proved require every at in 0..ranges.size { summary.gives(Interval(at)) or ranges[at].is_open }
   claim every at in 0..ranges.size { is_within(ranges[at], (old ranges)[at]) }
   claim every day: [u32] {
     if are_in_ranges(day, old ranges)
@@ -429,7 +515,7 @@ fn read_corrections(summary: Summary, body: [u8], edit position: Size, edit rang
   while not is_at_padding(body, position) {
     invariant -1 <= at < max(ranges.size, 0)
     invariant every later in at + 1..ranges.size {
-      later == summary.peak_at or ranges[later].is_open
+      summary.gives(Interval(later)) or ranges[later].is_open
     }
 
     invariant every day: [u32] {

@@ -1,9 +1,9 @@
 // Tells the utility how sure each decoded reading is.
 
-import ./breaks { Mark }
-import ./share { Range }
+import ./breaks { Breaks, Mark }
+import ./share { Range, is_shared_out }
 import ./summary { Summary }
-import ./tariff { Tariff }
+import ./tariff { Tariff, max_intervals }
 
 // The first two are for an interval in a listed break. An estimate has the least and the most that
 // the meter could have read, and the decoded reading is within those too.
@@ -13,8 +13,51 @@ pub type Certainty = no_supply | not_measured | exact | estimated(low: u32, high
 // reported as if the meter had measured 0 in them.
 pub data Report { readings: List<u32>, certainties: List<Certainty>, are_breaks_left_out: Bool }
 
+// The mark that the utility is told an interval had.
+pub spec fn Certainty.mark(self) -> Mark {
+  match self {
+    :no_supply => :no_supply
+    :not_measured => :not_measured
+    :exact | :estimated(_, _) => :measured
+  }
+}
+
+// Whether what this says about a decoded reading is true of the one at the meter.
+pub spec fn Certainty.is_true(self, decoded: u32, measured: u32) -> Bool {
+  match self {
+    :no_supply | :not_measured => decoded == 0 and measured == 0
+    :exact => decoded == measured
+    :estimated(low, high) => low < high and low <= decoded <= high and low <= measured <= high
+  }
+}
+
+pub spec fn Report.is_true_to(self, day: [u32]) -> Bool {
+  @readings.size == day.size
+    and @certainties.size == day.size
+    and every at in 0..day.size { @certainties[at].is_true(@readings[at], day[at]) }
+}
+
+pub spec fn lists(report: Report, breaks: Breaks) -> Bool {
+  report.are_breaks_left_out == breaks.are_any_left_out
+    and report.certainties.size <= max_intervals
+    and every at in 0..report.certainties.size { report.certainties[at].mark() == breaks.marks[at] }
+}
+
 // Takes the ranges that a message gives, and the readings that were shared out within them.
 pub fn of(tariff: Tariff, summary: Summary, ranges: [Range], take readings: List<u32>) -> Report {
+  proved require ranges.size == tariff.periods.size,
+    is_shared_out(tariff, summary.totals, ranges, readings)
+  proved require every at in 0..ranges.size {
+    if summary.breaks.has(at) { ranges[at].high == 0 }
+  }
+
+  claim never panics
+  claim result.readings == old readings and lists(result, summary.breaks)
+  claim every day: [u32] {
+    if is_shared_out(tariff, summary.totals, ranges, day) { result.is_true_to(day) }
+  }
+
+  proof share.true_totals_are_in_reach(tariff, summary.totals, ranges, readings)
   bounds = share.narrowed(tariff, summary.totals, ranges)
   certainties =
     List.filled_by(bounds.size, at => certainty_of(summary.breaks.marks[at], bounds[at]))

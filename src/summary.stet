@@ -32,6 +32,14 @@ pub spec fn Summary.is_of(self, tariff: Tariff, readings: [u32]) -> Bool {
     }
 }
 
+pub spec fn Summary.is_kept_by(self, tariff: Tariff, decoded: [u32]) -> Bool {
+  decoded.size == tariff.periods.size
+    and is_peak(decoded, @peak_at, @peak)
+    and every period in 0..tariff.intervals.size {
+      tariff.billed(decoded, period) == @totals[period]
+    }
+}
+
 // It lists no breaks, since how many of them fit depends on the peak.
 pub fn Summary.of_day(tariff: Tariff, readings: [u32]) -> Summary {
   require readings.size == tariff.interval_count()

@@ -57,6 +57,15 @@ pub proof fn padding_breaks_the_seal(sent: [u8], received: [u8], fill: u8, earli
   padding_never_leaves_the_residue(fill, received.size - sent.size)
 }
 
+pub proof fn another_start_breaks_the_seal(bytes: [u8], earlier: u16, other: u16) {
+  require earlier != other
+  claim not (is_sealed(bytes, earlier) and is_sealed(bytes, other))
+
+  same_bytes_keep_a_difference(bytes, earlier, other, bytes.size)
+  sealed_bytes_leave_the_residue(bytes, earlier)
+  sealed_bytes_leave_the_residue(bytes, other)
+}
+
 proof fn sealed_bytes_leave_the_residue(bytes: [u8], earlier: u16) {
   claim if is_sealed(bytes, earlier) { register_after(bytes, earlier, bytes.size) == residue }
 
@@ -104,6 +113,20 @@ proof fn same_end_keeps_a_difference(a: [u8], b: [u8], earlier: u16, start: Int,
       register_after(a, earlier, end - 1),
       register_after(b, earlier, end - 1),
       a[end - 1],
+    )
+  }
+}
+
+proof fn same_bytes_keep_a_difference(bytes: [u8], earlier: u16, other: u16, end: Int) {
+  require earlier != other, 0 <= end <= bytes.size
+  claim register_after(bytes, earlier, end) != register_after(bytes, other, end)
+
+  if end > 0 {
+    same_bytes_keep_a_difference(bytes, earlier, other, end - 1)
+    step_keeps_a_difference(
+      register_after(bytes, earlier, end - 1),
+      register_after(bytes, other, end - 1),
+      bytes[end - 1],
     )
   }
 }

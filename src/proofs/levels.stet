@@ -3,10 +3,10 @@
 part of message
 
 // What the corrections of a message have to agree with.
-spec data Truth { day: List<u32>, peak_at: Interval, runner_up: u32 }
+spec data Truth { day: List<u32>, peak_at: Interval, runner_up: u32, marks: [Mark; max_intervals] }
 
 spec fn truth_of(day: [u32], summary: Summary) -> Truth {
-  Truth { day, peak_at: summary.peak_at, runner_up: summary.runner_up }
+  Truth { day, peak_at: summary.peak_at, runner_up: summary.runner_up, marks: summary.breaks.marks }
 }
 
 // Whether all that follows the shape is well formed, and gives levels that the day is on.
@@ -37,6 +37,7 @@ spec fn has_levels(
   level_start = position + 2 * zeros + 1
   at < min(truth.day.size, max_intervals)
     and at != truth.peak_at
+    and truth.marks[at] == :measured
     and level_start + level_bits <= 8 * body.size
     and number_at(body, level_start, level_bits)
       == truth.day[at] / level_step(truth.runner_up, level_bits)
@@ -102,7 +103,8 @@ proof fn one_more_leads_on(
 ) {
   require 0 <= position,
     -1 <= previous < at < min(truth.day.size, max_intervals),
-    at != truth.peak_at
+    at != truth.peak_at,
+    truth.marks[at] == :measured
   require leads_to(before, start, position, previous, level_bits, truth),
     agree_before(buffer, before, position)
   require has_correction(buffer, position, previous, at, level_bits, truth)

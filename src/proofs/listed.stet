@@ -1,4 +1,4 @@
-// What it is for a message to list some breaks.
+// What it is for a message to list some breaks, and why the writer's does.
 
 part of message
 
@@ -29,4 +29,25 @@ spec fn has_breaks(
     and (every at in first..last + 1 { breaks.marks[at] == mark })
     and (first == 0 or breaks.marks[first - 1] != mark)
     and has_breaks(tariff, body, position + break_bits(tariff), last + 1, breaks, end)
+}
+
+// Whether what's been written so far leads a reader from `list_start` to `position`, so that the
+// breaks from `start` on would make the list whole.
+spec fn leads_to_breaks(
+  tariff: Tariff,
+  buffer: [u8],
+  list_start: Int,
+  position: Int,
+  start: Int,
+  breaks: Breaks,
+  end: Int,
+) -> Bool {
+  require start >= 0
+
+  every body: [u8] {
+    if agree_before(body, buffer, position)
+        and has_breaks(tariff, body, position, start, breaks, end) {
+      has_breaks(tariff, body, list_start, 0, breaks, end)
+    }
+  }
 }
