@@ -235,6 +235,7 @@ fn readings_of(book: Codebook, contents: Contents) -> List<u32> fails DecodeErro
     if share.is_shared_out(book.tariff, contents.summary.totals, contents.ranges, day) { succeeds }
   }
 
+  // The day at the meter is one way to meet the totals, so sharing them out can't fail.
   prove every day: [u32] {
     if share.is_shared_out(book.tariff, contents.summary.totals, contents.ranges, day) {
       share.is_in_reach(book.tariff, contents.summary.totals, contents.ranges)

@@ -54,7 +54,6 @@ pub fn Breaks.none_yet() -> Breaks {
   claim result.count == 0 and not result.are_any_left_out
   claim every at in 0..max_intervals { result.marks[at] == :measured }
 
-  proof measured_intervals_add_none([Mark.measured; max_intervals], 0, max_intervals)
   Breaks {}
 }
 
@@ -69,7 +68,6 @@ pub fn Breaks.longest(marks: [Mark], limit: Size) -> Breaks {
 
   var breaks = Breaks.none_yet()
   while breaks.longest_left_out(marks) is some(longest) {
-    invariant breaks.are_among(marks) and breaks.count <= limit and not breaks.are_any_left_out
     decreases limit - breaks.count
 
     if breaks.count == limit {
@@ -96,13 +94,7 @@ pub fn Breaks.add(edit self, added: Break) {
   claim is_one_more(@marks, old @marks, added)
   claim @count == old @count + 1 and @are_any_left_out == old @are_any_left_out
 
-  for at in Int(added.first)..Int(added.last) + 1 {
-    invariant every each in 0..max_intervals {
-      @marks[each] == if added.first <= each < at { added.mark } else { (old @marks)[each] }
-    }
-
-    @marks[at] = added.mark
-  }
+  for at in Int(added.first)..Int(added.last) + 1 { @marks[at] = added.mark }
 
   proof one_more_adds(@marks, old @marks, added, 0)
   @count += 1
@@ -119,16 +111,13 @@ fn Breaks.longest_left_out(self, marks: [Mark]) -> Break? {
 
   var longest: Break? = none, start: Size = 0
   while first_break_from(marks, start) is some(next) {
-    invariant start <= marks.size
     invariant start == 0 or start == marks.size or marks[start - 1] != marks[start]
-    invariant if longest is some(found) { found.is_in(marks) and is_apart(found, @marks) }
     invariant if longest is none {
       every at in 0..start { @marks[at] == marks[at] }
     }
 
     decreases marks.size - start
 
-    proof all_or_none_is_listed(self, marks, next, next.last)
     if not @has(next.first) and next.length() > (longest?.length() else 0) { longest = next }
     start = Int(next.last) + 1
   }

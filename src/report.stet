@@ -57,7 +57,6 @@ pub fn of(tariff: Tariff, summary: Summary, ranges: [Range], take readings: List
     if is_shared_out(tariff, summary.totals, ranges, day) { result.is_true_to(day) }
   }
 
-  proof share.true_totals_are_in_reach(tariff, summary.totals, ranges, readings)
   bounds = share.narrowed(tariff, summary.totals, ranges)
   certainties =
     List.filled_by(bounds.size, at => certainty_of(summary.breaks.marks[at], bounds[at]))

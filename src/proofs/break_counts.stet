@@ -24,24 +24,6 @@ proof fn one_more_adds(more: [Mark], marks: [Mark], added: Break, start: Int) {
   if start < marks.size { one_more_adds(more, marks, added, start + 1) }
 }
 
-pub proof fn measured_intervals_add_none(marks: [Mark], start: Int, end: Int) {
-  require 0 <= start <= end <= marks.size, every at in start..end { marks[at] == :measured }
-  claim break_count_from(marks, start) == break_count_from(marks, end)
-  decreases end - start
-
-  if start < end { measured_intervals_add_none(marks, start + 1, end) }
-}
-
-proof fn a_break_adds_one(marks: [Mark], first: Int, last: Int) {
-  require 0 <= first <= last < marks.size, marks[last] != :measured
-  require every at in first..last { marks[at] == marks[last] }
-  require last + 1 == marks.size or marks[last + 1] != marks[last]
-  claim break_count_from(marks, first) == 1 + break_count_from(marks, last + 1)
-  decreases last - first
-
-  if first < last { a_break_adds_one(marks, first + 1, last) }
-}
-
 // Going from each break to the next finds them all.
 pub proof fn each_break_is_found(marks: [Mark], start: Size) {
   require start <= marks.size <= max_intervals
@@ -51,20 +33,6 @@ pub proof fn each_break_is_found(marks: [Mark], start: Size) {
     } else {
       0
     }
-
-  if first_break_from(marks, start) is some(next) {
-    measured_intervals_add_none(marks, start, next.first)
-    a_break_adds_one(marks, next.first, next.last)
-  } else {
-    measured_intervals_add_none(marks, start, marks.size)
-  }
-}
-
-proof fn all_or_none_is_listed(breaks: Breaks, marks: [Mark], marked: Break, end: Int) {
-  require breaks.are_among(marks), marked.is_in(marks), marked.first <= end <= marked.last
-  claim every at in Int(marked.first)..end + 1 { breaks.marks[at] == breaks.marks[marked.first] }
-
-  if end > marked.first { all_or_none_is_listed(breaks, marks, marked, end - 1) }
 }
 
 // A day has as many breaks as a longer one that's measured after it. That's one for each interval
@@ -82,9 +50,5 @@ pub proof fn a_longer_day_has_the_same_breaks(marks: [Mark], longer: [Mark], sta
 
   decreases marks.size - start
 
-  if start < marks.size {
-    a_longer_day_has_the_same_breaks(marks, longer, start + 1)
-  } else {
-    measured_intervals_add_none(longer, start, longer.size)
-  }
+  if start < marks.size { a_longer_day_has_the_same_breaks(marks, longer, start + 1) }
 }

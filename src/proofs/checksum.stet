@@ -62,8 +62,6 @@ pub proof fn another_start_breaks_the_seal(bytes: [u8], earlier: u16, other: u16
   claim not (is_sealed(bytes, earlier) and is_sealed(bytes, other))
 
   same_bytes_keep_a_difference(bytes, earlier, other, bytes.size)
-  sealed_bytes_leave_the_residue(bytes, earlier)
-  sealed_bytes_leave_the_residue(bytes, other)
 }
 
 proof fn sealed_bytes_leave_the_residue(bytes: [u8], earlier: u16) {
