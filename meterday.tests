@@ -763,3 +763,43 @@ test "each two bytes more list the longest break that's left, and the earliest o
     expect book.tariff.total(told.readings, 0) == 7000 and told.are_breaks_left_out == (count < 3)
   }
 }
+
+test "the largest codebook and day are sent with any number of breaks" {
+  set_time_limit(120s)
+  var rng = random.new(1)
+  period_count = each(1, max_periods)
+  tariff = Tariff(List.filled_by(max_intervals, at => u8(at % period_count)))
+  shapes =
+    List.filled_by(max_shapes, _ => List.filled_by(max_intervals, _ => u8(rng.between(1, 255))))
+  book = Codebook(u16.max_value(), tariff, shapes)
+  marks = marks_of(each("x?", ".x", "..?", "xxx?.", "?").repeat(max_intervals)[..max_intervals])
+  usual = List.filled_by(max_intervals, _ => top - (u32.wrap(rng.next()) >> rng.below(32)))
+  for count in [0, 1, 150, max_intervals] {
+    size = smallest_buffer(book, top, count)
+    expect_breaks_are_sent(book, zeroed_in_breaks(usual, marks), marks, size)
+  }
+}
+
+test "a message with breaks is refused if it's damaged, padded or for another version" {
+  book = six_interval_book()
+  bytes = encoded_marked(book, [90, 0, 0, 0, 0, 70], marks_of(".xxx?."), 32)
+  expect_padding_is_refused(book, bytes)
+  expect decode_report(flat_book(2, book.tariff), bytes) fails :other_version(1)
+  for at in 0..bytes.size - 1 {
+    for flips in 1..=0xffff { expect_refused(book, with_flips(bytes, at, u16(flips))) }
+  }
+}
+
+// This would no longer compile if `encode` had gained a way to fail.
+test "a caller from before there were marks still handles every failure of encode" {
+  book = small_book()
+  var buffer = [u8(0); 1]
+  needed = encode(book, small_day, edit buffer) catch e {
+    match e {
+      :wrong_reading_count(_) => 0
+      :buffer_too_small(size) => size
+    }
+  }
+
+  expect needed == 10
+}
