@@ -1,10 +1,14 @@
 // Learns a codebook, sends a day from a household that it hasn't seen, and draws what arrives.
 
-import meterday { Codebook, Tariff }
+import meterday { Certainty, Codebook, Mark, Tariff }
 import meterday/households
 
 const message_size = 32
 const chart_rows = 5
+
+// The power cut, in quarter hours.
+const cut_start = 4 * 12
+const cut_end = 4 * 15
 
 table Rate | letter: Str {
   night    | "."
@@ -41,6 +45,8 @@ fn main() {
     Console.print("\nVersion 2 refuses it: {e}")
   }
 
+  show_power_cut(book, measured)
+
   flat = Codebook(3, tariff, [List.filled(96, u8(1))])
   Console.print("\nEnergy that lands in a wrong quarter hour, over {unseen.size} unseen days:")
   Console.print("bytes   learned shapes   one flat shape")
@@ -71,6 +77,47 @@ fn show_day(tariff: Tariff, measured: [u32], decoded: [u32], size: Size) {
   show_row("highest", highest(measured), highest(decoded))
 }
 
+// Sends the same day again, with a power cut in it.
+fn show_power_cut(book: Codebook, usual: [u32]) {
+  var measured = copy usual, marks = List.filled(usual.size, Mark.measured)
+  for at in cut_start..cut_end { (measured[at], marks[at]) = (0, :no_supply) }
+
+  var buffer = [u8(0); message_size]
+  size = meterday.encode_marked(book, measured, marks, edit buffer)
+  report = meterday.decode_report(book, buffer[..size])
+  Console.print(
+    "\nWith a power cut from {time_of(cut_start)} to {time_of(cut_end)}, decoded from {size} bytes:"
+  )
+  Console.print(chart(report.readings))
+  Console.print(report.certainties.map(letter_of).join(""))
+  Console.print("x is no supply, ! is exact, and ~ is estimated.\n")
+  for at in [cut_start - 1, cut_start, peak_of(measured)] {
+    Console.print("{time_of(at)}  {in_words(report.readings[at], report.certainties[at])}")
+  }
+
+  unmarked = meterday.decode(book, send(book, measured, message_size))
+  in_cut = unmarked[cut_start..cut_end].sum(reading => Int(reading))
+  Console.print("Without its marks, the cut would come back as {in_cut} Wh of use.")
+}
+
+fn letter_of(certainty: Certainty) -> Str {
+  match certainty {
+    :no_supply => "x"
+    :not_measured => "?"
+    :exact => "!"
+    :estimated(_, _) => "~"
+  }
+}
+
+fn in_words(reading: u32, certainty: Certainty) -> Text {
+  match certainty {
+    :no_supply => "no supply"
+    :not_measured => "not measured"
+    :exact => "exactly {reading} Wh"
+    :estimated(low, high) => "about {reading} Wh, and surely from {low} to {high}"
+  }
+}
+
 fn show_row(label: Str, measured: Str, decoded: Str) {
   Console.print("{label.pad_end(8)}{measured.pad_start(18)}{decoded.pad_start(18)}")
 }
@@ -93,8 +140,12 @@ fn chart(readings: [u32]) -> Text {
   lines.join("\n")
 }
 
+fn peak_of(readings: [u32]) -> Size {
+  readings.find_max_by(reading => reading) else panic("a day has readings")
+}
+
 fn highest(readings: [u32]) -> Text {
-  at = readings.find_max_by(reading => reading) else panic("a day has readings")
+  at = peak_of(readings)
   "{readings[at]} Wh at {time_of(at)}"
 }
 
