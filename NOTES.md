@@ -1,7 +1,11 @@
 # Notes
 
 ## Open questions about the spec
-None.
+- Does any program have a buffer size written into it that has less than 2 bits to spare? Saying
+  that a day has no breaks takes the 2 bits that are allowed for it, so `smallest_buffer` is a byte
+  more than it was for about a quarter of codebooks and readings, and `encode` refuses a day that
+  only just fitted. We assumed not, as no meter is installed. A program that asks `smallest_buffer`,
+  or has 17 bytes for a household, is fine.
 
 ## Rules that must always hold
 These hold for days with breaks too. A break is a whole run of neighbouring intervals that the meter
@@ -40,8 +44,7 @@ marked as all no supply, or all not measured. It may cross periods, or fill the 
 - Breaks get the room that the totals and the peak leave, and corrections get the rest. The longest
   breaks are listed, and the earliest on a tie, until one doesn't fit. The intervals of those that
   are left out count as measured zeros.
-- Saying that a day has no breaks takes 2 bits. They're part of `smallest_buffer`, which is a byte
-  more for some readings than it was before there were breaks.
+- Saying that a day has no breaks takes 2 bits, which are part of `smallest_buffer`.
 - Asking for room for more breaks than a day has intervals gives the buffer for one in each.
 - A message from before there were breaks is refused as `:damaged`.
 - Each tariff and each length of day has a codebook of its own, with its own version. That includes

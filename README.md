@@ -26,22 +26,55 @@ fn main() {
 }
 ```
 
-The demo draws a day before and after: `stet build demo/main.stet -o tmp/demo && tmp/demo`.
+The demo draws a day before and after, and again with a power cut: `stet build demo/main.stet -o tmp/demo && tmp/demo`.
 
 | Call | What it does |
 |-|-|
 | `Tariff(periods)` | Takes the period of each interval, numbered from 0. |
-| `learn(version, tariff, days, message_size)` | Learns 64 shapes, or `shape_count` of them, from made-up or real days. |
+| `learn(version, tariff, days, message_size)` | Learns 64 shapes, or `shape_count` of them, from made-up or real days. Leave days with breaks out of them, as it takes no marks and would learn their zeros as usage. |
 | `Codebook(version, tariff, shapes)` | Makes a codebook from shapes of your own. `to_bytes` and `from_bytes` save and load one. |
 | `encode(book, readings, edit buffer)` | Fills as much of the buffer as is useful, and returns the size to send. It fails if even the totals and the peak don't fit. |
-| `smallest_buffer(book, highest_reading)` | Says how many bytes are sure to be enough for those. |
+| `encode_marked(book, readings, marks, edit buffer)` | Does the same for a day whose intervals are each `:measured`, `:no_supply` or `:not_measured`. It also fails with `:wrong_mark_count` or `:reading_in_break`. |
+| `smallest_buffer(book, highest_reading, break_count)` | Says how many bytes are sure to be enough for the totals, the peak and that many breaks, or none if it's left out. |
 | `decode(book, message)` | Returns the readings, or fails with `:other_version` or `:damaged`. |
+| `decode_report(book, message)` | Returns the same readings, how sure each one is, and whether breaks were left out. It fails in the same way. |
 | `version_of(message)` | Says which codebook a message names. It doesn't check for damage. |
 | `households.days(seed, household_count, day_count)` | Makes up days, by default of 96 readings. |
 
 A reading is a `u32`. So that the encoder's arrays have a fixed size, a day has at most 300 intervals and 16 periods, and a codebook at most 256 shapes. Firmware with no heap can load its codebook when it's built, with `const saved: [u8] = embed "book.bin"` and `const book = Codebook.from_bytes(saved)`. The message format is at the top of src/message.stet.
 
 Keep a codebook's bytes, and never learn it again under its old version. Another release of this package may learn other shapes from the same days.
+
+## Power cuts, and how sure a reading is
+A break is a whole run of neighbouring intervals that are all `:no_supply`, or all `:not_measured`. Its readings have to be 0.
+
+```stet
+import utility/meterday { Codebook, Mark, Tariff }
+
+fn main() {
+  book = Codebook(1, Tariff([0, 0, 0, 1, 1, 1]), [[1, 1, 1, 1, 1, 1]])
+
+  // The power was off in interval 1. The buffer is for readings up to 300 Wh, and one break.
+  marks: [Mark; 6] = [:measured, :no_supply, :measured, :measured, :measured, :measured]
+  var buffer = List.filled(meterday.smallest_buffer(book, 300, break_count: 1), u8(0))
+  size = meterday.encode_marked(book, [100, 0, 100, 50, 300, 50], marks, edit buffer)
+
+  report = meterday.decode_report(book, buffer[..size])
+  if report.are_breaks_left_out { Console.print("The day had other breaks too.") }
+  for at, reading in report.readings {
+    Console.print(match report.certainties[at] {
+      :no_supply => "no supply"
+      :not_measured => "not measured"
+      :exact => "exactly {reading} Wh"
+      :estimated(low, high) => "about {reading} Wh, and surely from {low} to {high}"
+    })
+  }
+}
+```
+
+That gives interval 1 as no supply, 3 and 5 as about 50 Wh and surely from 0 to 100, and the others as exact.
+
+The totals and the peak get their room first, then the breaks, and corrections get what's left. A break takes 2 bytes in a day of 96 intervals. If they don't all fit, the longest are listed, and the earliest on a tie. The message then says that some were left out, and their intervals count as measured zeros, so they may decode as use. A listed break always decodes as zeros.
 
 ## Damaged bytes
 Messages and saved codebooks end in a 16-bit checksum. These are always refused:
@@ -57,38 +90,47 @@ This is the share of energy that lands in a wrong quarter hour, from the demo. I
 
 | Bytes | 64 learned shapes | One flat shape |
 |-:|-:|-:|
-| 18 | 9.3% | 19.9% |
-| 24 | 5.6% | 9.6% |
-| 32 | 3.3% | 4.6% |
-| 48 | 1.6% | 1.8% |
+| 18 | 9.5% | 20.6% |
+| 24 | 5.7% | 9.8% |
+| 32 | 3.4% | 4.7% |
+| 48 | 1.7% | 1.8% |
 
 Those are averages, and one day's curve can get worse with more bytes. Shapes help most in small messages: one flat shape does as well from about 64 bytes, or 32 for half-hourly readings.
 
-On one core of a server, such a day takes 10 to 20 µs to encode and about 2 µs to decode, and learning from 10,000 days takes about a second on four. bench/main.stet measures that. A codebook full of equal shapes makes encoding 10 to 40 times slower. The encoder uses only integers, and its own frames take about 3.4 KB of stack on x86-64.
+On one core of a server, such a day takes 10 to 20 µs to encode and about 2 µs to decode, and learning from 10,000 days takes about a second on four. bench/main.stet measures that. A codebook full of equal shapes makes encoding 10 to 40 times slower. The encoder uses only integers, and its own frames take about 3.9 KB of stack on x86-64.
 
 ## What's proved
-No day is lost (proved.stet). If a day has one reading for each interval, and the buffer is at least `smallest_buffer` for a limit that none of them goes over, then `encode` writes a message and `decode` accepts it with the same codebook.
+No day is lost (proved.stet). If a day has one reading for each interval, and the buffer is at least `smallest_buffer` for a limit that none of them goes over, then `encode` writes a message and `decode` accepts it with the same codebook. The same goes for `encode_marked` and `decode_report`, with a mark for each interval and readings of 0 in the breaks, however many there are. The buffer for a number of breaks lists at least that many, or leaves none out.
 
-Whenever `decode` accepts what `encode` wrote, even with another codebook of the same tariff:
+`decode_report` gives the same readings as `decode` for any bytes, or fails with the same error.
+
+Whenever `decode` accepts what `encode` or `encode_marked` wrote, even with another codebook of the same tariff:
 - The decoded readings add up to exactly the measured total in every period. None is negative, by their type.
 - The day's highest reading has the same value and time, and if several tie, that's the earliest.
+
+What `decode_report` says of a message from `encode_marked` is true, with the same codebook (proved.stet):
+- Each listed break is the whole of one that the meter marked, with the same mark, and decodes as zeros.
+- An exact reading is the meter's. An estimate's bounds differ, and include both the meter's reading and the decoded one. That they're as narrow as NOTES.md says is only tested.
+- It says that breaks were left out exactly when they were.
 
 Damage is refused (proved.stet):
 - If `decode` accepts a message, then with the same codebook it refuses that message after any change within two neighbouring bytes, or with 1 to 64 bytes of 0x00 or of 0xff added. It gives the errors above.
 - `Codebook.from_bytes` fails with `:damaged` for what `to_bytes` wrote, after any change within two neighbouring bytes. That it loads the undamaged bytes is only tested.
 
 And also:
-- `decode` refuses every message that was encoded with another codebook version.
-- `decode` always ends, and no bytes can make it or `Codebook.from_bytes` panic.
+- `decode` refuses every message that was encoded with another codebook version, and every one that its own codebook gave in the format from before there were breaks.
+- `decode` and `decode_report` always end, and no bytes can make them or `Codebook.from_bytes` panic.
 - `encode` always ends, never panics and never allocates. It returns a size within the buffer, and leaves the rest of the buffer as it was. It fails only for a wrong number of readings or a buffer below `smallest_buffer` for the day's peak, and then writes nothing.
-- `smallest_buffer` is never more for a lower reading, and no message is shorter than it is for that day's peak. It's at most 17 bytes for up to 96 intervals, 3 periods, 64 shapes and readings of 4,000 Wh. proved.stet has the bound for any codebook.
+- All of that holds for `encode_marked`, except that it also fails for a wrong number of marks, or a reading in a break that isn't 0. When it names such a reading, that's the first.
+- `smallest_buffer` is never more for a lower reading, and no message is shorter than it is for that day's peak and no breaks. It's at most 17 bytes, plus 2 for each break, for up to 96 intervals, 3 periods, 64 shapes and readings of 4,000 Wh. proved.stet has the bound for any codebook, with no breaks.
 - The room that's worked out for corrections is exactly what a buffer has left, to the bit, and the chosen ones fit in it. That they fill it is only tested.
 
 The proofs say nothing about the stack, or about how close the curve is. Apart from the damage above, they start from a `Codebook` and the bytes that `encode` wrote, so they don't cover getting either to the other side.
 
 ## What's only tested
 - That the shape in a message is exactly the closest, or the first of a tie, that there's no room to correct another interval that it misses, and that it misses each one that is corrected (NOTES.md has a rare exception). These are read from real messages, and compared with the plain versions in src/plain.tests.
-- That intervals are ranked from the most unusual to the least, which is compared with a plain version too, and that a day that has one of the shapes gets no corrections.
+- That the listed breaks are the longest, or the earliest of a tie, that they don't count towards the closest shape, and that each reading's bounds are exactly those in NOTES.md. These are compared with plain versions too.
+- That intervals are ranked from the most unusual to the least, which is compared with a plain version too, and that a day that has one of the shapes outside its listed breaks gets no corrections.
 - That the encoder uses no floating point, and at most 4,096 bytes of stack for its own frames. test/firmware.sh reads both from a build for x86-64 Linux, and is skipped on other machines or without objdump.
 - That a day comes back exactly if there's room enough, or if it's the message's shape plus a few spikes that fit, and that a highest reading that was alone stays alone.
 - That learning gives better curves than a flat shape at 24 bytes, and that a codebook survives being saved. The indexes and sums of `learn` and `households` are checked as they run.
