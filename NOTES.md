@@ -22,7 +22,7 @@ marked as all no supply, or all not measured. It may cross periods, or fill the 
 6. **No message can crash the utility's decoder,** however it was damaged or forged.
 7. **No day is lost.** With a buffer of `smallest_buffer` bytes or more, a meter can encode any day
    that stays within that reading, however many breaks it has, and a utility with the same codebook
-   accepts the message. The buffer for a number of breaks lists at least that many, or all there are.
+   accepts the message. The buffer for a number of breaks lists at least that many, or them all.
 8. **Damage within two neighbouring bytes never reaches a bill or a meter's codebook,** even if
    it's in the checksum. The error is `:damaged`, or `:other_version` for a message that now names
    another version. For a message, this needs the utility to decode with the codebook that the

@@ -120,6 +120,15 @@ pub fn send_and_report(
   size = meterday.encode_marked(meter, measured, marks, edit buffer) catch _ { return none }
   report = meterday.decode_report(utility, buffer[..size]) catch _ { return none }
 
+  // A lower peak than the buffer was sized for only leaves more room for breaks.
+  prove every limit: u32 {
+    every break_count: Size {
+      if peak <= limit and buffer.size >= smallest_buffer(meter, limit, break_count) {
+        min(break_count, marks.size) <= message.room_for_breaks(meter, peak, buffer.size)
+      }
+    }
+  }
+
   spec listed = message.marked_summary(meter, measured, marks, buffer.size).breaks
   prove if identical(meter, utility) {
     break_count_from(marks_in(report), 0) == listed.count
