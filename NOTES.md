@@ -1,18 +1,18 @@
 # Notes
 
 ## Open questions about the spec
-- Does any program have a buffer size written into it that has less than 2 bits to spare? Saying
-  that a day has no breaks takes the 2 bits that are allowed for it, so `smallest_buffer` is a byte
-  more than it was for about a quarter of codebooks and readings, and `encode` refuses a day that
-  only just fitted. We assumed not, as no meter is installed. A program that asks `smallest_buffer`,
-  or has 17 bytes for a household, is fine.
+- What should happen to a block that's in more than one tariff period, such as the hour from 7:00
+  when the night rate ends at 7:30? The ticket gives each block one period, but pricing this one in
+  either would move energy between rates, and break rule 1. So `decode_blocks` refuses that size of
+  block with `:crosses_periods`, even on a day that used nothing there, and the utility has to ask
+  for smaller blocks. If it needs hours on such a tariff, a block could have a part for each period.
 
 ## Rules that must always hold
 These hold for days with breaks too. A break is a whole run of neighbouring intervals that the meter
 marked as all no supply, or all not measured. It may cross periods, or fill the day.
 
 1. **Nobody's bill changes.** In every tariff period, the decoded readings add up to exactly what
-   the meter measured.
+   the meter measured. So do the energies of the blocks that are priced in it.
 2. **No decoded reading is negative,** and each is a whole number of watt-hours.
 3. **The day's highest reading keeps its exact time and value.** No other decoded reading is higher,
    and no earlier one is as high.
@@ -31,7 +31,8 @@ marked as all no supply, or all not measured. It may cross periods, or fill the 
 9. **A message with 1 to 64 bytes added, all 0x00 or all 0xff, is refused** as `:damaged`.
 10. **What the utility is told is true.** Each listed break is exactly one that the meter marked,
     every other interval's reading at the meter is within its bounds, and the message says that
-    breaks were left out exactly when they were.
+    breaks were left out exactly when they were. What the meter read in a block is within the
+    block's bounds, and so is the block's energy.
 
 ## Other rules
 - The checksum has 16 bits, and stays that size to leave room for corrections.
@@ -44,7 +45,8 @@ marked as all no supply, or all not measured. It may cross periods, or fill the 
 - Breaks get the room that the totals and the peak leave, and corrections get the rest. The longest
   breaks are listed, and the earliest on a tie, until one doesn't fit. The intervals of those that
   are left out count as measured zeros.
-- Saying that a day has no breaks takes 2 bits, which are part of `smallest_buffer`.
+- Saying that a day has no breaks takes 2 bits, which are part of `smallest_buffer`. They stay, so a
+  program should ask `smallest_buffer`, or allow 17 bytes for a household.
 - Asking for room for more breaks than a day has intervals gives the buffer for one in each.
 - A message from before there were breaks is refused as `:damaged`.
 - Each tariff and each length of day has a codebook of its own, with its own version. That includes
@@ -68,6 +70,11 @@ marked as all no supply, or all not measured. It may cross periods, or fill the 
   highest reading besides the peak, and stay below the peak if the interval is earlier. Then they're
   narrowed as far as the period's total and its other intervals' bounds allow. The peak is exact,
   unless it's in a listed break.
+- Blocks start at the day's first interval, and come in order of time. A block's energy is the sum of
+  its decoded readings. Its bounds are the least and the most that its intervals could add up to,
+  given their own bounds and the period's total. An interval in a listed break counts as exactly 0.
+- Blocks are refused for the first of these that applies: a size that's 0 or doesn't divide the day
+  evenly, a message that `decode` refuses, and a block that's in more than one period.
 - A highest reading that was alone stays alone: no decoded reading ties with it.
 - `encode` leaves the buffer past the returned size as it was. Only that many bytes may be sent, as
   a padded message counts as damaged.
