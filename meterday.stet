@@ -3,6 +3,7 @@
 
 pub module
 
+import ./src/blocks
 import ./src/breaks { Breaks }
 import ./src/codebook
 import ./src/learn as learning
@@ -31,6 +32,7 @@ pub type CodebookError = codebook.CodebookError
 pub type Mark = breaks.Mark
 pub type Report = report.Report
 pub type Certainty = report.Certainty
+pub type Block = blocks.Block
 
 pub type ShapeCount = learning.ShapeCount
 pub type LearnError = learning.LearnError
@@ -57,6 +59,20 @@ MarkError is Shown {
     match self {
       :wrong_mark_count(count) => "this codebook is for days of {count} marks"
       :reading_in_break(at) => "interval {at} is in a break, but its reading isn't 0"
+    }
+  }
+}
+
+// These have the number of intervals that a block's size has to divide, and the first interval at
+// which the period changes inside a block. They aren't cases of DecodeError, so that a caller of
+// `decode` doesn't have to match them.
+pub type BlockError = bad_block_size(Size) | crosses_periods(Interval)
+
+BlockError is Shown {
+  fn text(self) -> Text {
+    match self {
+      :bad_block_size(count) => "a block's size has to divide the day's {count} intervals evenly"
+      :crosses_periods(at) => "the tariff's period changes inside a block, at interval {at}"
     }
   }
 }
@@ -223,6 +239,27 @@ pub fn decode_report(book: Codebook, bytes: [u8]) -> Report fails DecodeError {
 
   contents = message.read(book, bytes)
   report.of(book.tariff, contents.summary, contents.ranges, readings_of(book, contents))
+}
+
+// Returns the day in blocks of this many intervals, such as 4 for hours from quarter hours. The
+// size has to divide the day evenly, and leave each block in one tariff period. It refuses the same
+// messages as `decode`.
+pub fn decode_blocks(book: Codebook, bytes: [u8], block_size: Size) -> List<Block>
+    fails DecodeError | BlockError {
+  interval_count = book.tariff.interval_count()
+  if block_size == 0 or interval_count % block_size != 0 {
+    fail BlockError.bad_block_size(interval_count)
+  }
+
+  contents = message.read(book, bytes)
+  readings = readings_of(book, contents)
+
+  // Whichever of its periods such a block was priced in, it would change a bill.
+  if blocks.first_crossing(book.tariff, block_size) is some(at) {
+    fail BlockError.crosses_periods(at)
+  }
+
+  blocks.of(book.tariff, contents.summary.totals, contents.ranges, readings, block_size)
 }
 
 fn readings_of(book: Codebook, contents: Contents) -> List<u32> fails DecodeError {

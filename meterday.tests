@@ -803,3 +803,96 @@ test "a caller from before there were marks still handles every failure of encod
 
   expect needed == 10
 }
+
+fn block(period: Period, energy: Total, low: Total, high: Total) -> Block {
+  Block { period, energy, low, high }
+}
+
+fn exactly(period: Period, energy: Total) -> Block { block(period, energy, energy, energy) }
+
+test "a block that's a whole period is exact, even if its readings aren't" {
+  book = small_book()
+  bytes = encoded(book, small_day, 10)
+  expect decode_blocks(book, bytes, 2) == [exactly(0, 400), exactly(1, 300)]
+
+  rough = block(1, 150, 100, 200)
+  expect decode_blocks(book, bytes, 1) == [exactly(0, 100), exactly(0, 300), rough, rough]
+}
+
+test "a listed break counts as 0 in its block" {
+  book = six_interval_book()
+  bytes = encoded_marked(book, [100, 0, 100, 50, 300, 50], marks_of(".x...."), 32)
+  expect decode_blocks(book, bytes, 3) == [exactly(0, 200), exactly(1, 400)]
+}
+
+fn rising_book(version: u16) -> Codebook {
+  Codebook(version, Tariff([0; 6]), [[1, 1, 10, 20, 30, 50]])
+}
+
+fn rising_message() -> List<u8> {
+  encoded_marked(rising_book(1), [0, 0, 10, 20, 30, 400], marks_of("xx...."), 32)
+}
+
+test "a block's bounds are narrowed by its period's total" {
+  book = rising_book(1)
+  bytes = rising_message()
+  expect decode_blocks(book, bytes, 2)
+    == [exactly(0, 0), block(0, 30, 30, 60), block(0, 430, 400, 430)]
+  expect decode_blocks(book, bytes, 3) == [block(0, 10, 0, 30), block(0, 450, 430, 460)]
+  expect decode_blocks(book, bytes, 6) == [exactly(0, 460)]
+}
+
+test "each hour is priced in its own period" {
+  book = flat_book(1, three_rates())
+  hours = List.filled_by(24, hour => match hour {
+    0..=6 | 23 => exactly(0, 400)
+    16..=19 => exactly(2, 400)
+    else => exactly(1, 400)
+  })
+
+  expect decode_blocks(book, encoded(book, [100; 96], 32), 4) == hours
+}
+
+test "a size of block that doesn't divide the day is refused, whatever the message" {
+  size = each(0, 4, 12, 1 << 56)
+  expect decode_blocks(rising_book(1), rising_message(), size) fails :bad_block_size(6)
+  expect decode_blocks(rising_book(1), [], size) fails :bad_block_size(6)
+  expect decode_blocks(rising_book(2), rising_message(), size) fails :bad_block_size(6)
+}
+
+test "a message that's damaged, or for another version, gives no blocks" {
+  bytes = rising_message()
+  expect decode_blocks(rising_book(1), with_flips(bytes, bytes.size - 2, 1), 2) fails :damaged
+  expect decode_blocks(rising_book(2), bytes, 2) fails :other_version(1)
+}
+
+test "hours are refused if the night rate ends at 7:30, but half hours aren't" {
+  book = flat_book(1, Tariff(List.filled_by(96, at => u8(at >= 30))))
+  reading = each(u32(0), 100)
+  bytes = encoded(book, [reading; 96], 32)
+  expect decode_blocks(book, bytes, 4) fails :crosses_periods(30)
+  expect decode_blocks(book, bytes, 2)
+    == List.filled_by(48, number => exactly(Period(Int(number >= 15)), 2 * reading))
+
+  // The message's own fault comes first.
+  expect decode_blocks(book, [], 4) fails :damaged
+  expect decode_blocks(flat_book(2, book.tariff), bytes, 4) fails :other_version(1)
+}
+
+test "a block is refused if it begins and ends in one period, with another between" {
+  book = flat_book(1, Tariff([0, 0, 0, 0, 1, 0]))
+  expect decode_blocks(book, encoded(book, six_interval_day, 32), 3) fails :crosses_periods(4)
+}
+
+// This would no longer compile if `decode` had gained a way to fail.
+test "a caller from before there were blocks still handles every failure of decode" {
+  book = small_book()
+  readings: List<u32> = decode(book, []) catch e {
+    match e {
+      :other_version(_) => [1]
+      :damaged => [2]
+    }
+  }
+
+  expect readings == [2]
+}

@@ -1,11 +1,23 @@
 // Adds up a decoded day into blocks of neighbouring intervals, such as half hours or hours.
 
 import ./share { Range, is_shared_out }
-import ./tariff { Period, Tariff, Total, Totals }
+import ./tariff { Interval, Period, Tariff, Total, Totals }
 
 // The energy is what its decoded readings add up to, in watt-hours. The bounds are the least and
 // the most that the meter could have read in it, so they're equal if the energy is exact.
 pub data Block { period: Period, energy: Total, low: Total, high: Total }
+
+// Returns the first interval that's in another period than the one before it, but in the same
+// block.
+pub fn first_crossing(tariff: Tariff, block_size: Size) -> Interval? {
+  require block_size > 0
+
+  for at in 1..tariff.interval_count() {
+    if tariff.periods[at] != tariff.periods[at - 1] and at % block_size != 0 { return Interval(at) }
+  }
+
+  none
+}
 
 // Takes the ranges that a message gives, and the readings that were shared out within them. Each
 // block has to be in one period.
