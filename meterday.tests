@@ -3,7 +3,7 @@ import ./households
 import ./src/checksum
 import ./src/plain {
   marks_of, plain_bounds, plain_breaks, plain_choices, plain_closest, plain_listed, plain_misses,
-  plain_needless, plain_size,
+  plain_needless, plain_size, plain_sum_bounds,
 }
 
 const top = u32.max_value()
@@ -637,7 +637,7 @@ test "a day that can't be encoded with its marks says why, and writes nothing" {
 }
 
 // Only a right checksum gets changed bytes as far as the fields and the totals.
-test "both ways of decoding agree on any message, however it was damaged or forged" (
+test "all ways of decoding agree on any message, however it was damaged or forged" (
   seed: Int,
   flips: List<u16>,
 ) {
@@ -656,6 +656,11 @@ test "both ways of decoding agree on any message, however it was damaged or forg
 
 fn expect_decoders_agree(book: Codebook, bytes: [u8]) {
   readings = decode(book, bytes) catch e {
+    match e {
+      :other_version(version) => expect decode_blocks(book, bytes, 1) fails :other_version(version)
+      :damaged => expect decode_blocks(book, bytes, 1) fails :damaged
+    }
+
     _ = decode_report(book, bytes) catch other {
       expect other == e
       return
@@ -665,6 +670,7 @@ fn expect_decoders_agree(book: Codebook, bytes: [u8]) {
   }
 
   expect decode_report(book, bytes).readings == readings
+  expect decode_blocks(book, bytes, 1).map(each => u32(each.energy)) == readings
 }
 
 fn reported(book: Codebook, readings: [u32], marks: Str, buffer_size: Size) -> Report {
@@ -895,4 +901,79 @@ test "a caller from before there were blocks still handles every failure of deco
   }
 
   expect readings == [2]
+}
+
+// The rules for blocks, for every size up to one that's more than the day.
+fn expect_blocks_are_true(book: Codebook, readings: [u32], marks: [Mark], buffer_size: Size) {
+  bytes = encoded_marked(book, readings, marks, buffer_size)
+  decoded = decode(book, bytes)
+  bounds = plain_bounds(book.tariff, readings, plain_choices(book.tariff, book.shape_count, bytes))
+  periods = book.tariff.periods
+  count = readings.size
+  intervals = List.filled_by(count, at => at)
+  for size in 0..=count + 1 {
+    if size == 0 or count % size != 0 {
+      expect decode_blocks(book, bytes, size) fails :bad_block_size(count)
+      continue
+    }
+
+    if intervals.first_where(at => periods[at] != periods[at / size * size]) is some(stray) {
+      first = Interval(stray)
+      expect decode_blocks(book, bytes, size) fails :crosses_periods(first)
+      continue
+    }
+
+    told = decode_blocks(book, bytes, size)
+    expect told.size == count / size
+    for number, inside in intervals.chunks(size) {
+      (low, high) = plain_sum_bounds(book.tariff, readings, bounds, inside)
+      energy = inside.sum(at => Int(decoded[at]))
+      expect told[number] == block(periods[inside[0]], energy, low, high)
+      expect low <= energy <= high and low <= inside.sum(at => Int(readings[at])) <= high
+    }
+
+    for period in 0..book.tariff.period_count() {
+      priced = told.filter(each => each.period == period).sum(each => each.energy)
+      expect priced == book.tariff.total(readings, period)
+    }
+  }
+}
+
+test "any day's blocks are true, with any codebook, breaks and buffer" (
+  slots: Slots,
+  stretch: u8,
+  seed: Int,
+  spare: u8,
+) {
+  // Periods seldom line up with blocks by chance, so each is made to last for a run of intervals.
+  run = min(Int(stretch) % 6 + 1, slots.size)
+  (book, usual) = book_and_day(List.filled_by(slots.size / run * run, at => {
+    Slot { ..slots[at], period: slots[at / run * run].period }
+  }))
+
+  marks = random_marks(seed, usual.size)
+  day = zeroed_in_breaks(usual, marks)
+  for extra in [0, spare % 16, spare] {
+    expect_blocks_are_true(book, day, marks, smallest_buffer(book, day.max() else 0) + extra)
+  }
+}
+
+test "a household's blocks are true, with breaks or without" (seed: Int) {
+  book = household_book()
+  for marks in [random_marks(seed, 96), List.filled(96, Mark.measured)] {
+    day = zeroed_in_breaks(households.days(seed, 1, 1)[0], marks)
+    for size in [17, 32, 64] { expect_blocks_are_true(book, day, marks, size) }
+  }
+}
+
+test "the largest day's blocks are true" {
+  var rng = random.new(1)
+  period_count = each(1, max_periods)
+  book = flat_book(1, Tariff(List.filled_by(max_intervals, at => u8(at / 12 % period_count))))
+  marks = marks_of(each(".", "x?", "..x").repeat(max_intervals)[..max_intervals])
+  usual = List.filled_by(max_intervals, _ => top - (u32.wrap(rng.next()) >> rng.below(32)))
+  for spare in [0, 400, 2000] {
+    size = smallest_buffer(book, top) + spare
+    expect_blocks_are_true(book, zeroed_in_breaks(usual, marks), marks, size)
+  }
 }

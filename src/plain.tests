@@ -150,6 +150,21 @@ pub fn plain_bounds(tariff: Tariff, readings: [u32], sent: Choices) -> List<(Int
   })
 }
 
+// Returns the least and the most that some intervals of one period could add up to, given each
+// reading's bounds.
+pub fn plain_sum_bounds(
+  tariff: Tariff,
+  readings: [u32],
+  bounds: [(Int, Int)],
+  inside: [Int],
+) -> (Int, Int) {
+  intervals = tariff.intervals[tariff.periods[inside[0]]]
+  total = intervals.sum(at => Int(readings[at]))
+  outside = intervals.filter(at => not inside.has(at))
+  low = max(inside.sum(at => bounds[at].0), total - outside.sum(at => bounds[at].1))
+  (low, min(inside.sum(at => bounds[at].1), total - outside.sum(at => bounds[at].0)))
+}
+
 // What a message chose. Its fixed bits are all but the corrections and the padding. If it has no
 // corrections, its levels are taken to be exact.
 pub data Choices {
