@@ -246,6 +246,27 @@ pub fn decode_report(book: Codebook, bytes: [u8]) -> Report fails DecodeError {
 // messages as `decode`.
 pub fn decode_blocks(book: Codebook, bytes: [u8], block_size: Size) -> List<Block>
     fails DecodeError | BlockError {
+  claim never panics
+  claim terminates
+  claim if succeeds {
+    every stated: Summary {
+      if message.states(book.tariff, bytes, stated) {
+        every period in 0..book.tariff.intervals.size {
+          blocks.priced_in(result, period) == stated.totals[period]
+        }
+      }
+    }
+  }
+
+  claim every day: [u32] {
+    every stated: Summary {
+      if message.describes(book, bytes, day, stated) {
+        succeeds == (blocks.suit(book.tariff, block_size) and day.size % block_size == 0)
+          and if succeeds { blocks.bound(result, day, block_size) }
+      }
+    }
+  }
+
   interval_count = book.tariff.interval_count()
   if block_size == 0 or interval_count % block_size != 0 {
     fail BlockError.bad_block_size(interval_count)

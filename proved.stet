@@ -1,7 +1,8 @@
 // The package's promises about a whole trip from a meter to the utility. This file has no "pub
 // module" line, so the package's users can't import it.
 
-import ./meterday { Codebook, Mark, Report, smallest_buffer }
+import ./meterday { Block, BlockError, Codebook, DecodeError, Mark, Report, smallest_buffer }
+import ./src/blocks
 import ./src/breaks { break_count_from }
 import ./src/checksum
 import ./src/message
@@ -151,6 +152,84 @@ pub fn both_ways_of_decoding_agree(book: Codebook, bytes: [u8]) -> Bool {
 
   report = meterday.decode_report(book, bytes) catch _ { return false }
   report.readings == readings
+}
+
+// Whether a day divides evenly into blocks of this size, and each of them is in one period.
+spec fn has_whole_blocks(book: Codebook, block_size: Size) -> Bool {
+  periods = book.tariff.periods
+  block_size > 0
+    and periods.size % block_size == 0
+    and every at in 1..periods.size { at % block_size == 0 or periods[at] == periods[at - 1] }
+}
+
+// The same trip again, with marks or without, for a utility that decodes into blocks.
+pub fn send_in_blocks(
+  book: Codebook,
+  measured: [u32],
+  marks: [Mark]?,
+  edit buffer: [u8],
+  block_size: Size,
+) -> List<Block>? {
+  claim never panics
+  claim terminates
+
+  // What the meter read in a block is within its bounds.
+  claim if result is some(told) {
+    told.size * block_size == measured.size and blocks.bound(told, measured, block_size)
+  }
+
+  // Nobody's bill changes, if each block is priced in the period that it names.
+  claim if result is some(told) {
+    every period in 0..book.tariff.intervals.size {
+      blocks.priced_in(told, period) == book.tariff.billed(measured, period)
+    }
+  }
+
+  size = match marks {
+    some(given) => meterday.encode_marked(book, measured, given, edit buffer)
+    none => meterday.encode(book, measured, edit buffer)
+  } catch _ {
+    return none
+  }
+
+  meterday.decode_blocks(book, buffer[..size], block_size) catch _ { return none }
+}
+
+// On any bytes, blocks add up the readings that `decode` gives, or are refused as it refuses them.
+pub fn blocks_agree_with_decode(book: Codebook, bytes: [u8], block_size: Size) -> ProofOnly<Bool> {
+  proved require block_size > 0, book.tariff.periods.size % block_size == 0
+  claim result
+
+  readings = meterday.decode(book, bytes) catch error {
+    _ = meterday.decode_blocks(book, bytes, block_size) catch other {
+      return proof_only(other is DecodeError(same) and same == error)
+    }
+
+    return proof_only(false)
+  }
+
+  told = meterday.decode_blocks(book, bytes, block_size) catch other {
+    return proof_only(
+      other is BlockError(:crosses_periods(_)) and not has_whole_blocks(book, block_size)
+    )
+  }
+
+  proof_only(
+    has_whole_blocks(book, block_size)
+      and blocks.add_up(told, book.tariff, readings, block_size)
+      and every block in told { block.low <= block.energy <= block.high }
+  )
+}
+
+pub fn a_bad_block_size_is_refused(book: Codebook, bytes: [u8], block_size: Size) -> Bool {
+  proved require block_size == 0 or book.tariff.periods.size % block_size != 0
+  claim result
+
+  _ = meterday.decode_blocks(book, bytes, block_size) catch e {
+    return e is BlockError(:bad_block_size(_))
+  }
+
+  false
 }
 
 // Before there were breaks, a message's checksum carried on from the fingerprint itself.

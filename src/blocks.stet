@@ -1,16 +1,53 @@
 // Adds up a decoded day into blocks of neighbouring intervals, such as half hours or hours.
 
-import ./share { Range, is_shared_out }
-import ./tariff { Interval, Period, Tariff, Total, Totals }
+import ./share { Range, highs_of, is_shared_out, lows_of }
+import ./tariff { Interval, Period, Tariff, Total, Totals, max_intervals }
 
 // The energy is what its decoded readings add up to, in watt-hours. The bounds are the least and
 // the most that the meter could have read in it, so they're equal if the energy is exact.
 pub data Block { period: Period, energy: Total, low: Total, high: Total }
 
+// Whether the period only changes where a block begins.
+pub spec fn suit(tariff: Tariff, block_size: Int) -> Bool {
+  block_size > 0 and every at in 1..tariff.periods.size {
+    if at % block_size != 0 { tariff.periods[at] == tariff.periods[at - 1] }
+  }
+}
+
+// Whether this block has the period of each of these intervals, and the sum of their readings.
+pub spec fn Block.adds_up(self, tariff: Tariff, readings: [u32], start: Int, end: Int) -> Bool {
+  0 <= start < end <= readings.size
+    and readings.size == tariff.periods.size
+    and (every at in start..end { tariff.periods[at] == @period })
+    and @energy == readings[start..end].sum()
+}
+
+pub spec fn Block.bounds(self, day: [u32], start: Int, end: Int) -> Bool {
+  0 <= start < end <= day.size and @low <= day[start..end].sum() <= @high
+}
+
+pub spec fn add_up(blocks: [Block], tariff: Tariff, readings: [u32], block_size: Int) -> Bool {
+  blocks.size * block_size == readings.size and every number, block in blocks {
+    block.adds_up(tariff, readings, number * block_size, (number + 1) * block_size)
+  }
+}
+
+pub spec fn bound(blocks: [Block], day: [u32], block_size: Int) -> Bool {
+  every number, block in blocks {
+    block.bounds(day, number * block_size, (number + 1) * block_size)
+  }
+}
+
+// The watt-hours that are priced in a period.
+pub spec fn priced_in(blocks: [Block], period: Int) -> Int {
+  blocks.sum(block => if block.period == period { Int(block.energy) } else { 0 })
+}
+
 // Returns the first interval that's in another period than the one before it, but in the same
 // block.
 pub fn first_crossing(tariff: Tariff, block_size: Size) -> Interval? {
   require block_size > 0
+  claim (result is none) == suit(tariff, block_size)
 
   for at in 1..tariff.interval_count() {
     if tariff.periods[at] != tariff.periods[at - 1] and at % block_size != 0 { return Interval(at) }
@@ -30,6 +67,18 @@ pub fn of(
 ) -> List<Block> {
   require block_size > 0, tariff.interval_count() % block_size == 0
   proved require ranges.size == tariff.periods.size, is_shared_out(tariff, totals, ranges, readings)
+  proved require suit(tariff, block_size)
+  claim never panics
+  claim add_up(result, tariff, readings, block_size)
+  claim every period in 0..tariff.intervals.size {
+    priced_in(result, period) == totals[period]
+  } by {
+    blocks_keep_a_bill(result, tariff, readings, block_size, period, result.size)
+  }
+
+  claim every day: [u32] {
+    if is_shared_out(tariff, totals, ranges, day) { bound(result, day, block_size) }
+  }
 
   lows = ranges.map(range => range.low)
   highs = ranges.map(range => range.high)
@@ -42,6 +91,17 @@ pub fn of(
     low = sum_of(lows[start..end])
     high = sum_of(highs[start..end])
 
+    proof a_block_has_one_period(tariff, block_size, number, end - 1)
+    prove every day: [u32] {
+      if is_shared_out(tariff, totals, ranges, day) {
+        0 <= day[start..end].sum() - low <= totals[period] - period_lows[period]
+          and 0 <= high - day[start..end].sum() <= period_highs[period] - totals[period]
+      }
+    } by {
+      a_rise_is_billed(tariff, lows, day, start, end, readings.size)
+      a_rise_is_billed(tariff, day, highs, start, end, readings.size)
+    }
+
     // The block has what's left of the total, with the rest of its period at its highs or its lows.
     Block {
       period,
@@ -52,4 +112,86 @@ pub fn of(
   })
 }
 
-fn sum_of(readings: [u32]) -> Int { readings.sum(reading => Int(reading)) }
+fn sum_of(readings: [u32]) -> Total {
+  require readings.size <= max_intervals
+  claim never panics
+  claim result == readings.sum()
+
+  readings.sum(reading => Int(reading))
+}
+
+proof fn a_block_has_one_period(tariff: Tariff, block_size: Int, number: Int, last: Int) {
+  require suit(tariff, block_size), number >= 0, last < tariff.periods.size
+  require number * block_size <= last < (number + 1) * block_size
+  claim every at in number * block_size..last + 1 {
+    tariff.periods[at] == tariff.periods[number * block_size]
+  }
+
+  if last > number * block_size {
+    prove last % block_size != 0
+    a_block_has_one_period(tariff, block_size, number, last - 1)
+  }
+}
+
+// If no reading goes down, a period's bill goes up by at least as much as any block in it.
+proof fn a_rise_is_billed(
+  tariff: Tariff,
+  lower: [u32],
+  higher: [u32],
+  start: Int,
+  end: Int,
+  done: Int,
+) {
+  require lower.size == tariff.periods.size, higher.size == lower.size
+  require 0 <= start < end <= lower.size, 0 <= done <= lower.size
+  require every at in start..end { tariff.periods[at] == tariff.periods[start] }
+  require every at in 0..lower.size { lower[at] <= higher[at] }
+
+  spec stop = max(start, min(done, end))
+  claim 0
+    <= higher[start..stop].sum() - lower[start..stop].sum()
+    <= tariff.billed_before(higher, tariff.periods[start], done)
+      - tariff.billed_before(lower, tariff.periods[start], done)
+
+  if done > 0 {
+    a_rise_is_billed(tariff, lower, higher, start, end, done - 1)
+  }
+}
+
+// Pricing the first few blocks gives the same bill as pricing their readings.
+proof fn blocks_keep_a_bill(
+  blocks: [Block],
+  tariff: Tariff,
+  readings: [u32],
+  block_size: Int,
+  period: Int,
+  count: Int,
+) {
+  require add_up(blocks, tariff, readings, block_size), 0 <= count <= blocks.size
+  claim priced_in(blocks[..count], period)
+    == tariff.billed_before(readings, period, count * block_size)
+
+  if count > 0 {
+    blocks_keep_a_bill(blocks, tariff, readings, block_size, period, count - 1)
+    start = (count - 1) * block_size
+    a_block_is_billed(tariff, readings, blocks[count - 1].period, period, start, count * block_size)
+  }
+}
+
+proof fn a_block_is_billed(
+  tariff: Tariff,
+  readings: [u32],
+  its_period: Int,
+  period: Int,
+  start: Int,
+  end: Int,
+) {
+  require readings.size == tariff.periods.size, 0 <= start <= end <= readings.size
+  require every at in start..end { tariff.periods[at] == its_period }
+  claim tariff.billed_before(readings, period, end) - tariff.billed_before(readings, period, start)
+    == if its_period == period { readings[start..end].sum() } else { 0 }
+
+  if end > start {
+    a_block_is_billed(tariff, readings, its_period, period, start, end - 1)
+  }
+}
