@@ -127,10 +127,7 @@ proof fn a_block_has_one_period(tariff: Tariff, block_size: Int, number: Int, la
     tariff.periods[at] == tariff.periods[number * block_size]
   }
 
-  if last > number * block_size {
-    prove last % block_size != 0
-    a_block_has_one_period(tariff, block_size, number, last - 1)
-  }
+  if last > number * block_size { a_block_has_one_period(tariff, block_size, number, last - 1) }
 }
 
 // If no reading goes down, a period's bill goes up by at least as much as any block in it.
