@@ -38,10 +38,13 @@ The demo draws a day before and after, and again with a power cut: `stet build d
 | `smallest_buffer(book, highest_reading, break_count)` | Says how many bytes are sure to be enough for the totals, the peak and that many breaks, or none if it's left out. |
 | `decode(book, message)` | Returns the readings, or fails with `:other_version` or `:damaged`. |
 | `decode_report(book, message)` | Returns the same readings, how sure each one is, and whether breaks were left out. It fails in the same way. |
+| `decode_blocks(book, message, block_size)` | Returns the day in blocks of that many intervals, each with its period, energy and bounds. It fails in the same way, or with `:bad_block_size` or `:crosses_periods`. |
 | `version_of(message)` | Says which codebook a message names. It doesn't check for damage. |
 | `households.days(seed, household_count, day_count)` | Makes up days, by default of 96 readings. |
 
 A reading is a `u32`. So that the encoder's arrays have a fixed size, a day has at most 300 intervals and 16 periods, and a codebook at most 256 shapes. Firmware with no heap can load its codebook when it's built, with `const saved: [u8] = embed "book.bin"` and `const book = Codebook.from_bytes(saved)`. The message format is at the top of src/message.stet.
+
+To size a meter's buffer, ask `smallest_buffer`, or allow at least 17 bytes for a household.
 
 Keep a codebook's bytes, and never learn it again under its old version. Another release of this package may learn other shapes from the same days.
 
@@ -75,6 +78,36 @@ fn main() {
 That gives interval 1 as no supply, 3 and 5 as about 50 Wh and surely from 0 to 100, and the others as exact.
 
 The totals and the peak get their room first, then the breaks, and corrections get what's left. A break takes 2 bytes in a day of 96 intervals. If they don't all fit, the longest are listed, and the earliest on a tie. The message then says that some were left out, and their intervals count as measured zeros, so they may decode as use. A listed break always decodes as zeros.
+
+## Half hours and hours
+A block is a fixed number of neighbouring intervals, such as 2 for half hours or 4 for hours. Blocks start at the day's first interval, and come in order of time.
+
+```stet
+import utility/meterday { Codebook, Tariff }
+
+fn main() {
+  // Six quarter hours, of which the first two are at the night rate.
+  book = Codebook(1, Tariff([0, 0, 1, 1, 1, 1]), [[1, 1, 1, 2, 3, 5]])
+  var buffer = [u8(0); 32]
+  size = meterday.encode(book, [20, 20, 10, 20, 30, 400], edit buffer)
+
+  for block in meterday.decode_blocks(book, buffer[..size], block_size: 2) {
+    Console.print("period {block.period}: {block.energy} Wh, from {block.low} to {block.high}")
+  }
+}
+```
+
+That prints three half hours:
+
+```text
+period 0: 40 Wh, from 40 to 40
+period 1: 30 Wh, from 30 to 60
+period 1: 430 Wh, from 400 to 430
+```
+
+A block's energy is the sum of its decoded readings. Its bounds are the least and the most that its intervals could add up to, given their own bounds and the period's total, so they're often narrower than those bounds added up by hand. They're equal if the energy is exact. An interval in a listed break counts as exactly 0, even if it wasn't measured, and `decode_report` says which those are.
+
+A size that's 0, or doesn't divide the day evenly, fails with `:bad_block_size`, whatever the message. **Each block also has to be in one tariff period,** since pricing it in either of two would change the bill. If the night rate ends at 7:30, half hours work, but hours fail with `:crosses_periods` and the interval at which the rate changes. A message that `decode` refuses gets that error instead.
 
 ## Damaged bytes
 Messages and saved codebooks end in a 16-bit checksum. These are always refused:
@@ -113,13 +146,18 @@ What `decode_report` says of a message from `encode_marked` is true, with the sa
 - An exact reading is the meter's. An estimate's bounds differ, and include both the meter's reading and the decoded one. That they're as narrow as NOTES.md says is only tested.
 - It says that breaks were left out exactly when they were.
 
+Blocks are true (proved.stet):
+- For a message from `encode` or `encode_marked`, with the same codebook, the energies of the blocks in each period add up to exactly its measured total, and what the meter read in each block is within its bounds. That the bounds are as narrow as they can be is only tested.
+- For any bytes, the blocks cover the day in order. Each has the period of all its intervals, and its energy is the sum of the readings that `decode` gives, and is within its bounds.
+- A size that's 0 or doesn't divide the day always fails with `:bad_block_size`. With any other, `decode_blocks` fails as `decode` does, or else with `:crosses_periods` exactly when the period changes inside a block.
+
 Damage is refused (proved.stet):
 - If `decode` accepts a message, then with the same codebook it refuses that message after any change within two neighbouring bytes, or with 1 to 64 bytes of 0x00 or of 0xff added. It gives the errors above.
 - `Codebook.from_bytes` fails with `:damaged` for what `to_bytes` wrote, after any change within two neighbouring bytes. That it loads the undamaged bytes is only tested.
 
 And also:
 - `decode` refuses every message that was encoded with another codebook version, and every one that its own codebook gave in the format from before there were breaks.
-- `decode` and `decode_report` always end, and no bytes can make them or `Codebook.from_bytes` panic.
+- `decode`, `decode_report` and `decode_blocks` always end, and no bytes can make them or `Codebook.from_bytes` panic.
 - `encode` always ends, never panics and never allocates. It returns a size within the buffer, and leaves the rest of the buffer as it was. It fails only for a wrong number of readings or a buffer below `smallest_buffer` for the day's peak, and then writes nothing.
 - All of that holds for `encode_marked`, except that it also fails for a wrong number of marks, or a reading in a break that isn't 0. When it names such a reading, that's the first.
 - `smallest_buffer` is never more for a lower reading, and no message is shorter than it is for that day's peak and no breaks. It's at most 17 bytes, plus 2 for each break, for up to 96 intervals, 3 periods, 64 shapes and readings of 4,000 Wh. proved.stet has the bound for any codebook, with no breaks.
@@ -130,6 +168,7 @@ The proofs say nothing about the stack, or about how close the curve is. Apart f
 ## What's only tested
 - That the shape in a message is exactly the closest, or the first of a tie, that there's no room to correct another interval that it misses, and that it misses each one that is corrected (NOTES.md has a rare exception). These are read from real messages, and compared with the plain versions in src/plain.tests.
 - That the listed breaks are the longest, or the earliest of a tie, that they don't count towards the closest shape, and that each reading's bounds are exactly those in NOTES.md. These are compared with plain versions too.
+- That a block's bounds are exactly the least and the most that it could hold, and that `:crosses_periods` names the first interval at fault. Both are compared with plain versions, and the bounds also with every possible day of six small readings.
 - That intervals are ranked from the most unusual to the least, which is compared with a plain version too, and that a day that has one of the shapes outside its listed breaks gets no corrections.
 - That the encoder uses no floating point, and at most 4,096 bytes of stack for its own frames. test/firmware.sh reads both from a build for x86-64 Linux, and is skipped on other machines or without objdump.
 - That a day comes back exactly if there's room enough, or if it's the message's shape plus a few spikes that fit, and that a highest reading that was alone stays alone.
