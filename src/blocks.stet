@@ -1,6 +1,6 @@
 // Adds up a decoded day into blocks of neighbouring intervals, such as half hours or hours.
 
-import ./share { Range, highs_of, is_shared_out, lows_of }
+import ./share { Range, is_shared_out }
 import ./tariff { Interval, Period, Tariff, Total, Totals, max_intervals }
 
 // The energy is what its decoded readings add up to, in watt-hours. The bounds are the least and
