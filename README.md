@@ -44,7 +44,7 @@ The demo draws a day before and after, and again with a power cut: `stet build d
 
 A reading is a `u32`. So that the encoder's arrays have a fixed size, a day has at most 300 intervals and 16 periods, and a codebook at most 256 shapes. Firmware with no heap can load its codebook when it's built, with `const saved: [u8] = embed "book.bin"` and `const book = Codebook.from_bytes(saved)`. The message format is at the top of src/message.stet.
 
-To size a meter's buffer, ask `smallest_buffer`, or allow at least 17 bytes for a household.
+To size a meter's buffer, ask `smallest_buffer`, or allow at least 17 bytes for a household. That's enough for up to 3 periods, 96 intervals, 64 shapes and readings of 4,000 Wh. With 4 periods, an ordinary day can need more.
 
 Keep a codebook's bytes, and never learn it again under its old version. Another release of this package may learn other shapes from the same days.
 
@@ -112,7 +112,7 @@ A size that's 0, or doesn't divide the day evenly, fails with `:bad_block_size`,
 ## Damaged bytes
 Messages and saved codebooks end in a 16-bit checksum. These are always refused:
 - A message or a saved codebook whose damage is all within two neighbouring bytes, wherever they are. The error is `:damaged`, or `:other_version` for a message that now names another version.
-- A message with 1 to 64 bytes added, all 0x00 or all 0xff. The error is `:damaged`.
+- A message with 1 to 64 bytes added at its end, all 0x00 or all 0xff. The error is `:damaged`.
 
 About 1 in 65,536 of the rest gets past the checksum, and may give a wrong bill, so **the link should have a check of its own.** The checksum is no defense against forgery.
 
@@ -133,37 +133,45 @@ Those are averages, and one day's curve can get worse with more bytes. Shapes he
 On one core of a server, such a day takes 10 to 20 µs to encode and about 2 µs to decode, and learning from 10,000 days takes about a second on four. bench/main.stet measures that. A codebook full of equal shapes makes encoding 10 to 40 times slower. The encoder uses only integers, and its own frames take about 3.9 KB of stack on x86-64.
 
 ## What's proved
-No day is lost (proved.stet). If a day has one reading for each interval, and the buffer is at least `smallest_buffer` for a limit that none of them goes over, then `encode` writes a message and `decode` accepts it with the same codebook. The same goes for `encode_marked` and `decode_report`, with a mark for each interval and readings of 0 in the breaks, however many there are. The buffer for a number of breaks lists at least that many, or leaves none out.
+The claims are in proved.stet and meterday.stet. Unless a rule says otherwise, it's about a message that arrives unchanged, and is decoded with the codebook that the meter used.
 
-`decode_report` gives the same readings as `decode` for any bytes, or fails with the same error.
+**No day is lost.**
+- If the buffer is at least `smallest_buffer` for the day's highest reading, or for any higher one, the day is encoded and the utility can decode it. The day needs one reading for each interval. If it has marks, it needs one for each too, and readings of 0 in its breaks.
+- A buffer that's sized for some number of breaks lists at least that many, or all that the day has.
+- `smallest_buffer` is at most 17 bytes, plus 2 for each break, for up to 3 periods, 96 intervals, 64 shapes and readings of 4,000 Wh. proved.stet has the bound for any codebook, with no breaks.
 
-Whenever `decode` accepts what `encode` or `encode_marked` wrote, even with another codebook of the same tariff:
+**Bills and the peak are exact.** This holds even if the message is accepted by another codebook of the same tariff.
 - The decoded readings add up to exactly the measured total in every period. None is negative, by their type.
-- The day's highest reading has the same value and time, and if several tie, that's the earliest.
+- The day's highest reading has the same value and time. If several tie, that's the earliest.
 
-What `decode_report` says of a message from `encode_marked` is true, with the same codebook (proved.stet):
+**What `decode_report` says is true,** for a message from `encode_marked`.
 - Each listed break is the whole of one that the meter marked, with the same mark, and decodes as zeros.
-- An exact reading is the meter's. An estimate's bounds differ, and include both the meter's reading and the decoded one. That they're as narrow as NOTES.md says is only tested.
 - It says that breaks were left out exactly when they were.
+- An exact reading is the meter's. An estimate has two different bounds, which include both the meter's reading and the decoded one.
+- For any bytes, it gives the same readings as `decode`, or the same error.
 
-Blocks are true (proved.stet):
-- For a message from `encode` or `encode_marked`, with the same codebook, the energies of the blocks in each period add up to exactly its measured total, and what the meter read in each block is within its bounds. That the bounds are as narrow as they can be is only tested.
-- For any bytes, the blocks cover the day in order. Each has the period of all its intervals, and its energy is the sum of the readings that `decode` gives, and is within its bounds.
-- A size that's 0 or doesn't divide the day always fails with `:bad_block_size`. With any other, `decode_blocks` fails as `decode` does, or else with `:crosses_periods` exactly when the period changes inside a block.
+**Blocks are true.**
+- The blocks in each period add up to exactly its measured total.
+- The blocks cover the day in order. Each has the period of all its intervals, and its energy is the sum of their decoded readings.
+- A block's bounds include both its energy and what the meter read in it.
+- For any bytes, a size that's 0 or doesn't divide the day fails with `:bad_block_size`. Otherwise, a message that `decode` refuses gets the same error. Any other gives blocks, unless the period changes inside one, which is `:crosses_periods`.
 
-Damage is refused (proved.stet):
-- If `decode` accepts a message, then with the same codebook it refuses that message after any change within two neighbouring bytes, or with 1 to 64 bytes of 0x00 or of 0xff added. It gives the errors above.
-- `Codebook.from_bytes` fails with `:damaged` for what `to_bytes` wrote, after any change within two neighbouring bytes. That it loads the undamaged bytes is only tested.
+**These are always refused,** with the errors under "Damaged bytes" for the first two:
+- A message or a saved codebook that was changed only within two neighbouring bytes.
+- A message with 1 to 64 bytes added at its end, all 0x00 or all 0xff.
+- A message that was encoded with another codebook version.
+- A message that the same codebook gave in the old format, from before there were breaks.
 
-And also:
-- `decode` refuses every message that was encoded with another codebook version, and every one that its own codebook gave in the format from before there were breaks.
-- `decode`, `decode_report` and `decode_blocks` always end, and no bytes can make them or `Codebook.from_bytes` panic.
-- `encode` always ends, never panics and never allocates. It returns a size within the buffer, and leaves the rest of the buffer as it was. It fails only for a wrong number of readings or a buffer below `smallest_buffer` for the day's peak, and then writes nothing.
-- All of that holds for `encode_marked`, except that it also fails for a wrong number of marks, or a reading in a break that isn't 0. When it names such a reading, that's the first.
-- `smallest_buffer` is never more for a lower reading, and no message is shorter than it is for that day's peak and no breaks. It's at most 17 bytes, plus 2 for each break, for up to 96 intervals, 3 periods, 64 shapes and readings of 4,000 Wh. proved.stet has the bound for any codebook, with no breaks.
-- The room that's worked out for corrections is exactly what a buffer has left, to the bit, and the chosen ones fit in it. That they fill it is only tested.
+**Neither side crashes.**
+- No bytes can make `decode`, `decode_report` or `decode_blocks` panic or hang, or `Codebook.from_bytes` panic.
+- `encode` and `encode_marked` never panic, hang or use the heap. The message fits in the buffer, and the rest of the buffer is left as it was.
+- They fail exactly when the day or the buffer isn't as "No day is lost" asks, and then write nothing. `:reading_in_break` names the first interval at fault.
 
-The proofs say nothing about the stack, or about how close the curve is. Apart from the damage above, they start from a `Codebook` and the bytes that `encode` wrote, so they don't cover getting either to the other side.
+**Where the proofs stop.**
+- They say nothing about how close the curve is, how narrow the bounds are, how well corrections use the room that's left, or the stack. Those are only tested.
+- They start from a `Codebook`. That making, learning or loading one gives the version and the tariff that you meant is only tested, and so is that undamaged bytes load at all.
+- They don't cover other damage, forgery, or one version that's used for two tariffs. Each of those can give a wrong bill.
+- They take the meter's readings as the truth, and those are 0 where it wasn't measuring. So "exact" and the bounds say nothing about what was really used then.
 
 ## What's only tested
 - That the shape in a message is exactly the closest, or the first of a tie, that there's no room to correct another interval that it misses, and that it misses each one that is corrected (NOTES.md has a rare exception). These are read from real messages, and compared with the plain versions in src/plain.tests.
