@@ -64,3 +64,53 @@ shapes, and on 4 of 6,000 days of 96 intervals made from learned shapes. Bills a
    first, and gave 1,949 Wh for a day of 2,724. I had to search for the pair, and NOTES.md has the odds.
 6. **Hours can't be decoded on a tariff that changes rate on the half hour.** That's NOTES.md's open
    question, and it fails as described there.
+
+## 2027-01-07, second review, at eeb1650
+No new bug. The code is the same as at the first review, so its bug and its questions are still open.
+
+**Tried,** from separate programs that import the package, where the first review didn't look:
+- A million generated days, many of them full of ties and zeros. Wherever the corrections left a
+  total within reach of the other intervals, each of those decoded within 1 Wh of its ideal share.
+  No correction was needless, a lone peak stayed alone, and what the buffer held before made no
+  difference. With 2,000 bytes, every day came back exactly.
+- The ticket's "as they were": learned codebooks, messages and reports for 4,000 days hash the same
+  as at d1d1b15. They also do on one core, and with `--dev`, `--min` and `--no-avx512`.
+- Firmware with an embedded codebook, run from C on four threads at once. Its 2,000 messages matched
+  a Stet caller's, in 3,280 bytes of stack. By its header, test/firmware/meter.stet takes 3,856 in a
+  release, 4,064 with `--min`, and 5,552 with `--dev`, which isn't for shipping.
+- 200,000 messages cut at every length, with each byte lost in turn, and padded with five other
+  bytes. All the padded ones were refused. Of 6.4 million each, 19 cut ones and 27 with a lost byte
+  were accepted, which README.md allows. None changed a bill.
+- Curves at each size of buffer, for 24 to 288 intervals, and for street lights, an empty house,
+  solar panels and coarse or noisy meters. A search for days that are slow to encode found none.
+- `learn` on days made from known shapes, with faulty readings or power cuts among them, and on a
+  million days, which took 80 s. With only as many shapes as kinds of day, it often misses a kind.
+- `households` with extreme seeds, and every number of intervals that it allows.
+
+JavaScript, Wasm and ARM versions build, but I didn't run them.
+
+### For the owner to decide
+Below, a tariff has 96 intervals. The "three rates" are those of demo/main.stet.
+
+1. **A codebook that's learned from real days can give away one household's day.** README.md allows
+   real days, with no warning, and every meter gets the codebook. Learn from the 200 days of
+   `households.days(1, 200, 1)`, with three rates and 32 bytes. Then 8 of the 64 shapes are each
+   exactly one sample, with each period scaled to 255. Shape 43 is day 26, for one. A shape has no
+   name or totals, but shows when that home got up, went out and went to bed. With 2,000 days, none
+   of 64 shapes was such a copy, but 12 of 256 were. Should a shape need several households?
+2. **The encoder can't be built for a microcontroller.** Stet has no target yet for one, or for any
+   32-bit processor, and refuses `--target thumbv7em-none-eabi`. README.md speaks of firmware without
+   saying so. On x86-64 the build is about 85 KB with its codebook. What do the meters run on?
+3. **One more byte can make a curve much worse.** NOTES.md allows that, but doesn't say by how much.
+   Learn from `households.days(1, 500, 4)`, with three rates and 32 bytes, and send day 43 of
+   `households.days(2, 5000, 2)`. The energy in a wrong quarter hour is 16% in 16 bytes, 7% in 18,
+   and 21% in 19. There, nine readings of about 1,780 Wh decode as 1,340, and one of 56 as 572. Going
+   from 31 bytes to 32 made 922 of those 10,000 days worse, and more than doubled the error of 19.
+   Bills stay exact, but this matters to a utility that settles on hours.
+4. **If the codebook is picked by `version_of`, one flipped bit can change a bill.** Take two with one
+   shape of all ones. Version 1 has period 0 before interval 28, and period 2 from 64 to 79. Version
+   257 has period 0 before 30, and period 2 from 70 to 95. The rest is period 1. With the lowest bit
+   of their second byte flipped, 64 of the first's 200 messages of 32 bytes, for
+   `households.days(2, 100, 2)`, were accepted by the second. Day 198 had 4,878 Wh in period 2, for
+   2,439. README.md warns of this, and only 10 of the 178,695 pairs that I tried did it. But such a
+   pair does it again and again, and the package has no call that tells a utility that it has one.
