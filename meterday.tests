@@ -977,3 +977,19 @@ test "the largest day's blocks are true" {
     expect_blocks_are_true(book, zeroed_in_breaks(usual, marks), marks, size)
   }
 }
+
+fn blocks_of(book: Codebook, day: [u32], marks: Str, buffer_size: Size, size: Size) -> List<Block> {
+  decode_blocks(book, encoded_marked(book, day, marks_of(marks), buffer_size), size)
+}
+
+test "hours that weren't measured are told apart from hours with no use" {
+  book = long_book()
+  empty_house = decode_blocks(book, encoded(book, [0; 96], 32), 4)
+  expect blocks_of(book, [0; 96], "?".repeat(96), 32, 4) != empty_house
+}
+
+test "blocks with breaks that were left out are told apart from blocks with none" {
+  book = flat_book(1, Tariff([0; 6]))
+  day: [u32; 6] = [0, 0, 100, 100, 200, 0]
+  expect blocks_of(book, day, "xx...?", 9, 2) != decode_blocks(book, encoded(book, day, 9), 2)
+}
