@@ -33,6 +33,7 @@ pub type Mark = breaks.Mark
 pub type Report = report.Report
 pub type Certainty = report.Certainty
 pub type Block = blocks.Block
+pub type Coverage = blocks.Coverage
 
 pub type ShapeCount = learning.ShapeCount
 pub type LearnError = learning.LearnError

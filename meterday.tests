@@ -2,8 +2,8 @@ import random
 import ./households
 import ./src/checksum
 import ./src/plain {
-  marks_of, plain_bounds, plain_breaks, plain_choices, plain_closest, plain_listed, plain_misses,
-  plain_needless, plain_size, plain_sum_bounds,
+  marks_of, plain_bounds, plain_breaks, plain_choices, plain_closest, plain_coverage, plain_listed,
+  plain_misses, plain_needless, plain_size, plain_sum_bounds,
 }
 
 const top = u32.max_value()
@@ -810,11 +810,19 @@ test "a caller from before there were marks still handles every failure of encod
   expect needed == 10
 }
 
-fn block(period: Period, energy: Total, low: Total, high: Total) -> Block {
-  Block { period, energy, low, high }
+fn block(
+  period: Period,
+  energy: Total,
+  low: Total,
+  high: Total,
+  coverage: Coverage = :measured,
+) -> Block {
+  Block { period, energy, low, high, coverage }
 }
 
-fn exactly(period: Period, energy: Total) -> Block { block(period, energy, energy, energy) }
+fn exactly(period: Period, energy: Total, coverage: Coverage = :measured) -> Block {
+  block(period, energy, energy, energy, coverage)
+}
 
 test "a block that's a whole period is exact, even if its readings aren't" {
   book = small_book()
@@ -907,7 +915,8 @@ test "a caller from before there were blocks still handles every failure of deco
 fn expect_blocks_are_true(book: Codebook, readings: [u32], marks: [Mark], buffer_size: Size) {
   bytes = encoded_marked(book, readings, marks, buffer_size)
   decoded = decode(book, bytes)
-  bounds = plain_bounds(book.tariff, readings, plain_choices(book.tariff, book.shape_count, bytes))
+  sent = plain_choices(book.tariff, book.shape_count, bytes)
+  bounds = plain_bounds(book.tariff, readings, sent)
   periods = book.tariff.periods
   count = readings.size
   intervals = List.filled_by(count, at => at)
@@ -928,7 +937,8 @@ fn expect_blocks_are_true(book: Codebook, readings: [u32], marks: [Mark], buffer
     for number, inside in intervals.chunks(size) {
       (low, high) = plain_sum_bounds(book.tariff, readings, bounds, inside)
       energy = inside.sum(at => Int(decoded[at]))
-      expect told[number] == block(periods[inside[0]], energy, low, high)
+      coverage = plain_coverage(marks, sent.listed, inside)
+      expect told[number] == block(periods[inside[0]], energy, low, high, coverage)
       expect low <= energy <= high and low <= inside.sum(at => Int(readings[at])) <= high
     }
 

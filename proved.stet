@@ -185,6 +185,11 @@ pub fn send_in_blocks(
     }
   }
 
+  // A day with no marks gives the utility nothing to check.
+  claim if result is some(told) and marks is none {
+    every block in told { block.coverage == :measured }
+  }
+
   size = match marks {
     some(given) => meterday.encode_marked(book, measured, given, edit buffer)
     none => meterday.encode(book, measured, edit buffer)
@@ -193,6 +198,64 @@ pub fn send_in_blocks(
   }
 
   meterday.decode_blocks(book, buffer[..size], block_size) catch _ { return none }
+}
+
+// A utility can settle from a block that's called measured. The meter was measuring throughout, or
+// else had no supply, and no use is decoded where it had none.
+pub fn a_measured_block_hides_no_break(
+  book: Codebook,
+  measured: [u32],
+  marks: [Mark],
+  edit buffer: [u8],
+  block_size: Size,
+) -> ProofOnly<Bool> {
+  claim result
+
+  size = meterday.encode_marked(book, measured, marks, edit buffer) catch _ {
+    return proof_only(true)
+  }
+
+  told = meterday.decode_blocks(book, buffer[..size], block_size) catch _ {
+    return proof_only(true)
+  }
+
+  decoded = meterday.decode(book, buffer[..size]) catch _ { return proof_only(false) }
+  proof_only(
+    every number,
+    block in told {
+      if block.coverage == :measured {
+        every at in number * block_size..(number + 1) * block_size {
+          marks[at] != :not_measured and if marks[at] == :no_supply { decoded[at] == 0 }
+        }
+      }
+    },
+  )
+}
+
+// On any bytes, a block is incomplete or unsure just when `decode_report` gives a reason for that.
+pub fn blocks_agree_with_the_report(
+  book: Codebook,
+  bytes: [u8],
+  block_size: Size,
+) -> ProofOnly<Bool> {
+  claim result
+
+  told = meterday.decode_blocks(book, bytes, block_size) catch _ { return proof_only(true) }
+  report = meterday.decode_report(book, bytes) catch _ { return proof_only(false) }
+  proof_only(
+    every number,
+    block in told {
+      is_incomplete = any at in number * block_size..(number + 1) * block_size {
+        report.certainties[at] is :not_measured
+      }
+
+      match block.coverage {
+        :incomplete => is_incomplete
+        :unsure => not is_incomplete and report.are_breaks_left_out
+        :measured => not is_incomplete and not report.are_breaks_left_out
+      }
+    },
+  )
 }
 
 // On any bytes, blocks add up the readings that `decode` gives, or are refused as it refuses them.

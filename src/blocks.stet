@@ -3,9 +3,18 @@
 import ./share { Range, is_shared_out }
 import ./tariff { Interval, Period, Tariff, Total, Totals, max_intervals }
 
+// Whether the meter measured all of a block. It's the first of these that applies.
+pub type Coverage =
+  // Some of the block is in a listed break that wasn't measured, so its energy may be too low.
+  | incomplete
+  // Breaks were left out of the message, and any of them could be in this block.
+  | unsure
+  // A listed break with no supply counts as measured, since nothing could be used in it.
+  | measured
+
 // The energy is what its decoded readings add up to, in watt-hours. The bounds are the least and
 // the most that the meter could have read in it, so they're equal if the energy is exact.
-pub data Block { period: Period, energy: Total, low: Total, high: Total }
+pub data Block { period: Period, energy: Total, low: Total, high: Total, coverage: Coverage }
 
 // Whether the period only changes where a block begins.
 pub spec fn suit(tariff: Tariff, block_size: Int) -> Bool {
@@ -108,6 +117,7 @@ pub fn of(
       energy: sum_of(readings[start..end]),
       low: max(low, totals[period] - (period_highs[period] - high)),
       high: min(high, totals[period] - (period_lows[period] - low)),
+      coverage: :measured,
     }
   })
 }

@@ -6,8 +6,8 @@ test "a block's bounds are narrower than its readings' bounds add up to" {
   tariff = Tariff([0; 4])
   day: [u32; 4] = [10, 20, 30, 40]
   expect of(tariff, tariff.totals(day), [between(0, 40); 4], day, 2) == [
-    Block { period: 0, energy: 30, low: 20, high: 80 },
-    Block { period: 0, energy: 70, low: 20, high: 80 },
+    Block { period: 0, energy: 30, low: 20, high: 80, coverage: :measured },
+    Block { period: 0, energy: 70, low: 20, high: 80, coverage: :measured },
   ]
 }
 
@@ -17,7 +17,7 @@ test "a block can hold the largest total" {
   ranges = [between(0, u32.max_value()); max_intervals]
   total = 300 * 0xffff_ffff
   expect of(tariff, tariff.totals(day), ranges, day, max_intervals)
-    == [Block { period: 0, energy: total, low: total, high: total }]
+    == [Block { period: 0, energy: total, low: total, high: total, coverage: :measured }]
 }
 
 data SmallRange { low: u8, width: u8, guess: u8 }

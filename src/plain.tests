@@ -3,6 +3,7 @@
 
 import big { Integer }
 import cursor/low_bits
+import ./blocks { Coverage }
 import ./breaks { Mark }
 import ./tariff { Tariff }
 
@@ -163,6 +164,12 @@ pub fn plain_sum_bounds(
   outside = intervals.filter(at => not inside.has(at))
   low = max(inside.sum(at => bounds[at].0), total - outside.sum(at => bounds[at].1))
   (low, min(inside.sum(at => bounds[at].1), total - outside.sum(at => bounds[at].0)))
+}
+
+// Says whether some intervals were all measured, as far as the listed breaks can tell.
+pub fn plain_coverage(marks: [Mark], listed: [Mark], inside: [Int]) -> Coverage {
+  if inside.any(at => listed[at] == :not_measured) { return :incomplete }
+  if listed != marks { :unsure } else { :measured }
 }
 
 // What a message chose. Its fixed bits are all but the corrections and the padding. If it has no
