@@ -33,6 +33,8 @@ marked as all no supply, or all not measured. It may cross periods, or fill the 
     every other interval's reading at the meter is within its bounds, and the message says that
     breaks were left out exactly when they were. What the meter read in a block is within the
     block's bounds, and so is the block's energy.
+11. **A block that's called measured hides no break.** It has no interval that the meter marked as
+    not measured, and no use decoded in an interval that had no supply.
 
 ## Other rules
 - The checksum has 16 bits, and stays that size to leave room for corrections.

@@ -36,9 +36,9 @@ The demo draws a day before and after, and again with a power cut: `stet build d
 | `encode(book, readings, edit buffer)` | Fills as much of the buffer as is useful, and returns the size to send. It fails if even the totals and the peak don't fit. |
 | `encode_marked(book, readings, marks, edit buffer)` | Does the same for a day whose intervals are each `:measured`, `:no_supply` or `:not_measured`. It also fails with `:wrong_mark_count` or `:reading_in_break`. |
 | `smallest_buffer(book, highest_reading, break_count)` | Says how many bytes are sure to be enough for the totals, the peak and that many breaks, or none if it's left out. |
-| `decode(book, message)` | Returns the readings, or fails with `:other_version` or `:damaged`. |
+| `decode(book, message)` | Returns the readings, in which unmeasured time looks like no use, or fails with `:other_version` or `:damaged`. |
 | `decode_report(book, message)` | Returns the same readings, how sure each one is, and whether breaks were left out. It fails in the same way. |
-| `decode_blocks(book, message, block_size)` | Returns the day in blocks of that many intervals, each with its period, energy and bounds. It fails in the same way, or with `:bad_block_size` or `:crosses_periods`. |
+| `decode_blocks(book, message, block_size)` | Returns the day in blocks of that many intervals, each with its period, energy, bounds and coverage. It fails in the same way, or with `:bad_block_size` or `:crosses_periods`. |
 | `version_of(message)` | Says which codebook a message names. It doesn't check for damage. |
 | `households.days(seed, household_count, day_count)` | Makes up days, by default of 96 readings. |
 
@@ -92,7 +92,8 @@ fn main() {
   size = meterday.encode(book, [20, 20, 10, 20, 30, 400], edit buffer)
 
   for block in meterday.decode_blocks(book, buffer[..size], block_size: 2) {
-    Console.print("period {block.period}: {block.energy} Wh, from {block.low} to {block.high}")
+    amount = "{block.energy} Wh, from {block.low} to {block.high}"
+    Console.print("period {block.period}: {amount}, {block.coverage.name}")
   }
 }
 ```
@@ -100,12 +101,20 @@ fn main() {
 That prints three half hours:
 
 ```text
-period 0: 40 Wh, from 40 to 40
-period 1: 30 Wh, from 30 to 60
-period 1: 430 Wh, from 400 to 430
+period 0: 40 Wh, from 40 to 40, measured
+period 1: 30 Wh, from 30 to 60, measured
+period 1: 430 Wh, from 400 to 430, measured
 ```
 
-A block's energy is the sum of its decoded readings. Its bounds are the least and the most that its intervals could add up to, given their own bounds and the period's total, so they're often narrower than those bounds added up by hand. They're equal if the energy is exact. An interval in a listed break counts as exactly 0, even if it wasn't measured, and `decode_report` says which those are.
+A block's energy is the sum of its decoded readings. Its bounds are the least and the most that its intervals could add up to, given their own bounds and the period's total, so they're often narrower than those bounds added up by hand. They're equal if the energy is exact.
+
+An interval in a listed break counts as exactly 0, even if it wasn't measured. So **look at a block's `coverage` before you settle from it.** It's the first of these that applies:
+
+| Coverage | When | What to do |
+|-|-|-|
+| `:incomplete` | One of its intervals is in a listed break that's not measured. | Estimate what was used then, which neither its energy nor its bounds include. `decode_report` says which intervals those are. |
+| `:unsure` | The message says that breaks were left out. | Check it. It may have unmeasured time in it, or show use during a power cut. |
+| `:measured` | Otherwise. A listed break with no supply counts as measured, since nothing could be used in it. | Use it. Its energy is still only as exact as its bounds say. |
 
 A size that's 0, or doesn't divide the day evenly, fails with `:bad_block_size`, whatever the message. **Each block also has to be in one tariff period,** since pricing it in either of two would change the bill. If the night rate ends at 7:30, half hours work, but hours fail with `:crosses_periods` and the interval at which the rate changes. A message that `decode` refuses gets that error instead.
 
@@ -154,6 +163,8 @@ The claims are in proved.stet and meterday.stet. Unless a rule says otherwise, i
 - The blocks in each period add up to exactly its measured total.
 - The blocks cover the day in order. Each has the period of all its intervals, and its energy is the sum of their decoded readings.
 - A block's bounds include both its energy and what the meter read in it.
+- A block that's called measured has no interval that the meter marked as not measured, and no use decoded in an interval that had no supply.
+- For any bytes, a block is incomplete exactly when `decode_report` gives one of its intervals as not measured. The others are unsure if it says that breaks were left out, and measured if not. Every block from `encode`, which takes no marks, is measured.
 - For any bytes, a size that's 0 or doesn't divide the day fails with `:bad_block_size`. Otherwise, a message that `decode` refuses gets the same error. Any other gives blocks, unless the period changes inside one, which is `:crosses_periods`.
 
 **These are always refused,** with the errors under "Damaged bytes" for the first two:

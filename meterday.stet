@@ -193,7 +193,8 @@ pub fn smallest_buffer(book: Codebook, highest_reading: u32, break_count: Size =
   (message.mandatory_bits(book, highest_reading) + break_bits).ceil_div(8)
 }
 
-// Returns a day's readings, in watt-hours. Those in a listed break are 0.
+// Returns a day's readings, in watt-hours. Those in a listed break are 0, even if they weren't
+// measured, so use `decode_report` or `decode_blocks` where that matters.
 pub fn decode(book: Codebook, bytes: [u8]) -> List<u32> fails DecodeError {
   claim never panics
   claim terminates
@@ -243,8 +244,8 @@ pub fn decode_report(book: Codebook, bytes: [u8]) -> Report fails DecodeError {
 }
 
 // Returns the day in blocks of this many intervals, such as 4 for hours from quarter hours. The
-// size has to divide the day evenly, and leave each block in one tariff period. It refuses the same
-// messages as `decode`.
+// size has to divide the day evenly, and leave each block in one tariff period. Each block says
+// whether the meter measured all of it. It refuses the same messages as `decode`.
 pub fn decode_blocks(book: Codebook, bytes: [u8], block_size: Size) -> List<Block>
     fails DecodeError | BlockError {
   claim never panics
@@ -263,7 +264,10 @@ pub fn decode_blocks(book: Codebook, bytes: [u8], block_size: Size) -> List<Bloc
     every stated: Summary {
       if message.describes(book, bytes, day, stated) {
         succeeds == (blocks.suit(book.tariff, block_size) and day.size % block_size == 0)
-          and if succeeds { blocks.bound(result, day, block_size) }
+          and if succeeds {
+            blocks.bound(result, day, block_size)
+              and blocks.tell_of(result, stated.breaks, block_size)
+          }
       }
     }
   }
@@ -281,7 +285,8 @@ pub fn decode_blocks(book: Codebook, bytes: [u8], block_size: Size) -> List<Bloc
     fail BlockError.crosses_periods(at)
   }
 
-  blocks.of(book.tariff, contents.summary.totals, contents.ranges, readings, block_size)
+  summary = contents.summary
+  blocks.of(book.tariff, summary.totals, summary.breaks, contents.ranges, readings, block_size)
 }
 
 fn readings_of(book: Codebook, contents: Contents) -> List<u32> fails DecodeError {

@@ -994,12 +994,38 @@ fn blocks_of(book: Codebook, day: [u32], marks: Str, buffer_size: Size, size: Si
 
 test "hours that weren't measured are told apart from hours with no use" {
   book = long_book()
-  empty_house = decode_blocks(book, encoded(book, [0; 96], 32), 4)
-  expect blocks_of(book, [0; 96], "?".repeat(96), 32, 4) != empty_house
+  expect blocks_of(book, [0; 96], "?".repeat(96), 32, 4)
+    == List.filled(24, exactly(0, 0, :incomplete))
+
+  no_use = List.filled(24, exactly(0, 0, :measured))
+  expect blocks_of(book, [0; 96], "x".repeat(96), 32, 4) == no_use
+  expect decode_blocks(book, encoded(book, [0; 96], 32), 4) == no_use
+}
+
+fn one_rate_book() -> Codebook { flat_book(1, Tariff([0; 6])) }
+
+const broken_day: [u32; 6] = [0, 0, 100, 100, 200, 0]
+
+test "a block is incomplete if any of it wasn't measured, but not for a listed power cut" {
+  book = one_rate_book()
+  expect blocks_of(book, broken_day, "xx...?", 11, 2)
+    == [exactly(0, 0, :measured), exactly(0, 200, :measured), exactly(0, 200, :incomplete)]
+  expect blocks_of(book, broken_day, "xx...?", 11, 6) == [exactly(0, 400, :incomplete)]
 }
 
 test "blocks with breaks that were left out are told apart from blocks with none" {
-  book = flat_book(1, Tariff([0; 6]))
-  day: [u32; 6] = [0, 0, 100, 100, 200, 0]
-  expect blocks_of(book, day, "xx...?", 9, 2) != decode_blocks(book, encoded(book, day, 9), 2)
+  book = one_rate_book()
+  told = blocks_of(book, broken_day, "xx...?", 9, 2)
+  rough = block(0, 80, 0, 200, :unsure)
+  expect told == [rough, rough, block(0, 240, 200, 300, :unsure)]
+  expect decode_blocks(book, encoded(book, broken_day, 9), 2)
+    == told.map(each => Block { ..each, coverage: :measured })
+}
+
+test "a block that's known to be incomplete says so, even if other breaks were left out" {
+  expect blocks_of(one_rate_book(), broken_day, "??...x", 10, 2) == [
+    exactly(0, 0, :incomplete),
+    block(0, 133, 100, 200, :unsure),
+    block(0, 267, 200, 300, :unsure),
+  ]
 }

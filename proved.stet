@@ -6,7 +6,7 @@ import ./src/blocks
 import ./src/breaks { break_count_from }
 import ./src/checksum
 import ./src/message
-import ./src/summary { is_peak }
+import ./src/summary { Summary, is_peak }
 
 spec fn keeps_bills_and_peak(meter: Codebook, measured: [u32], decoded: [u32]) -> Bool {
   decoded.size == measured.size
@@ -185,11 +185,6 @@ pub fn send_in_blocks(
     }
   }
 
-  // A day with no marks gives the utility nothing to check.
-  claim if result is some(told) and marks is none {
-    every block in told { block.coverage == :measured }
-  }
-
   size = match marks {
     some(given) => meterday.encode_marked(book, measured, given, edit buffer)
     none => meterday.encode(book, measured, edit buffer)
@@ -230,6 +225,23 @@ pub fn a_measured_block_hides_no_break(
       }
     },
   )
+}
+
+pub fn a_day_with_no_marks_is_all_measured(
+  book: Codebook,
+  measured: [u32],
+  edit buffer: [u8],
+  block_size: Size,
+) -> Bool {
+  claim result
+
+  size = meterday.encode(book, measured, edit buffer) catch _ { return true }
+  told = meterday.decode_blocks(book, buffer[..size], block_size) catch _ { return true }
+  spec listed = Summary.of_day(book.tariff, measured).breaks
+  prove blocks.tell_of(told, listed, block_size)
+  prove not listed.are_any_left_out
+    and every at in 0..meterday.max_intervals { listed.marks[at] == :measured }
+  told.all(block => block.coverage == :measured)
 }
 
 // On any bytes, a block is incomplete or unsure just when `decode_report` gives a reason for that.

@@ -1,5 +1,6 @@
 // Adds up a decoded day into blocks of neighbouring intervals, such as half hours or hours.
 
+import ./breaks { Breaks }
 import ./share { Range, is_shared_out }
 import ./tariff { Interval, Period, Tariff, Total, Totals, max_intervals }
 
@@ -35,6 +36,13 @@ pub spec fn Block.bounds(self, day: [u32], start: Int, end: Int) -> Bool {
   0 <= start < end <= day.size and @low <= day[start..end].sum() <= @high
 }
 
+// Whether this is the coverage that a message's breaks give these intervals.
+spec fn is_coverage(coverage: Coverage, breaks: Breaks, start: Int, end: Int) -> Bool {
+  0 <= start <= end <= max_intervals
+    and (coverage != :incomplete) == (every at in start..end { breaks.marks[at] != :not_measured })
+    and if coverage != :incomplete { (coverage == :unsure) == breaks.are_any_left_out }
+}
+
 pub spec fn add_up(blocks: [Block], tariff: Tariff, readings: [u32], block_size: Int) -> Bool {
   blocks.size * block_size == readings.size and every number, block in blocks {
     block.adds_up(tariff, readings, number * block_size, (number + 1) * block_size)
@@ -44,6 +52,12 @@ pub spec fn add_up(blocks: [Block], tariff: Tariff, readings: [u32], block_size:
 pub spec fn bound(blocks: [Block], day: [u32], block_size: Int) -> Bool {
   every number, block in blocks {
     block.bounds(day, number * block_size, (number + 1) * block_size)
+  }
+}
+
+pub spec fn tell_of(blocks: [Block], breaks: Breaks, block_size: Int) -> Bool {
+  every number, block in blocks {
+    is_coverage(block.coverage, breaks, number * block_size, (number + 1) * block_size)
   }
 }
 
@@ -70,6 +84,7 @@ pub fn first_crossing(tariff: Tariff, block_size: Size) -> Interval? {
 pub fn of(
   tariff: Tariff,
   totals: Totals,
+  breaks: Breaks,
   ranges: [Range],
   readings: [u32],
   block_size: Size,
@@ -78,7 +93,7 @@ pub fn of(
   proved require ranges.size == tariff.periods.size, is_shared_out(tariff, totals, ranges, readings)
   proved require suit(tariff, block_size)
   claim never panics
-  claim add_up(result, tariff, readings, block_size)
+  claim add_up(result, tariff, readings, block_size), tell_of(result, breaks, block_size)
   claim every period in 0..tariff.intervals.size {
     priced_in(result, period) == totals[period]
   } by {
@@ -117,9 +132,17 @@ pub fn of(
       energy: sum_of(readings[start..end]),
       low: max(low, totals[period] - (period_highs[period] - high)),
       high: min(high, totals[period] - (period_lows[period] - low)),
-      coverage: :measured,
+      coverage: coverage_of(breaks, start, end),
     }
   })
+}
+
+fn coverage_of(breaks: Breaks, start: Size, end: Size) -> Coverage {
+  require start <= end <= max_intervals
+  claim is_coverage(result, breaks, start, end)
+
+  if breaks.marks[start..end].has(:not_measured) { return :incomplete }
+  if breaks.are_any_left_out { :unsure } else { :measured }
 }
 
 fn sum_of(readings: [u32]) -> Total {
