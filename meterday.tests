@@ -1029,3 +1029,23 @@ test "a block that's known to be incomplete says so, even if other breaks were l
     block(0, 267, 200, 300, :unsure),
   ]
 }
+
+test "spikes that fit are corrected exactly, and not roughly with bytes to spare" {
+  book = Codebook(1, Tariff([0; 6]), [[1, 5, 1, 5, 10, 10]])
+  day: List<u32> = [400, 1000, 100, 500, 1000, 1500]
+  expect decode(book, encoded(book, day, each(13, 14, 15))) == day
+}
+
+test "spikes that fit are corrected, even if they make other intervals look more unusual" {
+  book = Codebook(1, Tariff([0; 6]), [[10, 10, 1, 5, 10, 5]])
+  day: List<u32> = [1000, 1800, 100, 500, 1800, 1000]
+  expect decode(book, encoded(book, day, each(14, 15, 16))) == day
+}
+
+test "spikes may be below the shape, beside a break, and in a period with a multiple of its own" {
+  book = Codebook(1, Tariff([0, 0, 0, 1, 1, 1, 1, 1, 1, 1]), [[10, 10, 1, 5, 5, 10, 5, 10, 1, 5]])
+  day: List<u32> = [100, 100, 10, 0, 500, 1000, 50, 200, 100, 1500]
+  told = reported(book, day, "...x......", 17)
+  expect told.readings == day
+  expect told.certainties[3] == :no_supply and not told.are_breaks_left_out
+}
