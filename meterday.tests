@@ -2,8 +2,8 @@ import random
 import ./households
 import ./src/checksum
 import ./src/plain {
-  marks_of, plain_bounds, plain_breaks, plain_choices, plain_closest, plain_coverage, plain_listed,
-  plain_misses, plain_needless, plain_size, plain_sum_bounds,
+  Choices, marks_of, plain_bounds, plain_breaks, plain_choices, plain_closest, plain_coverage,
+  plain_listed, plain_misses, plain_needless, plain_size, plain_spikes, plain_sum_bounds,
 }
 
 const top = u32.max_value()
@@ -1048,4 +1048,102 @@ test "spikes may be below the shape, beside a break, and in a period with a mult
   told = reported(book, day, "...x......", 17)
   expect told.readings == day
   expect told.certainties[3] == :no_supply and not told.are_breaks_left_out
+}
+
+// Returns the smallest buffer with room for what a message has to say, and exact corrections for
+// just its shape's spikes. It's none if the day isn't that shape plus spikes.
+fn buffer_for_spikes(book: Codebook, day: [u32], sent: Choices) -> Int? {
+  spikes = try plain_spikes(book.tariff, book.shapes()[sent.shape], day, sent.listed)
+  if spikes.is_empty() { return 0 }
+  runner_up = day.sorted()[day.size - 2]
+  (sent.fixed_bits + plain_size(spikes, runner_up.to_radix(2).size)).ceil_div(8)
+}
+
+// The rule is about the shape that the message names, whichever that turns out to be.
+fn expect_exact_if_spikes_fit(book: Codebook, day: [u32], marks: [Mark], buffer_size: Size) {
+  bytes = encoded_marked(book, day, marks, buffer_size)
+  sent = plain_choices(book.tariff, book.shape_count, bytes)
+  if buffer_for_spikes(book, day, sent) is some(needed) and needed <= buffer_size {
+    expect decode(book, bytes) == day
+    expect sent.corrected == plain_spikes(book.tariff, book.shapes()[sent.shape], day, sent.listed)
+  }
+
+  expect_best_choices_in(bytes, book, day, buffer_size)
+}
+
+// Draws an uneven shape, and a day that's a multiple of it in each period, apart from spikes of any
+// size in either direction. Its rivals come first, and are the same but for a few intervals. Some
+// of them have the day's spikes, so they may be closer at first, or tie with it in the end.
+fn spiked_book_and_day(seed: Int, size: Size) -> (Codebook, List<u32>) {
+  var rng = random.new(seed)
+  period_count = rng.between(1, min(size.ceil_div(4), max_periods))
+  tariff = Tariff(List.filled_by(size, at => u8(at * period_count / size)))
+
+  // The weights share a factor, so that a multiple can be a fraction.
+  factor = rng.between(1, 7)
+  most = (255 / factor) >> rng.below(4)
+  usual = List.filled_by(size, _ => rng.between(1, most))
+  share = rng.between(5, 50)
+  spiked = usual.map(step => if rng.below(100) < share { rng.between(0, most) } else { step })
+
+  highest = ((Int(top) - 1) / most) >> rng.below(25)
+  scales =
+    List.filled_by(period_count, _ => if rng.below(6) == 0 { 0 } else { rng.between(1, highest) })
+  day = List.filled_by(size, at => {
+    reading = spiked[at] * scales[tariff.periods[at]]
+    is_just_off = rng.below(100) < share / 4
+    u32(if is_just_off { max(reading + rng.between(-1, 1), 0) } else { reading })
+  })
+
+  rivals = List.filled_by(rng.below(4), _ => List.filled_by(size, at => {
+    if rng.below(2 * size) == 0 { return rng.between(1, most) }
+    if rng.below(2) == 0 { max(spiked[at], 1) } else { usual[at] }
+  }))
+
+  shapes = (rivals + [usual]).map(steps => steps.map(step => u8(step * factor)))
+  (Codebook(1, tariff, shapes), day)
+}
+
+test "a short day that's its message's shape plus spikes that fit comes back exactly" (seed: Int) {
+  var rng = random.new(seed)
+  for size in 3..=16 {
+    (book, usual) = spiked_book_and_day(rng.below(1 << 48), size)
+    for marks in [List.filled(size, Mark.measured), random_marks(rng.below(1 << 48), size)] {
+      day = zeroed_in_breaks(usual, marks)
+      for spare in 0..2 * size {
+        expect_exact_if_spikes_fit(
+          book,
+          day,
+          marks,
+          smallest_buffer(book, day.max() else 0) + spare,
+        )
+      }
+    }
+  }
+}
+
+test "a long day comes back exactly in a buffer that its spikes only just fit" (seed: Int) {
+  for size in [48, 96, max_intervals] {
+    (book, usual) = spiked_book_and_day(seed, size)
+    for marks in [List.filled(size, Mark.measured), random_marks(seed, size)] {
+      day = zeroed_in_breaks(usual, marks)
+      roomy = plain_choices(book.tariff, book.shape_count, encoded_marked(book, day, marks, 3000))
+      needed = buffer_for_spikes(book, day, roomy) else continue
+      for buffer_size in max(needed - 1, smallest_buffer(book, day.max() else 0))..needed + 2 {
+        expect_exact_if_spikes_fit(book, day, marks, buffer_size)
+      }
+    }
+  }
+}
+
+test "a simple day comes back exactly, if it's its message's shape plus spikes that fit" (
+  seed: Int,
+) {
+  (book, usual) = simple_book_and_day(seed)
+  for marks in [List.filled(usual.size, Mark.measured), random_marks(seed, usual.size)] {
+    day = zeroed_in_breaks(usual, marks)
+    for spare in 0..8 {
+      expect_exact_if_spikes_fit(book, day, marks, smallest_buffer(book, day.max() else 0) + spare)
+    }
+  }
 }

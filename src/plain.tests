@@ -126,6 +126,27 @@ pub fn plain_needless(
   })
 }
 
+// Leaves out the peak and the listed breaks, and returns the readings that aren't the same multiple
+// of the shape as more than half of their period's. It's none if a period has no such multiple.
+pub fn plain_spikes(tariff: Tariff, weights: [u8], readings: [u32], listed: [Mark]) -> List<Int>? {
+  peak_at = readings.find(readings.max() else 0)
+  var spikes = List<Int>()
+  for intervals in tariff.intervals {
+    left = intervals.map(at => Int(at)).filter(at => at != peak_at and listed[at] == :measured)
+    unusual = left.filter(at => {
+      alike = left.count(
+        other => Int(readings[other]) * weights[at] == Int(readings[at]) * weights[other]
+      )
+      2 * alike <= left.size
+    })
+
+    if not left.is_empty() and unusual == left { return none }
+    spikes.extend(unusual)
+  }
+
+  spikes.sorted()
+}
+
 // Returns each reading's bounds, given which are in listed breaks and which are corrected.
 pub fn plain_bounds(tariff: Tariff, readings: [u32], sent: Choices) -> List<(Int, Int)> {
   in_order = readings.sorted().reversed()
