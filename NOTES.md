@@ -35,6 +35,13 @@ marked as all no supply, or all not measured. It may cross periods, or fill the 
     block's bounds, and so is the block's energy.
 11. **A block that's called measured hides no break.** It has no interval that the meter marked as
     not measured, and no use decoded in an interval that had no supply.
+12. **A day that's its message's shape plus spikes that fit comes back exactly.** Leave out the peak
+    and the listed breaks. In each period with intervals left, more than half of their readings have
+    to be one multiple of the shape, which may be 0 or a fraction. The others are the spikes, and
+    they fit if there's room to correct just them, with levels of one watt-hour.
+13. **Saved codebooks still load, and messages that were already sent decode to the same numbers.**
+    That holds from the format with breaks on. A change to the encoder leaves households' curves no
+    worse on average.
 
 ## Other rules
 - The checksum has 16 bits, and stays that size to leave room for corrections.
@@ -60,10 +67,13 @@ marked as all no supply, or all not measured. It may cross periods, or fill the 
   shape.
 - An interval in a listed break gets no correction and no share of a total. A day that has one of
   the shapes outside its listed breaks gets no corrections.
-- The most unusual intervals are corrected first. The encoder chooses how coarse a day's corrections
-  are, and sends none for intervals that the shape already gets exactly right. That last rule gives
-  way on the rare day when it goes in circles with the one above and the one below, as when leaving
-  a correction out makes another shape the closest, and that shape misses the interval.
+- On a day that rule 12 covers, just the spikes are corrected. It's only about the shape that's sent,
+  so a day may come back roughly even though another shape plus spikes would have fitted.
+- On other days, the most unusual intervals are corrected first. The encoder chooses how coarse the
+  corrections are, and sends none for intervals that the shape already gets exactly right. That last
+  rule gives way on the rare day when it goes in circles with those on the closest shape and the
+  room left, as when leaving a correction out makes another shape the closest, and that shape misses
+  the interval.
 - A message has no room left, at that coarseness, to correct any other interval that its shape
   misses. An interval is missed if its reading isn't exactly its share of what the peak and the
   corrected readings leave of its period's total. For this rule, a message with no corrections

@@ -139,6 +139,8 @@ This is the share of energy that lands in a wrong quarter hour, from the demo. I
 
 Those are averages, and one day's curve can get worse with more bytes. Shapes help most in small messages: one flat shape does as well from about 64 bytes, or 32 for half-hourly readings.
 
+A day that's its message's shape plus spikes comes back exactly, if exact corrections for just the spikes fit in the buffer. Leaving out the peak and the listed breaks, more than half of each period's readings have to be one multiple of that shape. The multiple may be 0 or a fraction, and may differ between periods. The other readings are the spikes, whether they're above or below it.
+
 On one core of a server, such a day takes 10 to 20 µs to encode and about 2 µs to decode, and learning from 10,000 days takes about a second on four. bench/main.stet measures that. A codebook full of equal shapes makes encoding 10 to 40 times slower. The encoder uses only integers, and its own frames take about 3.9 KB of stack on x86-64.
 
 ## What's proved
@@ -190,6 +192,8 @@ The claims are in proved.stet and meterday.stet. Unless a rule says otherwise, i
 - That a block's bounds are exactly the least and the most that it could hold, and that `:crosses_periods` names the first interval at fault. Both are compared with plain versions, and the bounds also with every possible day of six small readings.
 - That intervals are ranked from the most unusual to the least, which is compared with a plain version too, and that a day that has one of the shapes outside its listed breaks gets no corrections.
 - That the encoder uses no floating point, and at most 4,096 bytes of stack for its own frames. test/firmware.sh reads both from a build for x86-64 Linux, and is skipped on other machines or without objdump.
-- That a day comes back exactly if there's room enough, or if it's the message's shape plus a few spikes that fit, and that a highest reading that was alone stays alone.
+- That a day comes back exactly if it's the message's shape plus spikes that fit. Days of that kind are drawn at random, and a plain version finds their spikes.
+- That any day comes back exactly if there's room enough, and that a highest reading that was alone stays alone.
+- That a saved codebook and two messages from an earlier release are read as they were then.
 - That learning gives better curves than a flat shape at 24 bytes, and that a codebook survives being saved. The indexes and sums of `learn` and `households` are checked as they run.
 - That a message or a saved codebook that was cut short is refused, and so is a padded codebook, or a message whose version was reused for another tariff. Each is tried on one example.

@@ -1,3 +1,4 @@
+import codec
 import random
 import ./households
 import ./src/checksum
@@ -1146,4 +1147,27 @@ test "a simple day comes back exactly, if it's its message's shape plus spikes t
       expect_exact_if_spikes_fit(book, day, marks, smallest_buffer(book, day.max() else 0) + spare)
     }
   }
+}
+
+// The second shape is the closest at first, with spikes at 1 and 2. Without those the two shapes
+// tie, and the first only needs one of them.
+test "a tie that correcting the spikes brings about goes to the first shape" {
+  book = Codebook(1, Tariff([0; 6]), [[1, 10, 1, 5, 5, 1], [1, 5, 5, 5, 5, 1]])
+  day: List<u32> = [100, 100, 100, 500, 500, 100]
+  bytes = encoded(book, day, 13)
+  sent = plain_choices(book.tariff, 2, bytes)
+  expect sent.shape == 0 and sent.corrected == [1] and decode(book, bytes) == day
+}
+
+fn from_hex(digits: Str) -> List<u8> { codec.from_hex(digits) else panic("it isn't hex") }
+
+// These are from before spikes came first, and the encoder now writes others for the same days.
+test "a saved codebook still loads, and messages that were already sent decode as they did" {
+  one_period = Codebook(1, Tariff([0; 6]), [[1, 5, 1, 5, 10, 10]])
+  expect decode(one_period, from_hex("01008abb451f65c4b40fac76"))
+    == [409, 972, 103, 516, 1000, 1500]
+
+  saved = from_hex("4d44433201000a000100000000010101010101010a0a0105050a050a01057f8d")
+  expect decode(Codebook.from_bytes(saved), from_hex("01008abb893e6960d13403b1f70f1ab89c"))
+    == [100, 100, 10, 0, 495, 996, 47, 201, 111, 1500]
 }

@@ -5,6 +5,7 @@ import ./codebook { Codebook }
 import ./corrections { Corrections, LevelBits, exact_level_bits, level_step }
 import ./message { Plan }
 import ./ranking { Fit, Ranking, miss_unit }
+import ./spikes { spikes_of }
 import ./summary { Summary }
 import ./tariff { Interval, max_intervals }
 
@@ -12,7 +13,8 @@ import ./tariff { Interval, max_intervals }
 // another shape is the closest, that one misses the interval, and so it's corrected again.
 const max_takebacks = 8
 
-// Chooses the closest shape, and as many corrections as fit in `room` bits.
+// Chooses the closest shape, and as many corrections as fit in `room` bits. A day that's that shape
+// plus spikes that fit is sent exactly.
 pub fn choose(book: Codebook, readings: [u32], summary: Summary, room: Int) -> Plan {
   require readings.size == book.tariff.interval_count()
   claim never panics
@@ -32,7 +34,28 @@ pub fn choose(book: Codebook, readings: [u32], summary: Summary, room: Int) -> P
     plan = again
   }
 
+  // This comes last, since it has to hold of whichever shape would be sent.
+  make_exact(book, readings, summary, room, edit plan)
   plan
+}
+
+// If the day is the plan's shape plus spikes that fit, corrects just those, exactly.
+fn make_exact(book: Codebook, readings: [u32], summary: Summary, room: Int, edit plan: Plan) {
+  proved require readings.size == book.tariff.periods.size
+  proved require plan.is_for(book, summary) and plan.fits(room)
+  claim never panics
+  claim plan.is_for(book, summary) and plan.fits(room)
+
+  spikes = spikes_of(Fit { book, shape: plan.shape, readings }, summary) else return
+  level_bits = exact_level_bits(summary.runner_up)
+  if spikes.count > 0 and spikes.size(level_bits) > room { return }
+  plan.level_bits = level_bits
+  if plan.corrections == spikes { return }
+
+  // An earlier shape may be just as exact outside the spikes, and then it wins the tie. It may get
+  // some of the spikes right too.
+  plan.shape = closest_shape(book, readings, summary, spikes)
+  plan.corrections = still_missed(Fit { book, shape: plan.shape, readings }, summary, spikes)
 }
 
 // Chooses the levels that suit one shape, and then the corrections and the shape that's sent.
