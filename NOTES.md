@@ -55,7 +55,8 @@ marked as all no supply, or all not measured. It may cross periods, or fill the 
   breaks are listed, and the earliest on a tie, until one doesn't fit. The intervals of those that
   are left out count as measured zeros.
 - Saying that a day has no breaks takes 2 bits, which are part of `smallest_buffer`. They stay, so a
-  program should ask `smallest_buffer`, or allow 17 bytes for a household.
+  program should ask `smallest_buffer`. 17 bytes is only sure to be enough for up to 3 periods, 96
+  intervals, 64 shapes and readings of 4,000 Wh. With 4 periods, an ordinary day can need more.
 - Asking for room for more breaks than a day has intervals gives the buffer for one in each.
 - A message from before there were breaks is refused as `:damaged`.
 - Each tariff and each length of day has a codebook of its own, with its own version. That includes

@@ -44,7 +44,7 @@ The demo draws a day before and after, and again with a power cut: `stet build d
 
 A reading is a `u32`. So that the encoder's arrays have a fixed size, a day has at most 300 intervals and 16 periods, and a codebook at most 256 shapes. Firmware with no heap can load its codebook when it's built, with `const saved: [u8] = embed "book.bin"` and `const book = Codebook.from_bytes(saved)`. The message format is at the top of src/message.stet.
 
-To size a meter's buffer, ask `smallest_buffer`, or allow at least 17 bytes for a household. That's enough for up to 3 periods, 96 intervals, 64 shapes and readings of 4,000 Wh. With 4 periods, an ordinary day can need more.
+To size a meter's buffer, ask `smallest_buffer`. 17 bytes is enough for up to 3 periods, 96 intervals, 64 shapes and readings of 4,000 Wh. Beyond those limits an ordinary day can need more, and is refused: with 4 periods of six hours, a peak of 1,366 Wh needs 18.
 
 Keep a codebook's bytes, and never learn it again under its old version. Another release of this package may learn other shapes from the same days.
 

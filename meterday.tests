@@ -622,6 +622,16 @@ test "a break takes two bytes of a household's buffer, and no day has more than 
   expect smallest_buffer(book, 4000, 1 << 56) == 17 + 2 * 96
 }
 
+test "with four periods, 17 bytes is only enough up to 1,365 Wh" {
+  tariff = Tariff(List.filled_by(96, at => u8(at / 24)))
+  book = Codebook(1, tariff, List.filled(64, List.filled(96, u8(1))))
+  expect smallest_buffer(book, 1365) == 17 and smallest_buffer(book, 1366) == 18
+
+  var buffer = [u8(0); 17]
+  expect encode(book, [1365; 96], edit buffer) == 17
+  expect encode(book, [1366; 96], edit buffer) fails :buffer_too_small(18)
+}
+
 test "a day that can't be encoded with its marks says why, and writes nothing" {
   book = six_interval_book()
   var buffer = [u8(0xa5); 32]
