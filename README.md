@@ -31,7 +31,7 @@ The demo draws a day before and after, and again with a power cut: `stet build d
 | Call | What it does |
 |-|-|
 | `Tariff(periods)` | Takes the period of each interval, numbered from 0. |
-| `learn(version, tariff, days, message_size)` | Learns 64 shapes, or `shape_count` of them, from made-up or real days. Leave days with breaks out of them, as it takes no marks and would learn their zeros as usage. |
+| `learn(version, tariff, days, message_size)` | Learns 64 shapes, or `shape_count` of them, from sample days. **Use made-up ones,** for the reason below. Leave days with breaks out of them, as it takes no marks and would learn their zeros as usage. |
 | `Codebook(version, tariff, shapes)` | Makes a codebook from shapes of your own. `to_bytes` and `from_bytes` save and load one. |
 | `encode(book, readings, edit buffer)` | Fills as much of the buffer as is useful, and returns the size to send. It fails if even the totals and the peak don't fit. |
 | `encode_marked(book, readings, marks, edit buffer)` | Does the same for a day whose intervals are each `:measured`, `:no_supply` or `:not_measured`. It also fails with `:wrong_mark_count` or `:reading_in_break`. |
@@ -41,6 +41,8 @@ The demo draws a day before and after, and again with a power cut: `stet build d
 | `decode_blocks(book, message, block_size)` | Returns the day in blocks of that many intervals, each with its period, energy, bounds and coverage. It fails in the same way, or with `:bad_block_size` or `:crosses_periods`. |
 | `version_of(message)` | Says which codebook a message names. It doesn't check for damage. |
 | `households.days(seed, household_count, day_count)` | Makes up days, by default of 96 readings. |
+
+**A learned shape can be a copy of one sample day,** with each period scaled. That shows when a home got up, went out and went to bed, and every meter gets the codebook. So learn from made-up days, such as those of `households.days`. If you learn from real ones, treat the codebook as personal data. More samples make a copy rarer, but don't rule it out.
 
 A reading is a `u32`. So that the encoder's arrays have a fixed size, a day has at most 300 intervals and 16 periods, and a codebook at most 256 shapes. Firmware with no heap can load its codebook when it's built, with `const saved: [u8] = embed "book.bin"` and `const book = Codebook.from_bytes(saved)`. The message format is at the top of src/message.stet.
 

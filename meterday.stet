@@ -81,6 +81,9 @@ BlockError is Shown {
 // Learns the shapes that best suit days like these, when they're sent in `message_size` bytes. The
 // codebook works at any other size too. Give each new one a version that you haven't used. Leave
 // out days with breaks, since their zeros would be learned as usage.
+//
+// A shape can be a copy of one of the days, and every meter gets the codebook. So use made-up days,
+// or else treat the codebook as personal data.
 pub fn learn(
   version: u16,
   tariff: Tariff,
