@@ -44,7 +44,9 @@ The demo draws a day before and after, and again with a power cut: `stet build d
 
 **A learned shape can be a copy of one sample day,** with each period scaled. That shows when a home got up, went out and went to bed, and every meter gets the codebook. So learn from made-up days, such as those of `households.days`. If you learn from real ones, treat the codebook as personal data. More samples make a copy rarer, but don't rule it out.
 
-A reading is a `u32`. So that the encoder's arrays have a fixed size, a day has at most 300 intervals and 16 periods, and a codebook at most 256 shapes. Firmware with no heap can load its codebook when it's built, with `const saved: [u8] = embed "book.bin"` and `const book = Codebook.from_bytes(saved)`. The message format is at the top of src/message.stet.
+A reading is a `u32`. So that the encoder's arrays have a fixed size, a day has at most 300 intervals and 16 periods, and a codebook at most 256 shapes. The message format is at the top of src/message.stet.
+
+**The encoder can't be built for a microcontroller,** so firmware needs a 64-bit processor. Stet has no target for a 32-bit chip, and refuses to build for a 32-bit ARM one. The encoder has only been run on x86-64. It builds for 64-bit ARM, but hasn't been run there. Firmware with no heap can load its codebook when it's built, with `const saved: [u8] = embed "book.bin"` and `const book = Codebook.from_bytes(saved)`.
 
 To size a meter's buffer, ask `smallest_buffer`. 17 bytes is enough for up to 3 periods, 96 intervals, 64 shapes and readings of 4,000 Wh. Beyond those limits an ordinary day can need more, and is refused: with 4 periods of six hours, a peak of 1,366 Wh needs 18.
 
