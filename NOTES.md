@@ -1,11 +1,7 @@
 # Notes
 
 ## Open questions about the spec
-- What should happen to a block that's in more than one tariff period, such as the hour from 7:00
-  when the night rate ends at 7:30? The ticket gives each block one period, but pricing this one in
-  either would move energy between rates, and break rule 1. So `decode_blocks` refuses that size of
-  block with `:crosses_periods`, even on a day that used nothing there, and the utility has to ask
-  for smaller blocks. If it needs hours on such a tariff, a block could have a part for each period.
+There are none.
 
 ## Rules that must always hold
 These hold for days with breaks too. A break is a whole run of neighbouring intervals that the meter
@@ -87,7 +83,8 @@ marked as all no supply, or all not measured. It may cross periods, or fill the 
   its decoded readings. Its bounds are the least and the most that its intervals could add up to,
   given their own bounds and the period's total. An interval in a listed break counts as exactly 0.
 - Blocks are refused for the first of these that applies: a size that's 0 or doesn't divide the day
-  evenly, a message that `decode` refuses, and a block that's in more than one period.
+  evenly, a message that `decode` refuses, and a block that's in more than one period. The last is
+  refused even on a day that used nothing there, and the utility asks for smaller blocks.
 - A highest reading that was alone stays alone: no decoded reading ties with it.
 - `encode` leaves the buffer past the returned size as it was. Only that many bytes may be sent, as
   a padded message counts as damaged.

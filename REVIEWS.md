@@ -1,4 +1,6 @@
 # Reviews
+Each is about the commit that it names. The bug below has since been fixed, and the owner has settled
+every question. README.md and NOTES.md say what holds today.
 
 ## 2027-01-07, at 6ddc1f3
 One bug, which makes a curve rougher than README.md promises. No undamaged message gave a wrong
