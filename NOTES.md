@@ -64,8 +64,8 @@ marked as all no supply, or all not measured. It may cross periods, or fill the 
   shape.
 - An interval in a listed break gets no correction and no share of a total. A day that has one of
   the shapes outside its listed breaks gets no corrections.
-- On a day that rule 12 covers, just the spikes are corrected. It's only about the shape that's sent,
-  so a day may come back roughly even though another shape plus spikes would have fitted.
+- On a day that rule 12 covers, just the spikes are corrected. It's only about the shape that's
+  sent, so a day may come back roughly even though another shape plus spikes would have fitted.
 - On other days, the most unusual intervals are corrected first. The encoder chooses how coarse the
   corrections are, and sends none for intervals that the shape already gets exactly right. That last
   rule gives way on the rare day when it goes in circles with those on the closest shape and the

@@ -308,6 +308,7 @@ fn readings_of(book: Codebook, contents: Contents) -> List<u32> fails DecodeErro
       share.is_in_reach(book.tariff, contents.summary.totals, contents.ranges)
     }
   } by {
+    // Its readings are between the lows and the highs, so its totals are between theirs.
     share.true_totals_are_in_reach(book.tariff, contents.summary.totals, contents.ranges, day)
   }
 
