@@ -2,9 +2,10 @@ import codec
 import random
 import ./households
 import ./src/checksum
+import ./src/helpers { flat_book, marks_of }
 import ./src/plain {
-  Choices, marks_of, plain_bounds, plain_breaks, plain_choices, plain_closest, plain_coverage,
-  plain_listed, plain_misses, plain_needless, plain_size, plain_spikes, plain_sum_bounds,
+  Choices, plain_bounds, plain_breaks, plain_choices, plain_closest, plain_coverage, plain_listed,
+  plain_misses, plain_needless, plain_size, plain_spikes, plain_sum_bounds,
 }
 
 const top = u32.max_value()
@@ -18,10 +19,6 @@ fn three_rates() -> Tariff {
   })) catch e {
     panic("{e}")
   }
-}
-
-fn flat_book(version: u16, tariff: Tariff) -> Codebook {
-  Codebook(version, tariff, [List.filled(tariff.interval_count(), u8(1))])
 }
 
 fn encoded(book: Codebook, readings: [u32], buffer_size: Size) -> List<u8> {
@@ -53,7 +50,7 @@ fn expect_totals_and_peak(book: Codebook, readings: [u32], decoded: [u32]) {
 }
 
 test "a message, worked by hand" {
-  book = flat_book(0x0107, Tariff([0, 0, 0, 1]))
+  book = flat_book(Tariff([0, 0, 0, 1]), version: 0x0107)
 
   // The peak has 3 bits and is 6, at interval 1. The runner-up is 3, and the totals are 10 and 2.
   // From the right, that's 010 01010 011 01 110 00010. Two zeros then say that it has no breaks.
@@ -85,7 +82,7 @@ test "each shape of a full codebook can be sent, and brings its day back exactly
 }
 
 test "made-up households keep their totals and peaks" {
-  book = flat_book(1, three_rates())
+  book = flat_book(three_rates())
   buffer_size = each(18, 24, 48)
   for day in households.days(1, 20, 2) { expect_promises_kept(book, day, buffer_size) }
 }
@@ -276,7 +273,7 @@ test "a spike is corrected as finely as a newly chosen shape leaves room for" {
 }
 
 test "a spike that's too far off to correct doesn't stop nearer corrections" {
-  book = flat_book(1, Tariff([0; 40]))
+  book = flat_book(Tariff([0; 40]))
   day = List.filled_by(40, at => u32(at == 1 or at == 39))
   for spare in 0..3 {
     expect_best_choices(book, day, smallest_buffer(book, 1) + spare)
@@ -285,7 +282,7 @@ test "a spike that's too far off to correct doesn't stop nearer corrections" {
 
 test "odd days keep their totals and peaks" {
   size = each(1, 2, 92, 100, max_intervals)
-  book = flat_book(1, Tariff(List.filled_by(size, at => u8(at % max_periods))))
+  book = flat_book(Tariff(List.filled_by(size, at => u8(at % max_periods))))
   days = [
     List.filled(size, u32(0)),
     List.filled(size, top),
@@ -312,29 +309,29 @@ test "the largest codebook and day keep their totals and peak, at every size of 
 }
 
 test "a buffer that will do for a peak will do for any lower one" (a: u32, b: u32) {
-  book = flat_book(1, three_rates())
+  book = flat_book(three_rates())
   expect smallest_buffer(book, min(a, b)) <= smallest_buffer(book, max(a, b))
 }
 
 // Firmware has no heap, so it makes its codebook when it's built.
-const installed = Codebook.from_bytes(flat_book(7, three_rates()).to_bytes())
+const installed = Codebook.from_bytes(flat_book(three_rates(), version: 7).to_bytes())
 
 test "a codebook can be a constant" {
   expect_promises_kept(installed, households.days(1, 1, 1)[0], 32)
 }
 
 test "a day that can't be encoded says what it needs" {
-  book = flat_book(1, three_rates())
+  book = flat_book(three_rates())
   var buffer = [u8(0); 14]
   expect encode(book, [1; 95], edit buffer) fails :wrong_reading_count(96)
   expect encode(book, [2000; 96], edit buffer) fails :buffer_too_small(15)
 }
 
 test "a message built with another codebook version is refused" (ours: u16, theirs: u16) {
-  bytes = encoded(flat_book(theirs, three_rates()), [7; 96], 48)
+  bytes = encoded(flat_book(three_rates(), version: theirs), [7; 96], 48)
   expect version_of(bytes) == theirs
   if ours != theirs {
-    expect decode(flat_book(ours, three_rates()), bytes) fails :other_version(theirs)
+    expect decode(flat_book(three_rates(), version: ours), bytes) fails :other_version(theirs)
   }
 }
 
@@ -345,12 +342,12 @@ test "a learned codebook has the version and the tariff that it was given" (vers
 }
 
 test "a message is refused if its version was reused for another tariff" {
-  bytes = encoded(flat_book(1, Tariff([0, 0, 1, 1])), [1, 2, 3, 4], 48)
-  expect decode(flat_book(1, Tariff([1, 1, 0, 0])), bytes) fails :damaged
+  bytes = encoded(flat_book(Tariff([0, 0, 1, 1])), [1, 2, 3, 4], 48)
+  expect decode(flat_book(Tariff([1, 1, 0, 0])), bytes) fails :damaged
 }
 
 test "a message that was cut short, padded or had a bit flipped is refused" {
-  book = flat_book(1, three_rates())
+  book = flat_book(three_rates())
   bytes = encoded(book, households.days(1, 1, 1)[0], 48)
   for size in 0..bytes.size { expect decode(book, bytes[..size]) fails :damaged }
   expect decode(book, bytes + [0]) fails :damaged
@@ -361,9 +358,9 @@ test "a message that was cut short, padded or had a bit flipped is refused" {
   }
 }
 
-fn small_book() -> Codebook { flat_book(1, Tariff([0, 0, 1, 1])) }
+fn small_book() -> Codebook { flat_book(Tariff([0, 0, 1, 1])) }
 
-fn six_interval_book() -> Codebook { flat_book(1, Tariff([0, 0, 0, 1, 1, 1])) }
+fn six_interval_book() -> Codebook { flat_book(Tariff([0, 0, 0, 1, 1, 1])) }
 
 const small_day: [u32; 4] = [100, 300, 100, 200]
 const six_interval_day: [u32; 6] = [110, 120, 90, 190, 30, 290]
@@ -457,7 +454,7 @@ test "a message from before there were breaks is refused, though its codebook st
 }
 
 test "a forged message is refused if no day could have its totals" {
-  book = flat_book(1, Tariff([0, 0, 0, 1]))
+  book = flat_book(Tariff([0, 0, 0, 1]))
 
   // As in the worked message, but the first total is 5, which is less than the peak, and then 13.
   expect decode(book, with_checksum(book, [
@@ -487,7 +484,7 @@ test "learned shapes and more bytes both give better curves, for households it h
   for day in unseen { expect_promises_kept(book, day, 24) }
 
   learned = [18, 24, 36, 48].map(size => misplaced(book, unseen, size))
-  flat = misplaced(flat_book(1, three_rates()), unseen, 24)
+  flat = misplaced(flat_book(three_rates()), unseen, 24)
   expect learned[1] < flat * 4 / 5
   for at in 1..learned.size { expect learned[at] < learned[at - 1] * 3 / 4 }
   expect learned[3] < 25
@@ -741,7 +738,7 @@ test "a break doesn't count towards the closest shape" {
   ])
 }
 
-fn long_book() -> Codebook { flat_book(1, Tariff([0; 96])) }
+fn long_book() -> Codebook { flat_book(Tariff([0; 96])) }
 
 test "a day of 48 breaks is sent with room for none, or for all" {
   book = long_book()
@@ -801,7 +798,7 @@ test "a message with breaks is refused if it's damaged, padded or for another ve
   book = six_interval_book()
   bytes = encoded_marked(book, [90, 0, 0, 0, 0, 70], marks_of(".xxx?."), 32)
   expect_padding_is_refused(book, bytes)
-  expect decode_report(flat_book(2, book.tariff), bytes) fails :other_version(1)
+  expect decode_report(flat_book(book.tariff, version: 2), bytes) fails :other_version(1)
   for at in 0..bytes.size - 1 {
     for flips in 1..=0xffff { expect_refused(book, with_flips(bytes, at, u16(flips))) }
   }
@@ -868,7 +865,7 @@ test "a block's bounds are narrowed by its period's total" {
 }
 
 test "each hour is priced in its own period" {
-  book = flat_book(1, three_rates())
+  book = flat_book(three_rates())
   hours = List.filled_by(24, hour => match hour {
     0..=6 | 23 => exactly(0, 400)
     16..=19 => exactly(2, 400)
@@ -892,7 +889,7 @@ test "a message that's damaged, or for another version, gives no blocks" {
 }
 
 test "hours are refused if the night rate ends at 7:30, but half hours aren't" {
-  book = flat_book(1, Tariff(List.filled_by(96, at => u8(at >= 30))))
+  book = flat_book(Tariff(List.filled_by(96, at => u8(at >= 30))))
   reading = each(u32(0), 100)
   bytes = encoded(book, [reading; 96], 32)
   expect decode_blocks(book, bytes, 4) fails :crosses_periods(30)
@@ -901,11 +898,11 @@ test "hours are refused if the night rate ends at 7:30, but half hours aren't" {
 
   // The message's own fault comes first.
   expect decode_blocks(book, [], 4) fails :damaged
-  expect decode_blocks(flat_book(2, book.tariff), bytes, 4) fails :other_version(1)
+  expect decode_blocks(flat_book(book.tariff, version: 2), bytes, 4) fails :other_version(1)
 }
 
 test "a block is refused if it begins and ends in one period, with another between" {
-  book = flat_book(1, Tariff([0, 0, 0, 0, 1, 0]))
+  book = flat_book(Tariff([0, 0, 0, 0, 1, 0]))
   expect decode_blocks(book, encoded(book, six_interval_day, 32), 3) fails :crosses_periods(4)
 }
 
@@ -990,7 +987,7 @@ test "a household's blocks are true, with breaks or without" (seed: Int) {
 test "the largest day's blocks are true" {
   var rng = random.new(1)
   period_count = each(1, max_periods)
-  book = flat_book(1, Tariff(List.filled_by(max_intervals, at => u8(at / 12 % period_count))))
+  book = flat_book(Tariff(List.filled_by(max_intervals, at => u8(at / 12 % period_count))))
   marks = marks_of(each(".", "x?", "..x").repeat(max_intervals)[..max_intervals])
   usual = List.filled_by(max_intervals, _ => top - (u32.wrap(rng.next()) >> rng.below(32)))
   for spare in [0, 400, 2000] {
@@ -1013,7 +1010,7 @@ test "hours that weren't measured are told apart from hours with no use" {
   expect decode_blocks(book, encoded(book, [0; 96], 32), 4) == no_use
 }
 
-fn one_rate_book() -> Codebook { flat_book(1, Tariff([0; 6])) }
+fn one_rate_book() -> Codebook { flat_book(Tariff([0; 6])) }
 
 const broken_day: [u32; 6] = [0, 0, 100, 100, 200, 0]
 

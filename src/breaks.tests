@@ -1,4 +1,5 @@
-import ./plain { marks_of, plain_breaks, plain_listed }
+import ./helpers { marks_of }
+import ./plain { plain_breaks, plain_listed }
 
 fn listed(marks: Str, limit: Size) -> List<Mark> {
   copy Breaks.longest(marks_of(marks), limit).marks[..marks.size]

@@ -1,8 +1,4 @@
-import ./plain { marks_of }
-
-fn flat_book(interval_count: Size) -> Codebook {
-  Codebook(1, Tariff(List.filled(interval_count, u8(0))), [List.filled(interval_count, u8(1))])
-}
+import ./helpers { flat_book, marks_of }
 
 fn written(
   book: Codebook,
@@ -37,7 +33,7 @@ const summary_of_day = "11000 1111 100 1101 0010010"
 test "corrections, worked by hand" {
   // Two zeros say that there are no breaks. Levels have 2 bits, so their step is 3. A gap of 1
   // leads to level 3, and one of 5 to level 2.
-  book = flat_book(6)
+  book = flat_book(Tariff([0; 6]))
   bytes = forged(book, "{summary_of_day} 0 0 10 1 11 00110 01")
   expect written(book, day, 2, [0, 5]) == bytes
 
@@ -48,7 +44,7 @@ test "corrections, worked by hand" {
 }
 
 test "every gap reads back" {
-  book = flat_book(max_intervals)
+  book = flat_book(Tariff([0; max_intervals]))
   for at in 0..max_intervals {
     var readings = [u32(0); max_intervals]
     readings[(at + 1) % max_intervals] = 99
@@ -73,7 +69,7 @@ test "impossible fields are refused, even with a right checksum" {
     "{summary_of_day} 0 0 11 011 01",  // A level is cut short.
     "{summary_of_day} 0 0 10 1 11 00 00000000",  // There's a whole byte of padding.
   )
-  book = flat_book(6)
+  book = flat_book(Tariff([0; 6]))
   expect read(book, forged(book, fields)) fails :damaged
 }
 
@@ -90,7 +86,7 @@ const summary_of_broken_day = "11000 1111 110 1110 0110100"
 test "breaks, worked by hand" {
   // There's no supply from 0 to 1, 2 isn't measured, and the break at 4 is left out. Then levels
   // have 3 bits, and a gap of 6 leads to level 7.
-  book = flat_book(6)
+  book = flat_book(Tariff([0; 6]))
   breaks = Breaks.longest(marks_of("xx?.x."), 2)
   bytes = forged(book, "{summary_of_broken_day} 1 0 000 100 1 1 010 010 0 1 01 00101 111")
   expect written(book, broken_day, 3, [5], breaks) == bytes
@@ -104,7 +100,7 @@ test "breaks, worked by hand" {
 type Marks = List<Mark> where 1 <= it.size <= max_intervals
 
 test "any breaks read back" (marks: Marks, limit: u8) {
-  book = flat_book(marks.size)
+  book = flat_book(Tariff(List.filled(marks.size, u8(0))))
   breaks = Breaks.longest(marks, limit)
   readings = marks.map(mark => u32(mark == :measured))
   expect read(book, written(book, readings, 1, [], breaks)).summary.breaks == breaks
@@ -121,6 +117,6 @@ test "impossible breaks are refused, even with a right checksum" {
     "1 0 000 100 0 0 01 1 000",     // An interval in a break is corrected.
     "1 0 000 100 1",                // A break is cut short.
   )
-  book = flat_book(6)
+  book = flat_book(Tariff([0; 6]))
   expect read(book, forged(book, "{summary_of_broken_day} {fields}")) fails :damaged
 }

@@ -7,15 +7,6 @@ import ./blocks { Coverage }
 import ./breaks { Mark }
 import ./tariff { Tariff }
 
-// Reads marks from a picture, in which x is no supply and ? is not measured.
-pub fn marks_of(picture: Str) -> List<Mark> {
-  picture.bytes.map(letter => match letter {
-    'x' => Mark.no_supply
-    '?' => :not_measured
-    else => :measured
-  })
-}
-
 // Returns the intervals of each break, in order of time.
 pub fn plain_breaks(marks: [Mark]) -> List<List<Int>> {
   var found = List<List<Int>>()

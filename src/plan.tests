@@ -1,13 +1,12 @@
 import ../households
+import ./helpers { flat_book }
 import ./plain { plain_misses, plain_size }
 import ./tariff { Interval, Tariff }
 
-fn flat_book() -> Codebook {
-  Codebook(1, Tariff(List.filled_by(96, at => u8(at / 32))), [List.filled(96, u8(1))])
-}
+fn three_equal_periods() -> Tariff { Tariff(List.filled_by(96, at => u8(at / 32))) }
 
 fn expect_room_is_filled(seed: Int, room: Int) -> List<Int> {
-  book = flat_book()
+  book = flat_book(three_equal_periods())
   readings = households.days(seed, 1, 1)[0]
   summary = Summary.of_day(book.tariff, readings)
   plan = choose(book, readings, summary, room)
@@ -37,7 +36,7 @@ test "an interval that the shape gets exactly right isn't corrected, even if it 
 }
 
 test "a few spikes are corrected exactly, and many are corrected roughly" {
-  book = flat_book()
+  book = flat_book(three_equal_periods())
   few = List.filled_by(96, at => u32(if at % 32 == 5 { 900 + at } else { 20 }))
   exact = choose(book, few, Summary.of_day(book.tariff, few), 100)
   expect exact.level_bits == 10 and exact.corrections.count == 2

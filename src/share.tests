@@ -1,8 +1,7 @@
 import ./codebook { Codebook }
+import ./helpers { SmallRange, between, possible_days }
 
 fn open(high: u32) -> Range { Range { low: 0, high, is_open: true } }
-
-fn between(low: u32, high: u32) -> Range { Range { low, high, is_open: false } }
 
 // Shares out one total by one shape.
 fn shared(total: Total, weights: [u8], ranges: [Range]) -> List<u32>? {
@@ -61,22 +60,15 @@ test "any totals that the ranges allow are met exactly" (slots: Slots) {
   for period in 0..2 { expect tariff.total(readings, period) == totals[period] }
 }
 
-data SmallRange { is_night: Bool, low: u8, width: u8, guess: u8 }
-
 test "narrowed ranges go from the least to the most that any day with the totals has" (
   smalls: [SmallRange; 5],
+  is_night: [Bool; 5],
 ) {
   // The first two intervals make sure that both periods are used.
-  tariff = Tariff(List.filled_by(5, at => u8(if at < 2 { at } else { Int(smalls[at].is_night) })))
-  ranges = smalls.map(small => between(small.low % 4, small.low % 4 + small.width % 4))
-  totals =
-    tariff.totals(smalls.map(small => u32(small.low % 4 + small.guess % (small.width % 4 + 1))))
-
-  days = List.filled_by(1 << 10, digits => {
-    List.filled_by(5, at => min(ranges[at].low + u32((digits >> (2 * at)) % 4), ranges[at].high))
-  })
-
-  possible = days.filter(day => tariff.totals(day) == totals)
+  tariff = Tariff(List.filled_by(5, at => u8(if at < 2 { at } else { Int(is_night[at]) })))
+  ranges = smalls.map(small => small.range())
+  totals = tariff.totals(smalls.map(small => small.reading()))
+  possible = possible_days(tariff, totals, ranges)
   for at, bounds in narrowed(tariff, totals, ranges) {
     readings = possible.map(day => day[at])
     expect bounds.low == readings.min() and bounds.high == readings.max()
