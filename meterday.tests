@@ -21,11 +21,21 @@ fn three_rates() -> Tariff {
   }
 }
 
-fn encoded(book: Codebook, readings: [u32], buffer_size: Size) -> List<u8> {
+// Returns a day's message, from `encode_marked` if it has marks and from `encode` if not.
+fn encoded(book: Codebook, readings: [u32], buffer_size: Size, marks: [Mark]? = none) -> List<u8> {
   var buffer = List.filled(buffer_size, u8(0xa5))
-  size = encode(book, readings, edit buffer)
+  size = match marks {
+    some(given) => encode_marked(book, readings, given, edit buffer)
+    none => encode(book, readings, edit buffer)
+  }
+
   expect buffer[size..].all(byte => byte == 0xa5)
   copy buffer[..size]
+}
+
+// Returns the size of a buffer with this many bytes more than the day needs.
+fn buffer_with_spare(book: Codebook, day: [u32], spare: Size) -> Size {
+  smallest_buffer(book, day.max() else 0) + spare
 }
 
 fn with_checksum(book: Codebook, body: [u8]) -> List<u8> {
@@ -100,7 +110,7 @@ fn book_and_day(slots: Slots) -> (Codebook, List<u32>) {
 
 test "any day keeps its totals and peak, with any codebook and buffer" (slots: Slots, spare: u8) {
   (book, day) = book_and_day(slots)
-  expect_promises_kept(book, day, smallest_buffer(book, day.max() else 0) + spare)
+  expect_promises_kept(book, day, buffer_with_spare(book, day, spare))
 }
 
 test "with room enough, any day comes back exactly" (slots: Slots) {
@@ -116,7 +126,7 @@ fn expect_best_choices(book: Codebook, readings: [u32], buffer_size: Size) {
 fn expect_best_choices_in(bytes: [u8], book: Codebook, readings: [u32], buffer_size: Size) {
   shapes = book.shapes()
   sent = plain_choices(book.tariff, shapes.size, bytes)
-  known = sent.corrected + plain_breaks(sent.listed).flat_map(intervals => intervals)
+  known = sent.known()
   expect sent.shape == plain_closest(book.tariff, shapes, readings, known)
   for at, miss in plain_misses(book.tariff, shapes[sent.shape], readings, known) {
     if miss == 0 { continue }
@@ -140,7 +150,7 @@ test "any day's message has the closest shape, and no room for another correctio
   spare: u8,
 ) {
   (book, day) = book_and_day(slots)
-  expect_best_choices(book, day, smallest_buffer(book, day.max() else 0) + spare)
+  expect_best_choices(book, day, buffer_with_spare(book, day, spare))
 }
 
 // Few values make for ties, and for shapes that are right in some periods and not in others.
@@ -159,19 +169,22 @@ test "a simple day's message has the closest shape, and no room for another corr
 ) {
   (book, day) = simple_book_and_day(seed)
   for spare in 0..6 {
-    expect_best_choices(book, day, smallest_buffer(book, day.max() else 0) + spare)
+    expect_best_choices(book, day, buffer_with_spare(book, day, spare))
   }
 }
 
-fn expect_each_correction_is_needed(book: Codebook, readings: [u32], buffer_size: Size) {
-  sent = plain_choices(book.tariff, book.shape_count, encoded(book, readings, buffer_size))
-  expect plain_needless(book.tariff, book.shapes()[sent.shape], readings, sent.corrected) == []
+fn expect_each_correction_is_needed(book: Codebook, readings: [u32], bytes: [u8]) {
+  sent = plain_choices(book.tariff, book.shape_count, bytes)
+  needless = plain_needless(book.tariff, book.shapes()[sent.shape], readings, sent.known())
+  expect not needless.any(at => sent.corrected.has(at))
 }
 
 test "a household's message corrects only what its shape misses" (seed: Int) {
   book = household_book()
   day = households.days(seed, 1, 1)[0]
-  for size in [18, 24, 32, 48, 64, 128] { expect_each_correction_is_needed(book, day, size) }
+  for size in [18, 24, 32, 48, 64, 128] {
+    expect_each_correction_is_needed(book, day, encoded(book, day, size))
+  }
 }
 
 // The seeds are fixed because about one in 150,000 gives a day on which this rule has to give way
@@ -180,7 +193,11 @@ test "a simple day's message corrects only what its shape misses" {
   for seed in 0..500 {
     (book, day) = simple_book_and_day(seed)
     for spare in 0..6 {
-      expect_each_correction_is_needed(book, day, smallest_buffer(book, day.max() else 0) + spare)
+      expect_each_correction_is_needed(
+        book,
+        day,
+        encoded(book, day, buffer_with_spare(book, day, spare)),
+      )
     }
   }
 }
@@ -188,8 +205,13 @@ test "a simple day's message corrects only what its shape misses" {
 test "the closest shape and a full message win, if taking corrections back goes in circles" {
   (book, day) = simple_book_and_day(each(220_196, 1_237_174))
   for spare in 0..6 {
-    expect_best_choices(book, day, smallest_buffer(book, day.max() else 0) + spare)
+    expect_best_choices(book, day, buffer_with_spare(book, day, spare))
   }
+}
+
+// Returns a day that has the shape exactly, at each period's own scale.
+fn scaled(tariff: Tariff, shape: [u8], scales: [u16; max_periods]) -> List<u32> {
+  List.filled_by(shape.size, at => u32(shape[at]) * u32(scales[tariff.periods[at]]))
 }
 
 test "a day that has one of the shapes gets no corrections, however much room there is" (
@@ -198,7 +220,7 @@ test "a day that has one of the shapes gets no corrections, however much room th
 ) {
   (book, _) = book_and_day(slots)
   for shape in book.shapes() {
-    day = List.filled_by(shape.size, at => u32(shape[at]) * u32(scales[book.tariff.periods[at]]))
+    day = scaled(book.tariff, shape, scales)
     bytes = encoded(book, day, 2000)
     expect plain_choices(book.tariff, book.shape_count, bytes).corrected.is_empty()
     expect decode(book, bytes) == day
@@ -296,15 +318,22 @@ test "odd days keep their totals and peaks" {
   }
 }
 
-test "the largest codebook and day keep their totals and peak, at every size of buffer" {
-  set_time_limit(120s)
-  var rng = random.new(1)
-  period_count = each(1, max_periods)
+fn largest_book(period_count: Size, edit rng: random.Rng) -> Codebook {
   tariff = Tariff(List.filled_by(max_intervals, at => u8(at % period_count)))
   shapes =
     List.filled_by(max_shapes, _ => List.filled_by(max_intervals, _ => u8(rng.between(1, 255))))
-  book = Codebook(u16.max_value(), tariff, shapes)
-  day = List.filled_by(max_intervals, _ => top - (u32.wrap(rng.next()) >> rng.below(32)))
+  Codebook(u16.max_value(), tariff, shapes)
+}
+
+fn largest_day(edit rng: random.Rng) -> List<u32> {
+  List.filled_by(max_intervals, _ => top - (u32.wrap(rng.next()) >> rng.below(32)))
+}
+
+test "the largest codebook and day keep their totals and peak, at every size of buffer" {
+  set_time_limit(120s)
+  var rng = random.new(1)
+  book = largest_book(each(1, max_periods), edit rng)
+  day = largest_day(edit rng)
   for size in smallest_buffer(book, top)..1500 by 67 { expect_promises_kept(book, day, size) }
 }
 
@@ -360,10 +389,10 @@ test "a message that was cut short, padded or had a bit flipped is refused" {
 
 fn small_book() -> Codebook { flat_book(Tariff([0, 0, 1, 1])) }
 
-fn six_interval_book() -> Codebook { flat_book(Tariff([0, 0, 0, 1, 1, 1])) }
+fn two_rate_book() -> Codebook { flat_book(Tariff([0, 0, 0, 1, 1, 1])) }
 
 const small_day: [u32; 4] = [100, 300, 100, 200]
-const six_interval_day: [u32; 6] = [110, 120, 90, 190, 30, 290]
+const two_rate_day: [u32; 6] = [110, 120, 90, 190, 30, 290]
 
 // Flips the bits that are set in `flips`, in this byte and the next. Its high byte is the first's.
 fn with_flips(bytes: [u8], at: Size, flips: u16) -> List<u8> {
@@ -387,8 +416,8 @@ test "a saved codebook is refused if it's damaged on both sides of where its che
 }
 
 test "two bytes of 0xff after a message aren't taken for more corrections" {
-  book = six_interval_book()
-  bytes = encoded(book, six_interval_day, 10)
+  book = two_rate_book()
+  bytes = encoded(book, two_rate_day, 10)
   expect decode(book, bytes) == [107, 106, 107, 110, 110, 290]
   expect decode(book, bytes + [0xff, 0xff]) fails :damaged
 }
@@ -429,7 +458,7 @@ fn expect_padding_is_refused(book: Codebook, bytes: [u8]) {
 
 test "a small message is refused with 1 to 64 bytes of 0x00 or of 0xff after it" {
   expect_padding_is_refused(small_book(), encoded(small_book(), small_day, 10))
-  expect_padding_is_refused(six_interval_book(), encoded(six_interval_book(), six_interval_day, 10))
+  expect_padding_is_refused(two_rate_book(), encoded(two_rate_book(), two_rate_day, 10))
 }
 
 test "households' messages are refused with 1 to 64 bytes of 0x00 or of 0xff after them" {
@@ -490,13 +519,6 @@ test "learned shapes and more bytes both give better curves, for households it h
   expect learned[3] < 25
 }
 
-fn encoded_marked(book: Codebook, readings: [u32], marks: [Mark], buffer_size: Size) -> List<u8> {
-  var buffer = List.filled(buffer_size, u8(0xa5))
-  size = encode_marked(book, readings, marks, edit buffer)
-  expect buffer[size..].all(byte => byte == 0xa5)
-  copy buffer[..size]
-}
-
 fn zeroed_in_breaks(readings: [u32], marks: [Mark]) -> List<u32> {
   List.filled_by(readings.size, at => if marks[at] == :measured { readings[at] } else { 0 })
 }
@@ -514,7 +536,7 @@ fn random_marks(seed: Int, size: Size) -> List<Mark> {
 
 // The ticket's rules for a day with breaks, in its own words.
 fn expect_breaks_are_sent(book: Codebook, readings: [u32], marks: [Mark], buffer_size: Size) {
-  bytes = encoded_marked(book, readings, marks, buffer_size)
+  bytes = encoded(book, readings, buffer_size, marks)
   decoded = decode(book, bytes)
   expect_totals_and_peak(book, readings, decoded)
   expect_best_choices_in(bytes, book, readings, buffer_size)
@@ -552,7 +574,7 @@ test "any day with any breaks is sent, with any codebook and buffer" (
   marks = random_marks(seed, usual.size)
   day = zeroed_in_breaks(usual, marks)
   for extra in [0, spare % 16, spare] {
-    expect_breaks_are_sent(book, day, marks, smallest_buffer(book, day.max() else 0) + extra)
+    expect_breaks_are_sent(book, day, marks, buffer_with_spare(book, day, extra))
   }
 }
 
@@ -567,7 +589,7 @@ test "a simple day with breaks is sent" (seed: Int) {
   marks = random_marks(seed, usual.size)
   day = zeroed_in_breaks(usual, marks)
   for spare in 0..8 {
-    expect_breaks_are_sent(book, day, marks, smallest_buffer(book, day.max() else 0) + spare)
+    expect_breaks_are_sent(book, day, marks, buffer_with_spare(book, day, spare))
   }
 }
 
@@ -577,11 +599,8 @@ test "a simple day with breaks has only what its shape misses corrected" {
     marks = random_marks(seed, usual.size)
     day = zeroed_in_breaks(usual, marks)
     for spare in 0..8 {
-      bytes = encoded_marked(book, day, marks, smallest_buffer(book, day.max() else 0) + spare)
-      sent = plain_choices(book.tariff, book.shape_count, bytes)
-      known = sent.corrected + plain_breaks(sent.listed).flat_map(intervals => intervals)
-      needless = plain_needless(book.tariff, book.shapes()[sent.shape], day, known)
-      expect not needless.any(at => sent.corrected.has(at))
+      bytes = encoded(book, day, buffer_with_spare(book, day, spare), marks)
+      expect_each_correction_is_needed(book, day, bytes)
     }
   }
 }
@@ -594,9 +613,9 @@ test "a day that has one of the shapes outside its breaks gets no corrections" (
   (book, _) = book_and_day(slots)
   marks = random_marks(seed, slots.size)
   for shape in book.shapes() {
-    usual = List.filled_by(shape.size, at => u32(shape[at]) * u32(scales[book.tariff.periods[at]]))
+    usual = scaled(book.tariff, shape, scales)
     day = zeroed_in_breaks(usual, marks)
-    bytes = encoded_marked(book, day, marks, 2000)
+    bytes = encoded(book, day, 2000, marks)
     expect plain_choices(book.tariff, book.shape_count, bytes).corrected.is_empty()
     expect decode(book, bytes) == day
   }
@@ -607,9 +626,8 @@ test "a day that's marked all measured has the same message as with no marks" (
   spare: u8,
 ) {
   (book, day) = book_and_day(slots)
-  size = smallest_buffer(book, day.max() else 0) + spare
-  expect encoded_marked(book, day, List.filled(day.size, Mark.measured), size)
-    == encoded(book, day, size)
+  size = buffer_with_spare(book, day, spare)
+  expect encoded(book, day, size, List.filled(day.size, Mark.measured)) == encoded(book, day, size)
 }
 
 test "a break takes two bytes of a household's buffer, and no day has more than 96" {
@@ -630,7 +648,7 @@ test "with four periods, 17 bytes is only enough up to 1,365 Wh" {
 }
 
 test "a day that can't be encoded with its marks says why, and writes nothing" {
-  book = six_interval_book()
+  book = two_rate_book()
   var buffer = [u8(0xa5); 32]
   wrong: [u32; 6] = [100, 5, 100, 7, 300, 50]
   day: [u32; 6] = [100, 0, 100, 50, 300, 50]
@@ -651,7 +669,7 @@ test "all ways of decoding agree on any message, however it was damaged or forge
 ) {
   (book, usual) = simple_book_and_day(seed)
   marks = random_marks(seed, usual.size)
-  bytes = encoded_marked(book, zeroed_in_breaks(usual, marks), marks, 14)
+  bytes = encoded(book, zeroed_in_breaks(usual, marks), 14, marks)
   for flip in flips {
     var damaged = copy bytes
     damaged[Int(flip) / 8 % bytes.size] ^= u8(1) << (flip % 8)
@@ -682,7 +700,7 @@ fn expect_decoders_agree(book: Codebook, bytes: [u8]) {
 }
 
 fn reported(book: Codebook, readings: [u32], marks: Str, buffer_size: Size) -> Report {
-  decode_report(book, encoded_marked(book, readings, marks_of(marks), buffer_size))
+  decode_report(book, encoded(book, readings, buffer_size, marks_of(marks)))
 }
 
 fn expect_report(told: Report, readings: [u32], certainties: [Certainty]) {
@@ -691,7 +709,7 @@ fn expect_report(told: Report, readings: [u32], certainties: [Certainty]) {
 }
 
 test "a power cut gets no share of its period's total" {
-  book = six_interval_book()
+  book = two_rate_book()
   day: [u32; 6] = [100, 0, 100, 50, 300, 50]
   told = reported(book, day, ".x....", each(smallest_buffer(book, 300, 1), 32))
   rough = Certainty.estimated(0, 100)
@@ -703,18 +721,18 @@ test "a day with no marks has bounds too" {
   bytes = encoded(book, small_day, 10)
   rough = Certainty.estimated(100, 200)
   expect_report(decode_report(book, bytes), [100, 300, 150, 150], [:exact, :exact, rough, rough])
-  expect encoded_marked(book, small_day, marks_of("...."), 10) == bytes
+  expect encoded(book, small_day, 10, marks_of("....")) == bytes
 }
 
 test "a break may cross periods, and be next to one of the other kind" {
-  book = six_interval_book()
+  book = two_rate_book()
   day: [u32; 6] = [90, 0, 0, 0, 0, 70]
   told = reported(book, day, ".xxx?.", smallest_buffer(book, 90, 2))
   expect_report(told, day, [:exact, :no_supply, :no_supply, :no_supply, :not_measured, :exact])
 }
 
 test "a day that wasn't measured is told apart from one with no use" {
-  book = six_interval_book()
+  book = two_rate_book()
   size = smallest_buffer(book, 0, 1)
   expect_report(reported(book, [0; 6], "??????", size), [0; 6], [:not_measured; 6])
   expect_report(decode_report(book, encoded(book, [0; 6], size)), [0; 6], [:exact; 6])
@@ -723,7 +741,7 @@ test "a day that wasn't measured is told apart from one with no use" {
 test "a break doesn't count towards the closest shape" {
   book = Codebook(1, Tariff([0; 6]), [[1, 1, 20, 20, 20, 50], [200, 200, 10, 20, 30, 50]])
   day: [u32; 6] = [0, 0, 10, 20, 30, 400]
-  bytes = encoded_marked(book, day, marks_of("xx...."), smallest_buffer(book, 400, 1))
+  bytes = encoded(book, day, smallest_buffer(book, 400, 1), marks_of("xx...."))
   sent = plain_choices(book.tariff, 2, bytes)
   expect sent.shape == 1 and sent.corrected.is_empty()
 
@@ -738,10 +756,10 @@ test "a break doesn't count towards the closest shape" {
   ])
 }
 
-fn long_book() -> Codebook { flat_book(Tariff([0; 96])) }
+fn quarter_hour_book() -> Codebook { flat_book(Tariff([0; 96])) }
 
 test "a day of 48 breaks is sent with room for none, or for all" {
-  book = long_book()
+  book = quarter_hour_book()
   day = List.filled_by(96, at => u32(if at % 2 == 0 { 200 } else { 0 }))
   marks = ".x".repeat(48)
   short = reported(book, day, marks, smallest_buffer(book, 200, 0))
@@ -753,7 +771,7 @@ test "a day of 48 breaks is sent with room for none, or for all" {
 }
 
 test "each two bytes more list the longest break that's left, and the earliest on a tie" {
-  book = long_book()
+  book = quarter_hour_book()
   in_order = [(40, 51, Mark.no_supply), (70, 81, :not_measured), (10, 11, :no_supply)]
   var stages = [List.filled(96, Mark.measured); 4]
   for place, (first, last, mark) in in_order {
@@ -764,7 +782,7 @@ test "each two bytes more list the longest break that's left, and the earliest o
 
   day = zeroed_in_breaks([100; 96], stages[3])
   for size in smallest_buffer(book, 100, 0)..=smallest_buffer(book, 100, 3) {
-    told = decode_report(book, encoded_marked(book, day, stages[3], size))
+    told = decode_report(book, encoded(book, day, size, stages[3]))
     count = (size - smallest_buffer(book, 100, 0)) / 2
     listed = told.certainties.map(certainty => match certainty {
       :no_supply => Mark.no_supply
@@ -781,13 +799,9 @@ test "each two bytes more list the longest break that's left, and the earliest o
 test "the largest codebook and day are sent with any number of breaks" {
   set_time_limit(120s)
   var rng = random.new(1)
-  period_count = each(1, max_periods)
-  tariff = Tariff(List.filled_by(max_intervals, at => u8(at % period_count)))
-  shapes =
-    List.filled_by(max_shapes, _ => List.filled_by(max_intervals, _ => u8(rng.between(1, 255))))
-  book = Codebook(u16.max_value(), tariff, shapes)
+  book = largest_book(each(1, max_periods), edit rng)
   marks = marks_of(each("x?", ".x", "..?", "xxx?.", "?").repeat(max_intervals)[..max_intervals])
-  usual = List.filled_by(max_intervals, _ => top - (u32.wrap(rng.next()) >> rng.below(32)))
+  usual = largest_day(edit rng)
   for count in [0, 1, 150, max_intervals] {
     size = smallest_buffer(book, top, count)
     expect_breaks_are_sent(book, zeroed_in_breaks(usual, marks), marks, size)
@@ -795,8 +809,8 @@ test "the largest codebook and day are sent with any number of breaks" {
 }
 
 test "a message with breaks is refused if it's damaged, padded or for another version" {
-  book = six_interval_book()
-  bytes = encoded_marked(book, [90, 0, 0, 0, 0, 70], marks_of(".xxx?."), 32)
+  book = two_rate_book()
+  bytes = encoded(book, [90, 0, 0, 0, 0, 70], 32, marks_of(".xxx?."))
   expect_padding_is_refused(book, bytes)
   expect decode_report(flat_book(book.tariff, version: 2), bytes) fails :other_version(1)
   for at in 0..bytes.size - 1 {
@@ -842,8 +856,8 @@ test "a block that's a whole period is exact, even if its readings aren't" {
 }
 
 test "a listed break counts as 0 in its block" {
-  book = six_interval_book()
-  bytes = encoded_marked(book, [100, 0, 100, 50, 300, 50], marks_of(".x...."), 32)
+  book = two_rate_book()
+  bytes = encoded(book, [100, 0, 100, 50, 300, 50], 32, marks_of(".x...."))
   expect decode_blocks(book, bytes, 3) == [exactly(0, 200), exactly(1, 400)]
 }
 
@@ -852,7 +866,7 @@ fn rising_book(version: u16) -> Codebook {
 }
 
 fn rising_message() -> List<u8> {
-  encoded_marked(rising_book(1), [0, 0, 10, 20, 30, 400], marks_of("xx...."), 32)
+  encoded(rising_book(1), [0, 0, 10, 20, 30, 400], 32, marks_of("xx...."))
 }
 
 test "a block's bounds are narrowed by its period's total" {
@@ -903,7 +917,7 @@ test "hours are refused if the night rate ends at 7:30, but half hours aren't" {
 
 test "a block is refused if it begins and ends in one period, with another between" {
   book = flat_book(Tariff([0, 0, 0, 0, 1, 0]))
-  expect decode_blocks(book, encoded(book, six_interval_day, 32), 3) fails :crosses_periods(4)
+  expect decode_blocks(book, encoded(book, two_rate_day, 32), 3) fails :crosses_periods(4)
 }
 
 // This would no longer compile if `decode` had gained a way to fail.
@@ -921,7 +935,7 @@ test "a caller from before there were blocks still handles every failure of deco
 
 // The rules for blocks, for every size up to one that's more than the day.
 fn expect_blocks_are_true(book: Codebook, readings: [u32], marks: [Mark], buffer_size: Size) {
-  bytes = encoded_marked(book, readings, marks, buffer_size)
+  bytes = encoded(book, readings, buffer_size, marks)
   decoded = decode(book, bytes)
   sent = plain_choices(book.tariff, book.shape_count, bytes)
   bounds = plain_bounds(book.tariff, readings, sent)
@@ -972,7 +986,7 @@ test "any day's blocks are true, with any codebook, breaks and buffer" (
   marks = random_marks(seed, usual.size)
   day = zeroed_in_breaks(usual, marks)
   for extra in [0, spare % 16, spare] {
-    expect_blocks_are_true(book, day, marks, smallest_buffer(book, day.max() else 0) + extra)
+    expect_blocks_are_true(book, day, marks, buffer_with_spare(book, day, extra))
   }
 }
 
@@ -989,7 +1003,7 @@ test "the largest day's blocks are true" {
   period_count = each(1, max_periods)
   book = flat_book(Tariff(List.filled_by(max_intervals, at => u8(at / 12 % period_count))))
   marks = marks_of(each(".", "x?", "..x").repeat(max_intervals)[..max_intervals])
-  usual = List.filled_by(max_intervals, _ => top - (u32.wrap(rng.next()) >> rng.below(32)))
+  usual = largest_day(edit rng)
   for spare in [0, 400, 2000] {
     size = smallest_buffer(book, top) + spare
     expect_blocks_are_true(book, zeroed_in_breaks(usual, marks), marks, size)
@@ -997,11 +1011,11 @@ test "the largest day's blocks are true" {
 }
 
 fn blocks_of(book: Codebook, day: [u32], marks: Str, buffer_size: Size, size: Size) -> List<Block> {
-  decode_blocks(book, encoded_marked(book, day, marks_of(marks), buffer_size), size)
+  decode_blocks(book, encoded(book, day, buffer_size, marks_of(marks)), size)
 }
 
 test "hours that weren't measured are told apart from hours with no use" {
-  book = long_book()
+  book = quarter_hour_book()
   expect blocks_of(book, [0; 96], "?".repeat(96), 32, 4)
     == List.filled(24, exactly(0, 0, :incomplete))
 
@@ -1069,7 +1083,7 @@ fn buffer_for_spikes(book: Codebook, day: [u32], sent: Choices) -> Int? {
 
 // The rule is about the shape that the message names, whichever that turns out to be.
 fn expect_exact_if_spikes_fit(book: Codebook, day: [u32], marks: [Mark], buffer_size: Size) {
-  bytes = encoded_marked(book, day, marks, buffer_size)
+  bytes = encoded(book, day, buffer_size, marks)
   sent = plain_choices(book.tariff, book.shape_count, bytes)
   if buffer_for_spikes(book, day, sent) is some(needed) and needed <= buffer_size {
     expect decode(book, bytes) == day
@@ -1119,12 +1133,7 @@ test "a short day that's its message's shape plus spikes that fit comes back exa
     for marks in [List.filled(size, Mark.measured), random_marks(rng.below(1 << 48), size)] {
       day = zeroed_in_breaks(usual, marks)
       for spare in 0..2 * size {
-        expect_exact_if_spikes_fit(
-          book,
-          day,
-          marks,
-          smallest_buffer(book, day.max() else 0) + spare,
-        )
+        expect_exact_if_spikes_fit(book, day, marks, buffer_with_spare(book, day, spare))
       }
     }
   }
@@ -1135,9 +1144,9 @@ test "a long day comes back exactly in a buffer that its spikes only just fit" (
     (book, usual) = spiked_book_and_day(seed, size)
     for marks in [List.filled(size, Mark.measured), random_marks(seed, size)] {
       day = zeroed_in_breaks(usual, marks)
-      roomy = plain_choices(book.tariff, book.shape_count, encoded_marked(book, day, marks, 3000))
+      roomy = plain_choices(book.tariff, book.shape_count, encoded(book, day, 3000, marks))
       needed = buffer_for_spikes(book, day, roomy) else continue
-      for buffer_size in max(needed - 1, smallest_buffer(book, day.max() else 0))..needed + 2 {
+      for buffer_size in max(needed - 1, buffer_with_spare(book, day, 0))..needed + 2 {
         expect_exact_if_spikes_fit(book, day, marks, buffer_size)
       }
     }
@@ -1151,7 +1160,7 @@ test "a simple day comes back exactly, if it's its message's shape plus spikes t
   for marks in [List.filled(usual.size, Mark.measured), random_marks(seed, usual.size)] {
     day = zeroed_in_breaks(usual, marks)
     for spare in 0..8 {
-      expect_exact_if_spikes_fit(book, day, marks, smallest_buffer(book, day.max() else 0) + spare)
+      expect_exact_if_spikes_fit(book, day, marks, buffer_with_spare(book, day, spare))
     }
   }
 }

@@ -194,6 +194,11 @@ pub data Choices {
   fixed_bits: Int,
 }
 
+// Returns the intervals that the shape doesn't have to describe, apart from the peak.
+pub fn Choices.known(self) -> List<Int> {
+  @corrected + plain_breaks(@listed).flat_map(intervals => intervals)
+}
+
 // Reads a message by the format at the top of message.stet.
 pub fn plain_choices(tariff: Tariff, shape_count: Int, message: [u8]) -> Choices {
   var reader = low_bits.reader(message[..message.size - 2])
