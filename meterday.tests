@@ -4,59 +4,18 @@ import ./households
 import ./src/checksum
 import ./src/helpers { flat_book, marks_of }
 import ./src/plain {
-  Choices, plain_bounds, plain_breaks, plain_choices, plain_closest, plain_coverage, plain_listed,
-  plain_misses, plain_needless, plain_size, plain_spikes, plain_sum_bounds,
+  Choices, plain_bounds, plain_breaks, plain_choices, plain_coverage, plain_listed, plain_size,
+  plain_spikes, plain_sum_bounds,
 }
-
-const top = u32.max_value()
-
-// Night until 7:00 and from 23:00, a peak rate from 16:00 to 20:00, and a day rate otherwise.
-fn three_rates() -> Tariff {
-  Tariff(List.filled_by(96, at => match at / 4 {
-    0..=6 | 23 => u8(0)
-    16..=19 => 2
-    else => 1
-  })) catch e {
-    panic("{e}")
-  }
+import ./tests/checks {
+  buffer_with_spare, encoded, expect_best_choices, expect_best_choices_in,
+  expect_each_correction_is_needed, expect_promises_kept, expect_totals_and_peak, reported,
+  with_checksum,
 }
-
-// Returns a day's message, from `encode_marked` if it has marks and from `encode` if not.
-fn encoded(book: Codebook, readings: [u32], buffer_size: Size, marks: [Mark]? = none) -> List<u8> {
-  var buffer = List.filled(buffer_size, u8(0xa5))
-  size = match marks {
-    some(given) => encode_marked(book, readings, given, edit buffer)
-    none => encode(book, readings, edit buffer)
-  }
-
-  expect buffer[size..].all(byte => byte == 0xa5)
-  copy buffer[..size]
-}
-
-// Returns the size of a buffer with this many bytes more than the day needs.
-fn buffer_with_spare(book: Codebook, day: [u32], spare: Size) -> Size {
-  smallest_buffer(book, day.max() else 0) + spare
-}
-
-fn with_checksum(book: Codebook, body: [u8]) -> List<u8> {
-  concat([body, checksum.of(body, earlier: ~book.fingerprint).be_bytes()])
-}
-
-// The spec's promises, in its own words.
-fn expect_promises_kept(book: Codebook, readings: [u32], buffer_size: Size) {
-  expect_totals_and_peak(book, readings, decode(book, encoded(book, readings, buffer_size)))
-}
-
-fn expect_totals_and_peak(book: Codebook, readings: [u32], decoded: [u32]) {
-  expect decoded.size == readings.size
-
-  var differences = [0; max_periods]
-  for at, period in book.tariff.periods { differences[period] += Int(decoded[at]) - readings[at] }
-  expect differences.all(difference => difference == 0)
-
-  peak = readings.max() else panic("no day is empty")
-  expect decoded.max() == peak and decoded.find(peak) == readings.find(peak)
-  if readings.count(each => each == peak) == 1 { expect decoded.count(each => each == peak) == 1 }
+import ./tests/samples {
+  Slot, Slots, book_and_day, household_book, largest_book, largest_day, quarter_hour_book,
+  random_marks, scaled, simple_book_and_day, small_book, small_day, three_rates, top, two_rate_book,
+  two_rate_day, zeroed_in_breaks,
 }
 
 test "a message, worked by hand" {
@@ -97,17 +56,6 @@ test "made-up households keep their totals and peaks" {
   for day in households.days(1, 20, 2) { expect_promises_kept(book, day, buffer_size) }
 }
 
-// `drop` makes small readings and ties as likely as huge ones.
-data Slot { period: Period, weights: [Weight; 3], reading: u32, drop: u8 }
-type Slots = List<Slot> where 1 <= it.size <= max_intervals
-
-fn book_and_day(slots: Slots) -> (Codebook, List<u32>) {
-  used = Set.of(slots.map(slot => slot.period)).keys()
-  tariff = Tariff(slots.map(slot => u8(used.find(slot.period) else panic("it's among them"))))
-  shapes = List.filled_by(3, shape => slots.map(slot => u8(slot.weights[shape])))
-  (Codebook(1, tariff, shapes), slots.map(slot => slot.reading >> (slot.drop % 32)))
-}
-
 test "any day keeps its totals and peak, with any codebook and buffer" (slots: Slots, spare: u8) {
   (book, day) = book_and_day(slots)
   expect_promises_kept(book, day, buffer_with_spare(book, day, spare))
@@ -116,27 +64,6 @@ test "any day keeps its totals and peak, with any codebook and buffer" (slots: S
 test "with room enough, any day comes back exactly" (slots: Slots) {
   (book, day) = book_and_day(slots)
   expect decode(book, encoded(book, day, smallest_buffer(book, top) + 5 * day.size)) == day
-}
-
-// Reads the encoder's choices from the bytes that it sent, and holds them to the spec.
-fn expect_best_choices(book: Codebook, readings: [u32], buffer_size: Size) {
-  expect_best_choices_in(encoded(book, readings, buffer_size), book, readings, buffer_size)
-}
-
-fn expect_best_choices_in(bytes: [u8], book: Codebook, readings: [u32], buffer_size: Size) {
-  shapes = book.shapes()
-  sent = plain_choices(book.tariff, shapes.size, bytes)
-  known = sent.known()
-  expect sent.shape == plain_closest(book.tariff, shapes, readings, known)
-  for at, miss in plain_misses(book.tariff, shapes[sent.shape], readings, known) {
-    if miss == 0 { continue }
-    expect sent.fixed_bits + plain_size(sent.corrected + [at], sent.level_bits) > 8 * buffer_size
-  }
-}
-
-fn household_book() -> Codebook {
-  days = households.days(0, 5, 1)
-  Codebook(1, three_rates(), days.map(day => day.map(reading => u8(min(reading / 4 + 1, 255)))))
 }
 
 test "a household's message has the closest shape, and no room for another correction" (seed: Int) {
@@ -153,17 +80,6 @@ test "any day's message has the closest shape, and no room for another correctio
   expect_best_choices(book, day, buffer_with_spare(book, day, spare))
 }
 
-// Few values make for ties, and for shapes that are right in some periods and not in others.
-fn simple_book_and_day(seed: Int) -> (Codebook, List<u32>) {
-  var rng = random.new(seed)
-  size = rng.between(3, 12)
-  period_count = rng.between(1, 3)
-  tariff = Tariff(List.filled_by(size, at => u8(at % period_count)))
-  book =
-    Codebook(1, tariff, List.filled_by(4, _ => List.filled_by(size, _ => u8(rng.between(1, 2)))))
-  (book, List.filled_by(size, _ => [u32(2), 2, 4, 4, 0, 9][rng.below(6)]))
-}
-
 test "a simple day's message has the closest shape, and no room for another correction" (
   seed: Int,
 ) {
@@ -171,12 +87,6 @@ test "a simple day's message has the closest shape, and no room for another corr
   for spare in 0..6 {
     expect_best_choices(book, day, buffer_with_spare(book, day, spare))
   }
-}
-
-fn expect_each_correction_is_needed(book: Codebook, readings: [u32], bytes: [u8]) {
-  sent = plain_choices(book.tariff, book.shape_count, bytes)
-  needless = plain_needless(book.tariff, book.shapes()[sent.shape], readings, sent.known())
-  expect not needless.any(at => sent.corrected.has(at))
 }
 
 test "a household's message corrects only what its shape misses" (seed: Int) {
@@ -207,11 +117,6 @@ test "the closest shape and a full message win, if taking corrections back goes 
   for spare in 0..6 {
     expect_best_choices(book, day, buffer_with_spare(book, day, spare))
   }
-}
-
-// Returns a day that has the shape exactly, at each period's own scale.
-fn scaled(tariff: Tariff, shape: [u8], scales: [u16; max_periods]) -> List<u32> {
-  List.filled_by(shape.size, at => u32(shape[at]) * u32(scales[tariff.periods[at]]))
 }
 
 test "a day that has one of the shapes gets no corrections, however much room there is" (
@@ -318,17 +223,6 @@ test "odd days keep their totals and peaks" {
   }
 }
 
-fn largest_book(period_count: Size, edit rng: random.Rng) -> Codebook {
-  tariff = Tariff(List.filled_by(max_intervals, at => u8(at % period_count)))
-  shapes =
-    List.filled_by(max_shapes, _ => List.filled_by(max_intervals, _ => u8(rng.between(1, 255))))
-  Codebook(u16.max_value(), tariff, shapes)
-}
-
-fn largest_day(edit rng: random.Rng) -> List<u32> {
-  List.filled_by(max_intervals, _ => top - (u32.wrap(rng.next()) >> rng.below(32)))
-}
-
 test "the largest codebook and day keep their totals and peak, at every size of buffer" {
   set_time_limit(120s)
   var rng = random.new(1)
@@ -386,13 +280,6 @@ test "a message that was cut short, padded or had a bit flipped is refused" {
     expect decode(book, flipped) fails :damaged | :other_version(_)
   }
 }
-
-fn small_book() -> Codebook { flat_book(Tariff([0, 0, 1, 1])) }
-
-fn two_rate_book() -> Codebook { flat_book(Tariff([0, 0, 0, 1, 1, 1])) }
-
-const small_day: [u32; 4] = [100, 300, 100, 200]
-const two_rate_day: [u32; 6] = [110, 120, 90, 190, 30, 290]
 
 // Flips the bits that are set in `flips`, in this byte and the next. Its high byte is the first's.
 fn with_flips(bytes: [u8], at: Size, flips: u16) -> List<u8> {
@@ -517,21 +404,6 @@ test "learned shapes and more bytes both give better curves, for households it h
   expect learned[1] < flat * 4 / 5
   for at in 1..learned.size { expect learned[at] < learned[at - 1] * 3 / 4 }
   expect learned[3] < 25
-}
-
-fn zeroed_in_breaks(readings: [u32], marks: [Mark]) -> List<u32> {
-  List.filled_by(readings.size, at => if marks[at] == :measured { readings[at] } else { 0 })
-}
-
-// Makes anything from a few long breaks to one in nearly every interval.
-fn random_marks(seed: Int, size: Size) -> List<Mark> {
-  var rng = random.new(seed), marks = List<Mark>()
-  longest = 1 << rng.below(6)
-  while marks.size < size {
-    marks.grow_by(rng.between(1, longest), Mark.all[max(rng.below(5) - 2, 0)])
-  }
-
-  copy marks[..size]
 }
 
 // The ticket's rules for a day with breaks, in its own words.
@@ -699,10 +571,6 @@ fn expect_decoders_agree(book: Codebook, bytes: [u8]) {
   expect decode_blocks(book, bytes, 1).map(each => u32(each.energy)) == readings
 }
 
-fn reported(book: Codebook, readings: [u32], marks: Str, buffer_size: Size) -> Report {
-  decode_report(book, encoded(book, readings, buffer_size, marks_of(marks)))
-}
-
 fn expect_report(told: Report, readings: [u32], certainties: [Certainty]) {
   expect told.readings == readings and told.certainties == certainties
   expect not told.are_breaks_left_out
@@ -755,8 +623,6 @@ test "a break doesn't count towards the closest shape" {
     :exact,
   ])
 }
-
-fn quarter_hour_book() -> Codebook { flat_book(Tariff([0; 96])) }
 
 test "a day of 48 breaks is sent with room for none, or for all" {
   book = quarter_hour_book()
