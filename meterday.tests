@@ -1,7 +1,5 @@
-import codec
 import random
 import ./households
-import ./src/checksum
 import ./src/helpers { flat_book, marks_of }
 import ./src/plain {
   Choices, plain_bounds, plain_breaks, plain_choices, plain_coverage, plain_listed, plain_size,
@@ -10,27 +8,12 @@ import ./src/plain {
 import ./tests/checks {
   buffer_with_spare, encoded, expect_best_choices, expect_best_choices_in,
   expect_each_correction_is_needed, expect_promises_kept, expect_totals_and_peak, reported,
-  with_checksum,
+  with_flips,
 }
 import ./tests/samples {
   Slot, Slots, book_and_day, household_book, largest_book, largest_day, quarter_hour_book,
   random_marks, scaled, simple_book_and_day, small_book, small_day, three_rates, top, two_rate_book,
   two_rate_day, zeroed_in_breaks,
-}
-
-test "a message, worked by hand" {
-  book = flat_book(Tariff([0, 0, 0, 1]), version: 0x0107)
-
-  // The peak has 3 bits and is 6, at interval 1. The runner-up is 3, and the totals are 10 and 2.
-  // From the right, that's 010 01010 011 01 110 00010. Two zeros then say that it has no breaks.
-  bytes = with_checksum(book, [0x07, 0x01, 0b110_00010, 0b010_011_01, 0b00_010_01])
-  expect decode(book, bytes) == [2, 6, 2, 2]
-  expect encoded(book, [1, 6, 3, 2], 7) == bytes
-
-  // With another byte, the encoder adds levels of two bits, a gap of 1, and level 1.
-  corrected = with_checksum(book, [0x07, 0x01, 0b110_00010, 0b010_011_01, 0b1_00_010_01, 0b01_1])
-  expect encoded(book, [1, 6, 3, 2], 8) == corrected
-  expect decode(book, corrected) == [1, 6, 3, 2]
 }
 
 test "a day that has one of the shapes comes back exactly" {
@@ -250,135 +233,10 @@ test "a day that can't be encoded says what it needs" {
   expect encode(book, [2000; 96], edit buffer) fails :buffer_too_small(15)
 }
 
-test "a message built with another codebook version is refused" (ours: u16, theirs: u16) {
-  bytes = encoded(flat_book(three_rates(), version: theirs), [7; 96], 48)
-  expect version_of(bytes) == theirs
-  if ours != theirs {
-    expect decode(flat_book(three_rates(), version: ours), bytes) fails :other_version(theirs)
-  }
-}
-
 test "a learned codebook has the version and the tariff that it was given" (version: u16) {
   tariff = Tariff([0, 1, 1, 0])
   book = learn(version, tariff, [[1, 2, 3, 4]], 32, shape_count: 2, rounds: 1)
   expect book.version == version and book.tariff == tariff
-}
-
-test "a message is refused if its version was reused for another tariff" {
-  bytes = encoded(flat_book(Tariff([0, 0, 1, 1])), [1, 2, 3, 4], 48)
-  expect decode(flat_book(Tariff([1, 1, 0, 0])), bytes) fails :damaged
-}
-
-test "a message that was cut short, padded or had a bit flipped is refused" {
-  book = flat_book(three_rates())
-  bytes = encoded(book, households.days(1, 1, 1)[0], 48)
-  for size in 0..bytes.size { expect decode(book, bytes[..size]) fails :damaged }
-  expect decode(book, bytes + [0]) fails :damaged
-  for bit in 0..8 * bytes.size {
-    var flipped = copy bytes
-    flipped[bit / 8] ^= u8(1) << (bit % 8)
-    expect decode(book, flipped) fails :damaged | :other_version(_)
-  }
-}
-
-// Flips the bits that are set in `flips`, in this byte and the next. Its high byte is the first's.
-fn with_flips(bytes: [u8], at: Size, flips: u16) -> List<u8> {
-  var damaged = copy bytes
-  damaged.store_be16(at, bytes.load_be16(at) ^ flips)
-  damaged
-}
-
-test "a message is refused if it's damaged on both sides of where its checksum begins" {
-  book = small_book()
-  bytes = encoded(book, small_day, 10)
-  expect bytes.size == 10 and smallest_buffer(book, 300) == 10
-  expect decode(book, bytes) == [100, 300, 150, 150]
-  expect decode(book, with_flips(bytes, bytes.size - 3, 0x89a1)) fails :damaged
-}
-
-test "a saved codebook is refused if it's damaged on both sides of where its checksum begins" {
-  bytes = small_book().to_bytes()
-  expect bytes.size == 20 and Codebook.from_bytes(bytes) == small_book()
-  expect Codebook.from_bytes(with_flips(bytes, bytes.size - 3, 0x89a1)) fails :damaged
-}
-
-test "two bytes of 0xff after a message aren't taken for more corrections" {
-  book = two_rate_book()
-  bytes = encoded(book, two_rate_day, 10)
-  expect decode(book, bytes) == [107, 106, 107, 110, 110, 290]
-  expect decode(book, bytes + [0xff, 0xff]) fails :damaged
-}
-
-fn expect_refused(book: Codebook, damaged: [u8]) {
-  version = version_of(damaged) else panic("the damage leaves its size as it was")
-  if version == book.version {
-    expect decode(book, damaged) fails :damaged
-  } else {
-    expect decode(book, damaged) fails :other_version(version)
-  }
-}
-
-test "a small message is refused after every change to two neighbouring bytes" {
-  book = small_book()
-  bytes = encoded(book, small_day, 10)
-  for at in 0..bytes.size - 1 {
-    for flips in 1..=0xffff { expect_refused(book, with_flips(bytes, at, u16(flips))) }
-  }
-}
-
-test "a small saved codebook is refused after every change to two neighbouring bytes" {
-  bytes = small_book().to_bytes()
-  for at in 0..bytes.size - 1 {
-    for flips in 1..=0xffff {
-      expect Codebook.from_bytes(with_flips(bytes, at, u16(flips))) fails :damaged
-    }
-  }
-}
-
-fn expect_padding_is_refused(book: Codebook, bytes: [u8]) {
-  for fill in [u8(0x00), 0xff] {
-    for count in 1..=64 {
-      expect decode(book, bytes + List.filled(count, fill)) fails :damaged
-    }
-  }
-}
-
-test "a small message is refused with 1 to 64 bytes of 0x00 or of 0xff after it" {
-  expect_padding_is_refused(small_book(), encoded(small_book(), small_day, 10))
-  expect_padding_is_refused(two_rate_book(), encoded(two_rate_book(), two_rate_day, 10))
-}
-
-test "households' messages are refused with 1 to 64 bytes of 0x00 or of 0xff after them" {
-  book = household_book()
-  for day in households.days(1, 600, 5) { expect_padding_is_refused(book, encoded(book, day, 18)) }
-}
-
-// This is the small codebook, and the small day's message, with the checksum's low byte first.
-test "what was written in the first format is refused" {
-  saved = concat(["MDC1", [1, 0, 4, 0, 1, 0], [0, 0, 1, 1], [1, 1, 1, 1], [0x2c, 0x06]])
-  expect Codebook.from_bytes(saved) fails :damaged
-  bytes: List<u8> = [0x01, 0x00, 0x88, 0x65, 0xc8, 0x20, 0x63, 0x09, 0x5c, 0xa9]
-  expect decode(small_book(), bytes) fails :damaged
-}
-
-test "a message from before there were breaks is refused, though its codebook still loads" {
-  saved = concat(["MDC2", [1, 0, 4, 0, 1, 0], [0, 0, 1, 1], [1, 1, 1, 1], [0xe5, 0x09]])
-  bytes: List<u8> = [0x01, 0x00, 0x88, 0x65, 0xc8, 0x20, 0x63, 0x09, 0x06, 0x41]
-  expect checksum.is_sealed(bytes, earlier: small_book().fingerprint)
-  expect Codebook.from_bytes(saved) == small_book()
-  expect decode(small_book(), bytes) fails :damaged
-}
-
-test "a forged message is refused if no day could have its totals" {
-  book = flat_book(Tariff([0, 0, 0, 1]))
-
-  // As in the worked message, but the first total is 5, which is less than the peak, and then 13.
-  expect decode(book, with_checksum(book, [
-    1, 0, 0b110_00010, 0b101_011_01, 0b010_00,
-  ])) fails :damaged
-  expect decode(book, with_checksum(book, [
-    1, 0, 0b110_00010, 0b101_011_01, 0b010_01,
-  ])) fails :damaged
 }
 
 // Returns the watt-hours that end up in a wrong interval, for each 1,000 that were used.
@@ -534,43 +392,6 @@ test "a day that can't be encoded with its marks says why, and writes nothing" {
   expect buffer == [0xa5; 32]
 }
 
-// Only a right checksum gets changed bytes as far as the fields and the totals.
-test "all ways of decoding agree on any message, however it was damaged or forged" (
-  seed: Int,
-  flips: List<u16>,
-) {
-  (book, usual) = simple_book_and_day(seed)
-  marks = random_marks(seed, usual.size)
-  bytes = encoded(book, zeroed_in_breaks(usual, marks), 14, marks)
-  for flip in flips {
-    var damaged = copy bytes
-    damaged[Int(flip) / 8 % bytes.size] ^= u8(1) << (flip % 8)
-    expect_decoders_agree(book, damaged)
-    for end in 0..bytes.size {
-      expect_decoders_agree(book, with_checksum(book, damaged[..end]))
-    }
-  }
-}
-
-fn expect_decoders_agree(book: Codebook, bytes: [u8]) {
-  readings = decode(book, bytes) catch e {
-    match e {
-      :other_version(version) => expect decode_blocks(book, bytes, 1) fails :other_version(version)
-      :damaged => expect decode_blocks(book, bytes, 1) fails :damaged
-    }
-
-    _ = decode_report(book, bytes) catch other {
-      expect other == e
-      return
-    }
-
-    panic("only `decode` refused it")
-  }
-
-  expect decode_report(book, bytes).readings == readings
-  expect decode_blocks(book, bytes, 1).map(each => u32(each.energy)) == readings
-}
-
 fn expect_report(told: Report, readings: [u32], certainties: [Certainty]) {
   expect told.readings == readings and told.certainties == certainties
   expect not told.are_breaks_left_out
@@ -671,16 +492,6 @@ test "the largest codebook and day are sent with any number of breaks" {
   for count in [0, 1, 150, max_intervals] {
     size = smallest_buffer(book, top, count)
     expect_breaks_are_sent(book, zeroed_in_breaks(usual, marks), marks, size)
-  }
-}
-
-test "a message with breaks is refused if it's damaged, padded or for another version" {
-  book = two_rate_book()
-  bytes = encoded(book, [90, 0, 0, 0, 0, 70], 32, marks_of(".xxx?."))
-  expect_padding_is_refused(book, bytes)
-  expect decode_report(flat_book(book.tariff, version: 2), bytes) fails :other_version(1)
-  for at in 0..bytes.size - 1 {
-    for flips in 1..=0xffff { expect_refused(book, with_flips(bytes, at, u16(flips))) }
   }
 }
 
@@ -1039,17 +850,4 @@ test "a tie that correcting the spikes brings about goes to the first shape" {
   bytes = encoded(book, day, 13)
   sent = plain_choices(book.tariff, 2, bytes)
   expect sent.shape == 0 and sent.corrected == [1] and decode(book, bytes) == day
-}
-
-fn from_hex(digits: Str) -> List<u8> { codec.from_hex(digits) else panic("it isn't hex") }
-
-// These are from before spikes came first, and the encoder now writes others for the same days.
-test "a saved codebook still loads, and messages that were already sent decode as they did" {
-  one_period = Codebook(1, Tariff([0; 6]), [[1, 5, 1, 5, 10, 10]])
-  expect decode(one_period, from_hex("01008abb451f65c4b40fac76"))
-    == [409, 972, 103, 516, 1000, 1500]
-
-  saved = from_hex("4d44433201000a000100000000010101010101010a0a0105050a050a01057f8d")
-  expect decode(Codebook.from_bytes(saved), from_hex("01008abb893e6960d13403b1f70f1ab89c"))
-    == [100, 100, 10, 0, 495, 996, 47, 201, 111, 1500]
 }

@@ -38,6 +38,13 @@ pub fn with_checksum(book: Codebook, body: [u8]) -> List<u8> {
   concat([body, checksum.of(body, earlier: ~book.fingerprint).be_bytes()])
 }
 
+// Flips the bits that are set in `flips`, in this byte and the next. Its high byte is the first's.
+pub fn with_flips(bytes: [u8], at: Size, flips: u16) -> List<u8> {
+  var damaged = copy bytes
+  damaged.store_be16(at, bytes.load_be16(at) ^ flips)
+  damaged
+}
+
 // The spec's promises, in its own words.
 pub fn expect_promises_kept(book: Codebook, readings: [u32], buffer_size: Size) {
   expect_totals_and_peak(book, readings, decode(book, encoded(book, readings, buffer_size)))
