@@ -159,3 +159,16 @@ test "all ways of decoding agree on any message, however it was damaged or forge
     }
   }
 }
+
+// If `decode` gained a way to fail, this wouldn't compile, and nor would a program like it.
+test "a caller of decode has only two failures to handle" {
+  book = small_book()
+  readings: List<u32> = decode(book, []) catch e {
+    match e {
+      :other_version(_) => [1]
+      :damaged => [2]
+    }
+  }
+
+  expect readings == [2]
+}
