@@ -5,9 +5,11 @@ fn small() -> Codebook {
   Codebook(0x0107, Tariff([0, 1, 0]), [[1, 2, 3], [255, 5, 6]])
 }
 
+fn sealed(body: [u8]) -> List<u8> { concat([body, checksum.of(body).be_bytes()]) }
+
 test "a codebook's bytes, worked by hand" {
   body = concat(["MDC2", [7, 1, 3, 0, 2, 0], [0, 1, 0], [1, 2, 3], [255, 5, 6]])
-  expect small().to_bytes() == concat([body, checksum.of(body).be_bytes()])
+  expect small().to_bytes() == sealed(body)
   expect Codebook.from_bytes(small().to_bytes()) == small()
 }
 
@@ -57,5 +59,16 @@ test "bytes that were cut short, padded or had a bit flipped are refused" {
 
 test "a right checksum doesn't excuse a day with no intervals" {
   body = concat(["MDC2", [1, 0, 0, 0, 1, 0]])
-  expect Codebook.from_bytes(concat([body, checksum.of(body).be_bytes()])) fails :damaged
+  expect Codebook.from_bytes(sealed(body)) fails :damaged
+}
+
+test "a right checksum doesn't excuse a weight of 0, no shapes or a period that's left out" {
+  zero_weight = concat(["MDC2", [1, 0, 2, 0, 2, 0], [0, 0], [1, 1], [1, 0]])
+  expect Codebook.from_bytes(sealed(zero_weight)) fails :zero_weight(1)
+
+  no_shapes = concat(["MDC2", [1, 0, 2, 0, 0, 0], [0, 0]])
+  expect Codebook.from_bytes(sealed(no_shapes)) fails :bad_shape_count(0)
+
+  no_period_1 = concat(["MDC2", [1, 0, 2, 0, 1, 0], [0, 2], [1, 1]])
+  expect Codebook.from_bytes(sealed(no_period_1)) fails :damaged
 }

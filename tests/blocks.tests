@@ -1,14 +1,14 @@
 // What `decode_blocks` gives, and which sizes of block it refuses.
 
 import meterday {
-  Block, Codebook, Coverage, Interval, Mark, Period, Tariff, Total, decode, decode_blocks,
-  max_intervals, max_periods, smallest_buffer,
+  Block, Certainty, Codebook, Coverage, Interval, Mark, Period, Report, Tariff, Total, decode,
+  decode_blocks, decode_report, encode_marked, max_intervals, max_periods, smallest_buffer,
 }
 import random
 import meterday/households
 import ../src/helpers { flat_book, marks_of }
 import ../src/plain { plain_bounds, plain_choices, plain_coverage, plain_sum_bounds }
-import ./checks { buffer_with_spare, encoded, with_flips }
+import ./checks { buffer_with_spare, encoded, reported, with_flips }
 import ./samples {
   Slot, Slots, book_and_day, household_book, largest_day, quarter_hour_book, random_marks,
   small_book, small_day, three_rates, top, two_rate_book, two_rate_day, zeroed_in_breaks,
@@ -64,6 +64,15 @@ test "a block's bounds are narrowed by its period's total" {
   expect decode_blocks(book, bytes, 6) == [exactly(0, 460)]
 }
 
+test "after a tied peak, only later readings and blocks may reach it" {
+  book = flat_book(Tariff([0; 4]))
+  bytes = encoded(book, [80, 90, 85, 90], 8)
+  expect decode(book, bytes) == [85, 90, 85, 85]
+  expect decode_report(book, bytes).certainties
+    == [:estimated(75, 89), :exact, :estimated(76, 90), :estimated(76, 90)]
+  expect decode_blocks(book, bytes, 2) == [block(0, 175, 165, 179), block(0, 170, 166, 180)]
+}
+
 test "each hour is priced in its own period" {
   book = flat_book(three_rates())
   hours = List.filled_by(24, hour => match hour {
@@ -75,6 +84,19 @@ test "each hour is priced in its own period" {
   expect decode_blocks(book, encoded(book, [100; 96], 32), 4) == hours
 }
 
+test "the day that the clocks go back has 25 hours, and a break may be in two of them" {
+  book = flat_book(Tariff(List.filled_by(100, at => u8(at >= 32))))
+  marks = marks_of(".".repeat(31) + "??" + ".".repeat(67))
+  bytes = encoded(book, zeroed_in_breaks([100; 100], marks), 32, marks)
+  expect bytes.size == 13
+  expect decode_blocks(book, bytes, 4) == List.filled_by(25, hour => match hour {
+    0..=6 => exactly(0, 400)
+    7 => exactly(0, 300, :incomplete)
+    8 => exactly(1, 300, :incomplete)
+    else => exactly(1, 400)
+  })
+}
+
 test "hours that weren't measured are told apart from hours with no use" {
   book = quarter_hour_book()
   expect blocks_of(book, [0; 96], "?".repeat(96), 32, 4)
@@ -83,6 +105,30 @@ test "hours that weren't measured are told apart from hours with no use" {
   no_use = List.filled(24, exactly(0, 0, :measured))
   expect blocks_of(book, [0; 96], "x".repeat(96), 32, 4) == no_use
   expect decode_blocks(book, encoded(book, [0; 96], 32), 4) == no_use
+}
+
+test "a day that wasn't measured is unsure until there's room to list its break" {
+  book = quarter_hour_book()
+  marks = "?".repeat(96)
+  for size in [6, 7] {
+    told = reported(book, [0; 96], marks, size)
+    expect told.are_breaks_left_out and told.readings == List.filled(96, u32(0))
+    expect told.certainties == List.filled(96, Certainty.exact)
+    expect blocks_of(book, [0; 96], marks, size, 4) == List.filled(24, exactly(0, 0, :unsure))
+  }
+
+  expect blocks_of(book, [0; 96], marks, 8, 4) == List.filled(24, exactly(0, 0, :incomplete))
+}
+
+test "a day of one interval lists its break in the smallest buffer" {
+  book = flat_book(Tariff([0]))
+  expect smallest_buffer(book, 0) == 6 and smallest_buffer(book, 0, 1) == 6
+  expect reported(book, [0], "?", 6)
+    == Report { readings: [0], certainties: [:not_measured], are_breaks_left_out: false }
+  expect blocks_of(book, [0], "?", 6, 1) == [exactly(0, 0, :incomplete)]
+
+  var buffer = [u8(0); 5]
+  expect encode_marked(book, [0], [:not_measured], edit buffer) fails :buffer_too_small(6)
 }
 
 fn one_rate_book() -> Codebook { flat_book(Tariff([0; 6])) }

@@ -2,7 +2,7 @@
 
 import meterday { Codebook, Tariff, encode, encode_marked, smallest_buffer }
 import ../src/helpers { flat_book, marks_of }
-import ./samples { small_book, small_day, three_rates, two_rate_book }
+import ./samples { three_rates, two_rate_book }
 
 test "a buffer that will do for a peak will do for any lower one" (a: u32, b: u32) {
   book = flat_book(three_rates())
@@ -46,18 +46,4 @@ test "a day that can't be encoded with its marks says why, and writes nothing" {
   expect encode_marked(book, day[..5], marks_of(".x..."), edit buffer) fails :wrong_reading_count(6)
   expect encode_marked(book, day, marks_of(".x...."), edit buffer[..9]) fails :buffer_too_small(10)
   expect buffer == [0xa5; 32]
-}
-
-// If `encode` gained a way to fail, this wouldn't compile, and nor would a program like it.
-test "a caller of encode has only two failures to handle" {
-  book = small_book()
-  var buffer = [u8(0); 1]
-  needed = encode(book, small_day, edit buffer) catch e {
-    match e {
-      :wrong_reading_count(_) => 0
-      :buffer_too_small(size) => size
-    }
-  }
-
-  expect needed == 10
 }

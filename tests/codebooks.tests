@@ -12,6 +12,12 @@ test "a learned codebook has the version and the tariff that it was given" (vers
   expect book.version == version and book.tariff == tariff
 }
 
+test "a learned shape is scaled to 255 in each period, and is flat in one with no use" {
+  tariff = Tariff([0, 0, 0, 1, 1, 1])
+  book = learn(1, tariff, [[0, 0, 0, 400, 100, 0]], 32, shape_count: 1, rounds: 0)
+  expect book.shapes() == [[255, 255, 255, 255, 64, 1]]
+}
+
 // Returns the watt-hours that end up in a wrong interval, for each 1,000 that were used.
 fn misplaced(book: Codebook, days: [List<u32>], buffer_size: Size) -> Int {
   var wrong = 0, used = 0

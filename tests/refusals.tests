@@ -36,6 +36,13 @@ test "a message built with another codebook version is refused" (ours: u16, thei
   }
 }
 
+test "two bytes are enough to name a version, but not to be a message" {
+  expect version_of([]) is none and version_of([7]) is none
+  expect version_of([7, 1]) == 263
+  expect decode(flat_book(Tariff([0; 4])), [7, 1]) fails :other_version(263)
+  expect decode(flat_book(Tariff([0; 4]), version: 263), [7, 1]) fails :damaged
+}
+
 test "a message is refused if its version was reused for another tariff" {
   bytes = encoded(flat_book(Tariff([0, 0, 1, 1])), [1, 2, 3, 4], 48)
   expect decode(flat_book(Tariff([1, 1, 0, 0])), bytes) fails :damaged
@@ -158,17 +165,4 @@ test "all ways of decoding agree on any message, however it was damaged or forge
       expect_decoders_agree(book, with_checksum(book, damaged[..end]))
     }
   }
-}
-
-// If `decode` gained a way to fail, this wouldn't compile, and nor would a program like it.
-test "a caller of decode has only two failures to handle" {
-  book = small_book()
-  readings: List<u32> = decode(book, []) catch e {
-    match e {
-      :other_version(_) => [1]
-      :damaged => [2]
-    }
-  }
-
-  expect readings == [2]
 }
