@@ -266,10 +266,11 @@ pub fn decode_blocks(book: Codebook, bytes: [u8], block_size: Size) -> List<Bloc
   claim every day: [u32] {
     every stated: Summary {
       if message.describes(book, bytes, day, stated) {
-        succeeds == (blocks.suit(book.tariff, block_size) and day.size % block_size == 0)
+        succeeds
+            == (blocks.each_has_one_period(book.tariff, block_size) and day.size % block_size == 0)
           and if succeeds {
-            blocks.bound(result, day, block_size)
-              and blocks.tell_of(result, stated.breaks, block_size)
+            blocks.bounds_include(result, day, block_size)
+              and blocks.coverage_follows(result, stated.breaks, block_size)
           }
       }
     }

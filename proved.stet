@@ -175,7 +175,7 @@ pub fn send_in_blocks(
 
   // What the meter read in a block is within its bounds.
   claim if result is some(told) {
-    told.size * block_size == measured.size and blocks.bound(told, measured, block_size)
+    told.size * block_size == measured.size and blocks.bounds_include(told, measured, block_size)
   }
 
   // Nobody's bill changes, if each block is priced in the period that it names.
@@ -238,7 +238,7 @@ pub fn a_day_with_no_marks_is_all_measured(
   size = meterday.encode(book, measured, edit buffer) catch _ { return true }
   told = meterday.decode_blocks(book, buffer[..size], block_size) catch _ { return true }
   spec listed = Summary.of_day(book.tariff, measured).breaks
-  prove blocks.tell_of(told, listed, block_size)
+  prove blocks.coverage_follows(told, listed, block_size)
   prove not listed.are_any_left_out
     and every at in 0..meterday.max_intervals { listed.marks[at] == :measured }
   told.all(block => block.coverage == :measured)

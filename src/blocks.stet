@@ -18,7 +18,7 @@ pub type Coverage =
 pub data Block { period: Period, energy: Total, low: Total, high: Total, coverage: Coverage }
 
 // Whether the period only changes where a block begins.
-pub spec fn suit(tariff: Tariff, block_size: Int) -> Bool {
+pub spec fn each_has_one_period(tariff: Tariff, block_size: Int) -> Bool {
   block_size > 0 and every at in 1..tariff.periods.size {
     if at % block_size != 0 { tariff.periods[at] == tariff.periods[at - 1] }
   }
@@ -32,7 +32,7 @@ pub spec fn Block.adds_up(self, tariff: Tariff, readings: [u32], start: Int, end
     and @energy == readings[start..end].sum()
 }
 
-pub spec fn Block.bounds(self, day: [u32], start: Int, end: Int) -> Bool {
+pub spec fn Block.bounds_include(self, day: [u32], start: Int, end: Int) -> Bool {
   0 <= start < end <= day.size and @low <= day[start..end].sum() <= @high
 }
 
@@ -49,13 +49,13 @@ pub spec fn add_up(blocks: [Block], tariff: Tariff, readings: [u32], block_size:
   }
 }
 
-pub spec fn bound(blocks: [Block], day: [u32], block_size: Int) -> Bool {
+pub spec fn bounds_include(blocks: [Block], day: [u32], block_size: Int) -> Bool {
   every number, block in blocks {
-    block.bounds(day, number * block_size, (number + 1) * block_size)
+    block.bounds_include(day, number * block_size, (number + 1) * block_size)
   }
 }
 
-pub spec fn tell_of(blocks: [Block], breaks: Breaks, block_size: Int) -> Bool {
+pub spec fn coverage_follows(blocks: [Block], breaks: Breaks, block_size: Int) -> Bool {
   every number, block in blocks {
     is_coverage(block.coverage, breaks, number * block_size, (number + 1) * block_size)
   }
@@ -70,7 +70,7 @@ pub spec fn priced_in(blocks: [Block], period: Int) -> Int {
 // block.
 pub fn first_crossing(tariff: Tariff, block_size: Size) -> Interval? {
   require block_size > 0
-  claim (result is none) == suit(tariff, block_size)
+  claim (result is none) == each_has_one_period(tariff, block_size)
 
   for at in 1..tariff.interval_count() {
     if tariff.periods[at] != tariff.periods[at - 1] and at % block_size != 0 { return Interval(at) }
@@ -91,9 +91,9 @@ pub fn of(
 ) -> List<Block> {
   require block_size > 0, tariff.interval_count() % block_size == 0
   proved require ranges.size == tariff.periods.size, is_shared_out(tariff, totals, ranges, readings)
-  proved require suit(tariff, block_size)
+  proved require each_has_one_period(tariff, block_size)
   claim never panics
-  claim add_up(result, tariff, readings, block_size), tell_of(result, breaks, block_size)
+  claim add_up(result, tariff, readings, block_size), coverage_follows(result, breaks, block_size)
   claim every period in 0..tariff.intervals.size {
     priced_in(result, period) == totals[period]
   } by {
@@ -101,7 +101,7 @@ pub fn of(
   }
 
   claim every day: [u32] {
-    if is_shared_out(tariff, totals, ranges, day) { bound(result, day, block_size) }
+    if is_shared_out(tariff, totals, ranges, day) { bounds_include(result, day, block_size) }
   }
 
   lows = ranges.map(range => range.low)
@@ -154,7 +154,7 @@ fn sum_of(readings: [u32]) -> Total {
 }
 
 proof fn a_block_has_one_period(tariff: Tariff, block_size: Int, number: Int, last: Int) {
-  require suit(tariff, block_size), number >= 0, last < tariff.periods.size
+  require each_has_one_period(tariff, block_size), number >= 0, last < tariff.periods.size
   require number * block_size <= last < (number + 1) * block_size
   claim every at in number * block_size..last + 1 {
     tariff.periods[at] == tariff.periods[number * block_size]

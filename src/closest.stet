@@ -168,7 +168,7 @@ inline fn sums_of(rows: [[Weight; group_size]], intervals: [Interval], day: Day)
         and products[lane] <= done * 255 * 0xffff_ffff
     }
 
-    if day.summary.gives(at) or day.corrections.has(at) { continue }
+    if day.summary.is_peak_or_break(at) or day.corrections.has(at) { continue }
     reading = day.readings[at]
     count += 1
     total += reading

@@ -61,7 +61,7 @@ pub spec fn Plan.is_for(self, book: Codebook, summary: Summary) -> Bool {
     and @level_bits <= exact_level_bits(summary.runner_up)
     and every at: Int {
       if @corrections.corrects(at) {
-        at < book.tariff.periods.size and not summary.gives(Interval(at))
+        at < book.tariff.periods.size and not summary.is_peak_or_break(Interval(at))
       }
     }
 }
@@ -439,7 +439,7 @@ fn write_corrections(
   proved require every at: Int {
     if plan.corrections.corrects(at) {
       0 <= at < readings.size
-        and not summary.gives(Interval(at))
+        and not summary.is_peak_or_break(Interval(at))
         and readings[at] <= summary.runner_up
     }
   }
@@ -497,7 +497,10 @@ fn write_corrections(
 fn read_corrections(summary: Summary, body: [u8], edit position: Size, edit ranges: [Range])
     fails DecodeError {
   proved require ranges.size <= max_intervals
-  proved require every at in 0..ranges.size { summary.gives(Interval(at)) or ranges[at].is_open }
+  proved require every at in 0..ranges.size {
+    summary.is_peak_or_break(Interval(at)) or ranges[at].is_open
+  }
+
   claim every at in 0..ranges.size { is_within(ranges[at], (old ranges)[at]) }
   claim every day: [u32] {
     if are_in_ranges(day, old ranges)
@@ -515,7 +518,7 @@ fn read_corrections(summary: Summary, body: [u8], edit position: Size, edit rang
   while not is_at_padding(body, position) {
     invariant -1 <= at < max(ranges.size, 0)
     invariant every later in at + 1..ranges.size {
-      summary.gives(Interval(later)) or ranges[later].is_open
+      summary.is_peak_or_break(Interval(later)) or ranges[later].is_open
     }
 
     invariant every day: [u32] {

@@ -1,5 +1,8 @@
-// Slow and obvious versions of the encoder's rules, for tests to compare it with. They call none of
-// the code that they check.
+// Slow and obvious versions of the rules for encoding and decoding, and a reader of messages, for
+// tests to compare the package with. They call none of the code that they check.
+//
+// The `known` intervals are those that are corrected or in a listed break. The shape doesn't have
+// to describe those, or the peak.
 
 import big { Integer }
 import cursor/low_bits
@@ -33,11 +36,11 @@ pub fn plain_listed(marks: [Mark], count: Size) -> List<Mark> {
 pub data Ratio { numerator: Integer, denominator: Integer }
 
 // The plain version scales the shape, and adds up the squared errors with no rounding.
-pub fn plain_distance(tariff: Tariff, weights: [u8], readings: [u32], corrected: [Int]) -> Ratio {
+pub fn plain_distance(tariff: Tariff, weights: [u8], readings: [u32], known: [Int]) -> Ratio {
   peak_at = readings.find(readings.max() else 0)
   var numerator = Integer.from_int(0), denominator = Integer.from_int(1)
   for intervals in tariff.intervals {
-    others = intervals.filter(at => Int(at) != peak_at and not corrected.has(at))
+    others = intervals.filter(at => Int(at) != peak_at and not known.has(at))
     if others.is_empty() { continue }
     total = others.sum(at => Int(readings[at]))
     weight_sum = others.sum(at => Int(weights[at]))
@@ -57,13 +60,8 @@ pub fn plain_distance(tariff: Tariff, weights: [u8], readings: [u32], corrected:
   Ratio { numerator, denominator }
 }
 
-pub fn plain_closest(
-  tariff: Tariff,
-  shapes: [List<u8>],
-  readings: [u32],
-  corrected: [Int],
-) -> Size {
-  distances = shapes.map(weights => plain_distance(tariff, weights, readings, corrected))
+pub fn plain_closest(tariff: Tariff, shapes: [List<u8>], readings: [u32], known: [Int]) -> Size {
+  distances = shapes.map(weights => plain_distance(tariff, weights, readings, known))
   var best: Size = 0
   for shape, distance in distances {
     least = distances[best]
@@ -88,12 +86,12 @@ pub fn plain_size(corrected: [Int], level_bits: Int) -> Int {
 }
 
 // Returns how far each reading is from its share, in 256ths of a watt-hour and rounded up, once the
-// peak and the corrected ones are known.
-pub fn plain_misses(tariff: Tariff, weights: [u8], readings: [u32], corrected: [Int]) -> List<Int> {
+// peak and the known ones are left out.
+pub fn plain_misses(tariff: Tariff, weights: [u8], readings: [u32], known: [Int]) -> List<Int> {
   peak_at = readings.find(readings.max() else 0)
   var misses = List.filled(readings.size, 0)
   for intervals in tariff.intervals {
-    others = intervals.filter(at => Int(at) != peak_at and not corrected.has(at))
+    others = intervals.filter(at => Int(at) != peak_at and not known.has(at))
     total = others.sum(at => Int(readings[at]))
     weight_sum = others.sum(at => Int(weights[at]))
     for at in others {
@@ -105,15 +103,10 @@ pub fn plain_misses(tariff: Tariff, weights: [u8], readings: [u32], corrected: [
   misses
 }
 
-// Returns the corrected intervals that would get exactly their readings if they were left open.
-pub fn plain_needless(
-  tariff: Tariff,
-  weights: [u8],
-  readings: [u32],
-  corrected: [Int],
-) -> List<Int> {
-  corrected.filter(at => {
-    plain_misses(tariff, weights, readings, corrected.filter(other => other != at))[at] == 0
+// Returns the known intervals that would get exactly their readings if they were left to the shape.
+pub fn plain_needless(tariff: Tariff, weights: [u8], readings: [u32], known: [Int]) -> List<Int> {
+  known.filter(at => {
+    plain_misses(tariff, weights, readings, known.filter(other => other != at))[at] == 0
   })
 }
 
@@ -194,7 +187,6 @@ pub data Choices {
   fixed_bits: Int,
 }
 
-// Returns the intervals that the shape doesn't have to describe, apart from the peak.
 pub fn Choices.known(self) -> List<Int> {
   @corrected + plain_breaks(@listed).flat_map(intervals => intervals)
 }

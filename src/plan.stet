@@ -152,10 +152,14 @@ simd fn best_levels(fit: Fit, summary: Summary, room: Int) -> Plan {
 spec fn is_in_step(ranking: Ranking, corrections: Corrections, fit: Fit, summary: Summary) -> Bool {
   ranking.is_of(fit)
     and (every at: Int {
-      if corrections.corrects(at) { at < fit.readings.size and not summary.gives(Interval(at)) }
+      if corrections.corrects(at) {
+        at < fit.readings.size and not summary.is_peak_or_break(Interval(at))
+      }
     })
     and every at: Interval {
-      if ranking.ranks(fit, at) { not summary.gives(at) and not corrections.corrects(at) }
+      if ranking.ranks(fit, at) {
+        not summary.is_peak_or_break(at) and not corrections.corrects(at)
+      }
     }
 }
 
@@ -195,7 +199,7 @@ fn still_missed(fit: Fit, summary: Summary, corrections: Corrections) -> Correct
   for intervals in fit.book.tariff.intervals {
     var total = 0, weight_sum = 0
     for at in intervals {
-      if summary.gives(at) or corrections.has(at) { continue }
+      if summary.is_peak_or_break(at) or corrections.has(at) { continue }
       total += fit.readings[at]
       weight_sum += shape.weight(at)
     }

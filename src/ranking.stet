@@ -67,7 +67,7 @@ pub fn Ranking.new(
   claim result.is_of(fit)
   claim every at: Interval {
     if result.ranks(fit, at) {
-      not summary.gives(at) and not corrections.corrects(at) and is_candidate(at)
+      not summary.is_peak_or_break(at) and not corrections.corrects(at) and is_candidate(at)
     }
   }
 
@@ -90,7 +90,7 @@ pub fn Ranking.new(
 
     invariant every done in 0..period {
       every at in ranking.ranked(done) {
-        not summary.gives(at) and not corrections.corrects(at) and is_candidate(at)
+        not summary.is_peak_or_break(at) and not corrections.corrects(at) and is_candidate(at)
       }
     }
 
@@ -114,12 +114,12 @@ pub fn Ranking.new(
       invariant every each in ranking.intervals[end..pool.end] {
         done > 0
           and each <= intervals[done - 1]
-          and not summary.gives(each)
+          and not summary.is_peak_or_break(each)
           and not corrections.corrects(each)
           and is_candidate(each)
       }
 
-      if summary.gives(at) or corrections.has(at) { continue }
+      if summary.is_peak_or_break(at) or corrections.has(at) { continue }
       weight = shape.weight(at)
       pool.weight_sum += weight
       pool.total += fit.readings[at]

@@ -19,7 +19,9 @@ pub simd fn spikes_of(fit: Fit, summary: Summary) -> Corrections? {
   claim never panics
   claim if result is some(spikes) {
     every at: Int {
-      if spikes.corrects(at) { at < fit.readings.size and not summary.gives(Interval(at)) }
+      if spikes.corrects(at) {
+        at < fit.readings.size and not summary.is_peak_or_break(Interval(at))
+      }
     }
   }
 
@@ -32,11 +34,11 @@ pub simd fn spikes_of(fit: Fit, summary: Summary) -> Corrections? {
   var spikes = Corrections.none_yet()
   for at, period in fit.book.tariff.periods {
     invariant every each: Int {
-      if spikes.corrects(each) { each < at and not summary.gives(Interval(each)) }
+      if spikes.corrects(each) { each < at and not summary.is_peak_or_break(Interval(each)) }
     }
 
-    if summary.gives(Interval(at)) { continue }
-    if not multiples[period].gives(fit.readings[at], shape.weight(at)) {
+    if summary.is_peak_or_break(Interval(at)) { continue }
+    if not multiples[period].matches(fit.readings[at], shape.weight(at)) {
       spikes = spikes.plus(Interval(at))
     }
   }
@@ -59,25 +61,25 @@ fn usual_multiple(
   // Unlike multiples cancel in pairs, so if one has a majority, it's the one that's left.
   var leader = Multiple {}, lead = 0
   for at in intervals {
-    if summary.gives(at) { continue }
+    if summary.is_peak_or_break(at) { continue }
     if lead == 0 {
       leader = Multiple { reading: readings[at], weight: shape.weight(at) }
     }
 
-    lead += if leader.gives(readings[at], shape.weight(at)) { 1 } else { -1 }
+    lead += if leader.matches(readings[at], shape.weight(at)) { 1 } else { -1 }
   }
 
   var count = 0, votes = 0
   for at in intervals {
-    if summary.gives(at) { continue }
+    if summary.is_peak_or_break(at) { continue }
     count += 1
-    votes += Int(leader.gives(readings[at], shape.weight(at)))
+    votes += Int(leader.matches(readings[at], shape.weight(at)))
   }
 
   if count == 0 or 2 * votes > count { leader } else { none }
 }
 
 // Whether this multiple of a weight is exactly the reading.
-fn Multiple.gives(self, reading: u32, weight: Weight) -> Bool {
+fn Multiple.matches(self, reading: u32, weight: Weight) -> Bool {
   Int(reading) * @weight == Int(@reading) * weight
 }

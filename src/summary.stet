@@ -56,7 +56,9 @@ pub fn Summary.of_day(tariff: Tariff, readings: [u32]) -> Summary {
 }
 
 // Whether the summary itself gives this reading, so that no shape or correction has to.
-pub inline fn Summary.gives(self, at: Interval) -> Bool { at == @peak_at or @breaks.has(at) }
+pub inline fn Summary.is_peak_or_break(self, at: Interval) -> Bool {
+  at == @peak_at or @breaks.has(at)
+}
 
 // Returns what the summary alone says about one reading.
 pub fn Summary.range(self, at: Size) -> Range {

@@ -9,7 +9,8 @@ spec fn truth_of(day: [u32], summary: Summary) -> Truth {
   Truth { day, peak_at: summary.peak_at, runner_up: summary.runner_up, marks: summary.breaks.marks }
 }
 
-// Whether all that follows the shape is well formed, and gives levels that the day is on.
+// Whether the rest of a body, from the end of its breaks, is well formed and gives levels that the
+// day is on.
 spec fn has_corrections(body: [u8], position: Int, truth: Truth) -> Bool {
   if is_end(body, position) { return true }
   width = (exact_level_bits(truth.runner_up) - 1).bit_width()
