@@ -151,7 +151,7 @@ pub fn encode_marked(book: Codebook, readings: [u32], marks: [Mark], edit buffer
       book,
       buffer[..result],
       readings,
-      message.marked_summary(book, readings, marks, buffer.size),
+      marked_summary(book, readings, marks, buffer.size),
     )
   }
 
@@ -165,6 +165,24 @@ pub fn encode_marked(book: Codebook, readings: [u32], marks: [Mark], edit buffer
   var summary = summary_within(book, readings, buffer.size)
   summary.breaks = Breaks.longest(marks, message.room_for_breaks(book, summary.peak, buffer.size))
   encode_summarized(book, readings, summary, edit buffer)
+}
+
+// The summary of a day with marks, which lists as many breaks as a buffer of this size has room
+// for.
+internal spec fn marked_summary(
+  book: Codebook,
+  day: [u32],
+  marks: [Mark],
+  buffer_size: Size,
+) -> Summary {
+  require day.size == book.tariff.periods.size, marks.size == day.size
+  require 8 * buffer_size >= message.mandatory_bits(book, day.max() else 0), buffer_size <= 1 << 48
+
+  summary = Summary.of_day(book.tariff, day)
+  Summary {
+    ..summary,
+    breaks: Breaks.longest(marks, message.room_for_breaks(book, summary.peak, buffer_size)),
+  }
 }
 
 // Returns a day's summary, if its totals and peak fit in the buffer.

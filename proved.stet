@@ -130,7 +130,7 @@ pub fn send_and_report(
     }
   }
 
-  spec listed = message.marked_summary(meter, measured, marks, buffer.size).breaks
+  spec listed = meterday.marked_summary(meter, measured, marks, buffer.size).breaks
   prove if identical(meter, utility) {
     break_count_from(marks_in(report), 0) == listed.count
       and (listed.count < marks.size or not listed.are_any_left_out)

@@ -8,8 +8,8 @@
 import parallel
 import random
 import ./codebook { Codebook, max_shapes }
-import ./message { Plan }
-import ./plan
+import ./message
+import ./plan { Plan }
 import ./summary { Summary }
 import ./tariff { Interval, Tariff }
 

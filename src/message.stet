@@ -27,7 +27,8 @@ import ./bits { Width, agree_before }
 import ./breaks { Break, Breaks, Mark, break_count_from, each_break_is_found, first_break_from }
 import ./checksum
 import ./codebook { Codebook }
-import ./corrections { Corrections, Gap, LevelBits, exact_level_bits, gap_size, level_step }
+import ./corrections { Gap, LevelBits, exact_level_bits, gap_size, level_step }
+import ./plan { Plan }
 import ./share { Range, are_in_ranges }
 import ./summary { Summary }
 import ./tariff { Interval, Tariff, Total, Totals, bill_is_limited, max_intervals, max_periods }
@@ -50,24 +51,6 @@ DecodeError is Shown {
       :damaged => "the message is damaged, or its codebook has this version but other contents"
     }
   }
-}
-
-// What the encoder chose to say about a day, besides its summary.
-pub data Plan { shape: Size, level_bits: LevelBits, corrections: Corrections }
-
-// Whether the format can say it. It has no way to correct the peak, or a listed break.
-pub spec fn Plan.is_for(self, book: Codebook, summary: Summary) -> Bool {
-  @shape < book.shape_count
-    and @level_bits <= exact_level_bits(summary.runner_up)
-    and every at: Int {
-      if @corrections.corrects(at) {
-        at < book.tariff.periods.size and not summary.is_peak_or_break(Interval(at))
-      }
-    }
-}
-
-pub spec fn Plan.fits(self, room: Int) -> Bool {
-  @corrections.count == 0 or @corrections.size_after(-1, @level_bits) <= room
 }
 
 // What a message says about its day.
@@ -99,24 +82,6 @@ pub spec fn describes(book: Codebook, message: [u8], day: [u32], summary: Summar
       breaks_end(book, summary),
     )
     and has_corrections(message[..end], breaks_end(book, summary), truth_of(day, summary))
-}
-
-// The summary of a day with marks, which lists as many breaks as a buffer of this size has room
-// for.
-pub spec fn marked_summary(
-  book: Codebook,
-  day: [u32],
-  marks: [Mark],
-  buffer_size: Size,
-) -> Summary {
-  require day.size == book.tariff.periods.size, marks.size == day.size
-  require 8 * buffer_size >= mandatory_bits(book, day.max() else 0), buffer_size <= 1 << 48
-
-  summary = Summary.of_day(book.tariff, day)
-  Summary {
-    ..summary,
-    breaks: Breaks.longest(marks, room_for_breaks(book, summary.peak, buffer_size)),
-  }
 }
 
 // How many bits a message takes, apart from its padding.

@@ -1,3 +1,4 @@
+import ./corrections { Corrections }
 import ./helpers { flat_book, marks_of }
 
 fn written(

@@ -3,7 +3,6 @@
 import ./closest { closest_shape }
 import ./codebook { Codebook }
 import ./corrections { Corrections, LevelBits, exact_level_bits, level_step }
-import ./message { Plan }
 import ./ranking { Fit, Ranking, miss_unit }
 import ./spikes { spikes_of }
 import ./summary { Summary }
@@ -12,6 +11,24 @@ import ./tariff { Interval, max_intervals }
 // Taking corrections back has to stop somewhere, since it can go in circles: without a correction
 // another shape is the closest, that one misses the interval, and so it's corrected again.
 const max_takebacks = 8
+
+// What the encoder chose to say about a day, besides its summary.
+pub data Plan { shape: Size, level_bits: LevelBits, corrections: Corrections }
+
+// Whether a message can say it. The format has no way to correct the peak, or a listed break.
+pub spec fn Plan.is_for(self, book: Codebook, summary: Summary) -> Bool {
+  @shape < book.shape_count
+    and @level_bits <= exact_level_bits(summary.runner_up)
+    and every at: Int {
+      if @corrections.corrects(at) {
+        at < book.tariff.periods.size and not summary.is_peak_or_break(Interval(at))
+      }
+    }
+}
+
+pub spec fn Plan.fits(self, room: Int) -> Bool {
+  @corrections.count == 0 or @corrections.size_after(-1, @level_bits) <= room
+}
 
 // Chooses the closest shape, and as many corrections as fit in `room` bits. A day that's that shape
 // plus spikes that fit is sent exactly.
