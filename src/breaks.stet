@@ -1,6 +1,6 @@
 // The times when a meter had no supply, or wasn't measuring, and which of them a message lists.
 
-part proofs/break_counts
+part proofs/breaks
 
 import ./tariff { Interval, max_intervals }
 

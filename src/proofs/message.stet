@@ -1,98 +1,46 @@
-// Where a summary's fields are in a message, and why later fields leave them alone.
+// What it is for a whole message to be true to a day.
 
 part of message
 
-spec fn has_summary(tariff: Tariff, body: [u8], summary: Summary) -> Bool {
-  has_peak(tariff, body, summary)
-    and every period in 0..tariff.intervals.size { has_total(tariff, body, summary, period) }
+// Whether a message has this summary's fields, where the format puts them.
+pub spec fn states(tariff: Tariff, message: [u8], summary: Summary) -> Bool {
+  message.size >= checksum.size
+    and has_summary(tariff, message[..message.size - checksum.size], summary)
 }
 
-spec fn has_peak(tariff: Tariff, body: [u8], summary: Summary) -> Bool {
-  width = peak_width(summary.peak)
-  start = version_bits + peak_width_bits
-  number_at(body, version_bits, peak_width_bits) == width - 1
-    and number_at(body, start, width) == summary.peak
-    and number_at(body, start + width, time_width(tariff)) == summary.peak_at
-    and number_at(body, start + width + time_width(tariff), width) == summary.runner_up
+// Whether a message is whole and well formed, and all that it says is true of this day.
+pub spec fn describes(book: Codebook, message: [u8], day: [u32], summary: Summary) -> Bool {
+  end = message.size - checksum.size
+  summary.is_of(book.tariff, day)
+    and states(book.tariff, message, summary)
+    and version_of(message) == book.version
+    and message.size <= 1 << 48
+    and message.load_be16(end) == checksum.of(message[..end], earlier: checksum_start(book))
+    and breaks_end(book, summary) <= 8 * end
+    and number_at(message[..end], summary_end(book.tariff, summary.peak), shape_width(book))
+      < book.shape_count
+    and has_breaks(
+      book.tariff,
+      message[..end],
+      shape_end(book, summary.peak),
+      0,
+      summary.breaks,
+      breaks_end(book, summary),
+    )
+    and has_corrections(message[..end], breaks_end(book, summary), truth_of(day, summary))
 }
 
-spec fn has_total(tariff: Tariff, body: [u8], summary: Summary, period: Int) -> Bool {
-  require 0 <= period < tariff.intervals.size
-
-  start = total_start(tariff, summary.peak, period)
-  number_at(body, start, total_width(tariff, period, summary.peak)) == summary.totals[period]
-}
-
-spec fn total_start(tariff: Tariff, peak: u32, period: Int) -> Int {
-  require 0 <= period <= tariff.intervals.size
-  claim result >= version_bits + peak_width_bits + 2 * peak_width(peak) + time_width(tariff)
-
-  if period == 0 {
-    return version_bits + peak_width_bits + 2 * peak_width(peak) + time_width(tariff)
-  }
-
-  total_start(tariff, peak, period - 1) + total_width(tariff, period - 1, peak)
-}
-
-spec fn summary_end(tariff: Tariff, peak: u32) -> Int {
-  total_start(tariff, peak, tariff.intervals.size)
-}
-
-spec fn shape_end(book: Codebook, peak: u32) -> Int {
-  summary_end(book.tariff, peak) + shape_width(book)
-}
-
-spec fn breaks_end(book: Codebook, summary: Summary) -> Int {
-  shape_end(book, summary.peak)
-    + summary.breaks.count * break_bits(book.tariff)
-    + end_of_breaks_bits
-}
-
-spec fn corrections_size(summary: Summary, plan: Plan) -> Int {
-  if plan.corrections.count == 0 { return 0 }
-  level_bits_width(summary) + plan.corrections.size_after(-1, plan.level_bits)
-}
-
-spec fn is_within(inner: Range, outer: Range) -> Bool {
-  outer.low <= inner.low and inner.high <= outer.high
-}
-
-proof fn totals_are_in_order(tariff: Tariff, peak: u32, period: Int) {
-  require 0 <= period <= tariff.intervals.size
-  claim every earlier in 0..period {
-    total_start(tariff, peak, earlier) + total_width(tariff, earlier, peak)
-      <= total_start(tariff, peak, period)
-  }
-
-  if period > 0 { totals_are_in_order(tariff, peak, period - 1) }
-}
-
-proof fn summary_is_kept(tariff: Tariff, later: [u8], earlier: [u8], summary: Summary) {
-  require has_summary(tariff, earlier, summary)
-  require agree_before(later, earlier, summary_end(tariff, summary.peak))
-  claim has_summary(tariff, later, summary)
-
-  totals_are_in_order(tariff, summary.peak, tariff.intervals.size)
-
-  // Taking one total at a time saves the prover a long search.
-  prove every period in 0..tariff.intervals.size { has_total(tariff, later, summary, period) } by {
-    total_is_kept(tariff, later, earlier, summary, period, summary_end(tariff, summary.peak))
-  }
-}
-
-proof fn total_is_kept(
-  tariff: Tariff,
-  later: [u8],
-  earlier: [u8],
-  summary: Summary,
-  period: Int,
-  end: Int,
-) {
-  require 0 <= period < tariff.intervals.size, has_total(tariff, earlier, summary, period)
-  require total_start(tariff, summary.peak, period) + total_width(tariff, period, summary.peak)
-    <= end
-  require agree_before(later, earlier, end)
-  claim has_total(tariff, later, summary, period)
+// Whether any readings in these ranges have the summary's peak.
+pub spec fn keep_peak(ranges: [Range], summary: Summary) -> Bool {
+  summary.peak_at < ranges.size
+    and ranges[summary.peak_at].low == summary.peak
+    and every at in 0..ranges.size {
+      if at < summary.peak_at {
+        ranges[at].high < summary.peak
+      } else {
+        ranges[at].high <= summary.peak
+      }
+    }
 }
 
 proof fn version_is_kept(later: [u8], earlier: [u8]) {

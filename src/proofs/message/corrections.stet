@@ -53,6 +53,10 @@ spec fn zeros_at(body: [u8], position: Int) -> Int {
   u64(number_at(body, position, longest_run)).trailing_zeros()
 }
 
+spec fn is_within(inner: Range, outer: Range) -> Bool {
+  outer.low <= inner.low and inner.high <= outer.high
+}
+
 // Whether what's been written so far leads a reader from `start` to `position`, so that any true
 // corrections after the interval `previous` would make the whole true.
 spec fn leads_to(

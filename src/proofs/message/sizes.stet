@@ -1,6 +1,51 @@
-// How the size of a message's mandatory part depends on the day's peak.
+// Where each part of a message ends, and how its size depends on the day's peak.
 
 part of message
+
+spec fn total_start(tariff: Tariff, peak: u32, period: Int) -> Int {
+  require 0 <= period <= tariff.intervals.size
+  claim result >= version_bits + peak_width_bits + 2 * peak_width(peak) + time_width(tariff)
+
+  if period == 0 {
+    return version_bits + peak_width_bits + 2 * peak_width(peak) + time_width(tariff)
+  }
+
+  total_start(tariff, peak, period - 1) + total_width(tariff, period - 1, peak)
+}
+
+spec fn summary_end(tariff: Tariff, peak: u32) -> Int {
+  total_start(tariff, peak, tariff.intervals.size)
+}
+
+spec fn shape_end(book: Codebook, peak: u32) -> Int {
+  summary_end(book.tariff, peak) + shape_width(book)
+}
+
+spec fn breaks_end(book: Codebook, summary: Summary) -> Int {
+  shape_end(book, summary.peak)
+    + summary.breaks.count * break_bits(book.tariff)
+    + end_of_breaks_bits
+}
+
+spec fn corrections_size(summary: Summary, plan: Plan) -> Int {
+  if plan.corrections.count == 0 { return 0 }
+  level_bits_width(summary) + plan.corrections.size_after(-1, plan.level_bits)
+}
+
+// How many bits a message takes, apart from its padding.
+pub spec fn size_in_bits(book: Codebook, summary: Summary, plan: Plan) -> Int {
+  breaks_end(book, summary) + corrections_size(summary, plan) + 8 * checksum.size
+}
+
+proof fn totals_are_in_order(tariff: Tariff, peak: u32, period: Int) {
+  require 0 <= period <= tariff.intervals.size
+  claim every earlier in 0..period {
+    total_start(tariff, peak, earlier) + total_width(tariff, earlier, peak)
+      <= total_start(tariff, peak, period)
+  }
+
+  if period > 0 { totals_are_in_order(tariff, peak, period - 1) }
+}
 
 pub proof fn mandatory_bits_grow(book: Codebook, lower: u32, higher: u32) {
   require lower <= higher
