@@ -31,7 +31,7 @@ import cursor/low_bits { number_at }
 import ./bits { Width, agree_before }
 import ./breaks { Break, Breaks, Mark, break_count_from, each_break_is_found, first_break_from }
 import ./checksum
-import ./codebook { Codebook }
+import ./codebook { Codebook, max_shapes }
 import ./corrections { Gap, LevelBits, exact_level_bits, gap_size, level_step }
 import ./plan { Plan }
 import ./share { Range, are_in_ranges }

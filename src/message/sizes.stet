@@ -8,14 +8,31 @@ const peak_width_bits = 5
 // Every message has the zero that ends its list of breaks, and the bit after it.
 const end_of_breaks_bits = 2
 
+const peak_start = version_bits + peak_width_bits
+
+// These fields are the same size in every message.
+const fixed_bits = peak_start + end_of_breaks_bits + 8 * checksum.size
+
+// The other mandatory fields are this wide at most. They show that no sum of widths overflows.
+const max_peak_width = Int(u32.max_value()).bit_width()
+const max_time_width = (max_intervals - 1).bit_width()
+const max_total_width = (max_intervals * Int(u32.max_value())).bit_width()
+const max_shape_width = (max_shapes - 1).bit_width()
+
+// The runner-up is as wide as the peak.
+const max_totals_start = peak_start + 2 * max_peak_width + max_time_width
+const max_shape_end = max_totals_start + max_periods * max_total_width + max_shape_width
+
 // Returns how many bits it takes to say everything that's mandatory about a day with this peak.
 pub fn mandatory_bits(book: Codebook, peak: u32) -> Int {
   claim never panics
-  claim result == shape_end(book, peak) + end_of_breaks_bits + 8 * checksum.size, 0 <= result <= 800
+  claim result == shape_end(book, peak) + end_of_breaks_bits + 8 * checksum.size
+  claim 0 <= result <= max_shape_end + end_of_breaks_bits + 8 * checksum.size
 
-  var count = version_bits + peak_width_bits + 2 * peak_width(peak) + time_width(book.tariff)
+  var count = peak_start + 2 * peak_width(peak) + time_width(book.tariff)
   for period in 0..book.tariff.period_count() {
-    invariant count == total_start(book.tariff, peak, period) and count <= 94 + 41 * period
+    invariant count == total_start(book.tariff, peak, period)
+    invariant count <= max_totals_start + period * max_total_width
 
     count += total_width(book.tariff, period, peak)
   }

@@ -4,10 +4,10 @@ part of message
 
 spec fn total_start(tariff: Tariff, peak: u32, period: Int) -> Int {
   require 0 <= period <= tariff.intervals.size
-  claim result >= version_bits + peak_width_bits + 2 * peak_width(peak) + time_width(tariff)
+  claim result >= peak_start + 2 * peak_width(peak) + time_width(tariff)
 
   if period == 0 {
-    return version_bits + peak_width_bits + 2 * peak_width(peak) + time_width(tariff)
+    return peak_start + 2 * peak_width(peak) + time_width(tariff)
   }
 
   total_start(tariff, peak, period - 1) + total_width(tariff, period - 1, peak)
@@ -61,6 +61,8 @@ proof fn total_start_grows(tariff: Tariff, lower: u32, higher: u32, period: Int)
   if period > 0 { total_start_grows(tariff, lower, higher, period - 1) }
 }
 
+// The peak and the runner-up each take a reading's bits, and the peak's time takes an interval's. A
+// total takes both, since it's a sum of at most one reading for each interval.
 pub proof fn mandatory_bits_are_few(
   book: Codebook,
   peak: u32,
@@ -72,7 +74,7 @@ pub proof fn mandatory_bits_are_few(
   require 0 <= interval_bits <= 9, book.tariff.periods.size <= 1 << interval_bits
   require 0 <= shape_bits <= 8, book.shape_count <= 1 << shape_bits
   claim mandatory_bits(book, peak)
-    <= 39
+    <= fixed_bits
       + 2 * reading_bits
       + interval_bits
       + shape_bits
@@ -92,7 +94,7 @@ proof fn total_start_is_small(
   require 0 <= interval_bits <= 9, tariff.periods.size <= 1 << interval_bits
   require 0 <= period <= tariff.intervals.size
   claim total_start(tariff, peak, period)
-    <= 21 + 2 * reading_bits + interval_bits + period * (reading_bits + interval_bits)
+    <= peak_start + 2 * reading_bits + interval_bits + period * (reading_bits + interval_bits)
 
   if period > 0 {
     total_start_is_small(tariff, peak, reading_bits, interval_bits, period - 1)

@@ -9,11 +9,10 @@ spec fn has_summary(tariff: Tariff, body: [u8], summary: Summary) -> Bool {
 
 spec fn has_peak(tariff: Tariff, body: [u8], summary: Summary) -> Bool {
   width = peak_width(summary.peak)
-  start = version_bits + peak_width_bits
   number_at(body, version_bits, peak_width_bits) == width - 1
-    and number_at(body, start, width) == summary.peak
-    and number_at(body, start + width, time_width(tariff)) == summary.peak_at
-    and number_at(body, start + width + time_width(tariff), width) == summary.runner_up
+    and number_at(body, peak_start, width) == summary.peak
+    and number_at(body, peak_start + width, time_width(tariff)) == summary.peak_at
+    and number_at(body, peak_start + width + time_width(tariff), width) == summary.runner_up
 }
 
 spec fn has_total(tariff: Tariff, body: [u8], summary: Summary, period: Int) -> Bool {
