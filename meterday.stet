@@ -6,6 +6,7 @@ pub module
 import ./src/blocks
 import ./src/breaks { Breaks }
 import ./src/codebook
+import ./src/decoded { Decoded }
 import ./src/learn as learning
 import ./src/message { Contents }
 import ./src/plan
@@ -236,7 +237,9 @@ pub fn decode(book: Codebook, bytes: [u8]) -> List<u32> fails DecodeError {
     }
   }
 
-  readings_of(book, message.read(book, bytes))
+  contents = message.read(book, bytes)
+  decoded = decoded_from(book, contents)
+  take decoded.readings
 }
 
 // Returns the same readings, how sure each one is, and whether any breaks were left out. It refuses
@@ -261,7 +264,7 @@ pub fn decode_report(book: Codebook, bytes: [u8]) -> Report fails DecodeError {
   }
 
   contents = message.read(book, bytes)
-  report.of(book.tariff, contents.summary, contents.ranges, readings_of(book, contents))
+  report.of(decoded_from(book, contents))
 }
 
 // Returns the day in blocks of this many intervals, such as 4 for hours from quarter hours. The
@@ -300,21 +303,24 @@ pub fn decode_blocks(book: Codebook, bytes: [u8], block_size: Size) -> List<Bloc
   }
 
   contents = message.read(book, bytes)
-  readings = readings_of(book, contents)
+  decoded = decoded_from(book, contents)
 
   // Whichever of its periods such a block was priced in, it would change a bill.
   if blocks.first_crossing(book.tariff, block_size) is some(at) {
     fail BlockError.crosses_periods(at)
   }
 
-  summary = contents.summary
-  blocks.of(book.tariff, summary.totals, summary.breaks, contents.ranges, readings, block_size)
+  blocks.of(decoded, block_size)
 }
 
-fn readings_of(book: Codebook, contents: Contents) -> List<u32> fails DecodeError {
+// Shares out a message's totals by its shape.
+fn decoded_from(book: Codebook, contents: Contents) -> Decoded fails DecodeError {
   proved require contents.shape < book.shape_count, contents.ranges.size == book.tariff.periods.size
   claim if succeeds {
-    share.is_shared_out(book.tariff, contents.summary.totals, contents.ranges, result)
+    identical(result.tariff, book.tariff)
+      and identical(result.summary, contents.summary)
+      and result.ranges == contents.ranges
+      and result.allows(result.readings)
   }
 
   claim every day: [u32] {
@@ -331,8 +337,10 @@ fn readings_of(book: Codebook, contents: Contents) -> List<u32> fails DecodeErro
     share.true_totals_are_in_reach(book.tariff, contents.summary.totals, contents.ranges, day)
   }
 
-  shape = book.shape(contents.shape)
-  share.share_out(book.tariff, shape, contents.summary.totals, contents.ranges) else fail :damaged
+  Contents { summary, shape, ranges } = contents
+  readings =
+    share.share_out(book.tariff, book.shape(shape), summary.totals, ranges) else fail :damaged
+  Decoded { tariff: book.tariff, summary, ranges, readings }
 }
 
 // Returns the version that a message names, or none if it's too short to have one. Damage can make

@@ -1,8 +1,9 @@
 // Adds up a decoded day into blocks of neighbouring intervals, such as half hours or hours.
 
 import ./breaks { Breaks }
-import ./share { Range, is_shared_out }
-import ./tariff { Interval, Period, Tariff, Total, Totals, max_intervals }
+import ./decoded { Decoded }
+import ./share { is_shared_out }
+import ./tariff { Interval, Period, Tariff, Total, max_intervals }
 
 // Whether the meter measured all of a block. It's the first of these that applies.
 pub type Coverage =
@@ -79,31 +80,25 @@ pub fn first_crossing(tariff: Tariff, block_size: Size) -> Interval? {
   none
 }
 
-// Takes the ranges that a message gives, and the readings that were shared out within them. Each
-// block has to be in one period.
-pub fn of(
-  tariff: Tariff,
-  totals: Totals,
-  breaks: Breaks,
-  ranges: [Range],
-  readings: [u32],
-  block_size: Size,
-) -> List<Block> {
-  require block_size > 0, tariff.interval_count() % block_size == 0
-  proved require ranges.size == tariff.periods.size, is_shared_out(tariff, totals, ranges, readings)
-  proved require each_has_one_period(tariff, block_size)
+// Each block has to be in one period.
+pub fn of(decoded: Decoded, block_size: Size) -> List<Block> {
+  require block_size > 0, decoded.tariff.interval_count() % block_size == 0
+  proved require decoded.allows(decoded.readings), each_has_one_period(decoded.tariff, block_size)
   claim never panics
-  claim add_up(result, tariff, readings, block_size), coverage_follows(result, breaks, block_size)
-  claim every period in 0..tariff.intervals.size {
-    priced_in(result, period) == totals[period]
+  claim add_up(result, decoded.tariff, decoded.readings, block_size)
+  claim coverage_follows(result, decoded.summary.breaks, block_size)
+  claim every period in 0..decoded.tariff.intervals.size {
+    priced_in(result, period) == decoded.summary.totals[period]
   } by {
-    blocks_keep_a_bill(result, tariff, readings, block_size, period, result.size)
+    blocks_keep_a_bill(result, decoded.tariff, decoded.readings, block_size, period, result.size)
   }
 
   claim every day: [u32] {
-    if is_shared_out(tariff, totals, ranges, day) { bounds_include(result, day, block_size) }
+    if decoded.allows(day) { bounds_include(result, day, block_size) }
   }
 
+  Decoded { tariff, summary, ranges, readings } = decoded
+  totals = summary.totals
   lows = ranges.map(range => range.low)
   highs = ranges.map(range => range.high)
   period_lows = tariff.totals(lows)
@@ -132,7 +127,7 @@ pub fn of(
       energy: sum_of(readings[start..end]),
       low: max(low, totals[period] - (period_highs[period] - high)),
       high: min(high, totals[period] - (period_lows[period] - low)),
-      coverage: coverage_of(breaks, start, end),
+      coverage: coverage_of(summary.breaks, start, end),
     }
   })
 }

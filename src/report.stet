@@ -1,9 +1,9 @@
 // Tells the utility how sure each decoded reading is.
 
 import ./breaks { Breaks, Mark }
-import ./share { Range, is_shared_out }
-import ./summary { Summary }
-import ./tariff { Tariff, max_intervals }
+import ./decoded { Decoded }
+import ./share { Range }
+import ./tariff { max_intervals }
 
 // The first two are for an interval in a listed break. An estimate has the least and the most that
 // the meter could have read, and the decoded reading is within those too.
@@ -43,24 +43,26 @@ pub spec fn lists(report: Report, breaks: Breaks) -> Bool {
     and every at in 0..report.certainties.size { report.certainties[at].mark() == breaks.marks[at] }
 }
 
-// Takes the ranges that a message gives, and the readings that were shared out within them.
-pub fn of(tariff: Tariff, summary: Summary, ranges: [Range], take readings: List<u32>) -> Report {
-  proved require ranges.size == tariff.periods.size,
-    is_shared_out(tariff, summary.totals, ranges, readings)
-  proved require every at in 0..ranges.size {
-    if summary.breaks.has(at) { ranges[at].high == 0 }
+pub fn of(take decoded: Decoded) -> Report {
+  proved require decoded.allows(decoded.readings)
+  proved require every at in 0..decoded.ranges.size {
+    if decoded.summary.breaks.has(at) { decoded.ranges[at].high == 0 }
   }
 
   claim never panics
-  claim result.readings == old readings and lists(result, summary.breaks)
+  claim result.readings == (old decoded).readings and lists(result, (old decoded).summary.breaks)
   claim every day: [u32] {
-    if is_shared_out(tariff, summary.totals, ranges, day) { result.is_true_to(day) }
+    if (old decoded).allows(day) { result.is_true_to(day) }
   }
 
-  bounds = share.narrowed(tariff, summary.totals, ranges)
-  certainties =
-    List.filled_by(bounds.size, at => certainty_of(summary.breaks.marks[at], bounds[at]))
-  Report { readings, certainties, are_breaks_left_out: summary.breaks.are_any_left_out }
+  breaks = decoded.summary.breaks
+  bounds = share.narrowed(decoded.tariff, decoded.summary.totals, decoded.ranges)
+  certainties = List.filled_by(bounds.size, at => certainty_of(breaks.marks[at], bounds[at]))
+  Report {
+    readings: take decoded.readings,
+    certainties,
+    are_breaks_left_out: breaks.are_any_left_out,
+  }
 }
 
 fn certainty_of(mark: Mark, bounds: Range) -> Certainty {
