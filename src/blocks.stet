@@ -1,9 +1,9 @@
 // Adds up a decoded day into blocks of neighbouring intervals, such as half hours or hours.
 
+import ./bounds { Extremes }
 import ./breaks { Breaks }
 import ./decoded { Decoded }
-import ./share { is_shared_out }
-import ./tariff { Interval, Period, Tariff, Total, max_intervals }
+import ./tariff { Interval, Period, Tariff, Total, max_intervals, sum_of }
 
 // Whether the meter measured all of a block. It's the first of these that applies.
 pub type Coverage =
@@ -97,37 +97,18 @@ pub fn of(decoded: Decoded, block_size: Size) -> List<Block> {
     if decoded.allows(day) { bounds_include(result, day, block_size) }
   }
 
-  Decoded { tariff, summary, ranges, readings } = decoded
-  totals = summary.totals
-  lows = ranges.map(range => range.low)
-  highs = ranges.map(range => range.high)
-  period_lows = tariff.totals(lows)
-  period_highs = tariff.totals(highs)
-  List.filled_by(readings.size / block_size, number => {
+  extremes = Extremes(decoded)
+  List.filled_by(decoded.readings.size / block_size, number => {
     start = number * block_size
     end = start + block_size
-    period = tariff.periods[start]
-    low = sum_of(lows[start..end])
-    high = sum_of(highs[start..end])
-
-    proof a_block_has_one_period(tariff, block_size, number, end - 1)
-    prove every day: [u32] {
-      if is_shared_out(tariff, totals, ranges, day) {
-        0 <= day[start..end].sum() - low <= totals[period] - period_lows[period]
-          and 0 <= high - day[start..end].sum() <= period_highs[period] - totals[period]
-      }
-    } by {
-      a_rise_is_billed(tariff, lows, day, start, end, readings.size)
-      a_rise_is_billed(tariff, day, highs, start, end, readings.size)
-    }
-
-    // The block has what's left of the total, with the rest of its period at its highs or its lows.
+    proof a_block_has_one_period(decoded.tariff, block_size, number, end - 1)
+    bounds = extremes.narrowed(decoded, start, end)
     Block {
-      period,
-      energy: sum_of(readings[start..end]),
-      low: max(low, totals[period] - (period_highs[period] - high)),
-      high: min(high, totals[period] - (period_lows[period] - low)),
-      coverage: coverage_of(summary.breaks, start, end),
+      period: decoded.tariff.periods[start],
+      energy: sum_of(decoded.readings[start..end]),
+      low: bounds.low,
+      high: bounds.high,
+      coverage: coverage_of(decoded.summary.breaks, start, end),
     }
   })
 }
@@ -140,14 +121,6 @@ fn coverage_of(breaks: Breaks, start: Size, end: Size) -> Coverage {
   if breaks.are_any_left_out { :unsure } else { :measured }
 }
 
-fn sum_of(readings: [u32]) -> Total {
-  require readings.size <= max_intervals
-  claim never panics
-  claim result == readings.sum()
-
-  readings.sum(reading => Int(reading))
-}
-
 proof fn a_block_has_one_period(tariff: Tariff, block_size: Int, number: Int, last: Int) {
   require each_has_one_period(tariff, block_size), number >= 0, last < tariff.periods.size
   require number * block_size <= last < (number + 1) * block_size
@@ -156,31 +129,6 @@ proof fn a_block_has_one_period(tariff: Tariff, block_size: Int, number: Int, la
   }
 
   if last > number * block_size { a_block_has_one_period(tariff, block_size, number, last - 1) }
-}
-
-// If no reading goes down, a period's bill goes up by at least as much as any block in it.
-proof fn a_rise_is_billed(
-  tariff: Tariff,
-  lower: [u32],
-  higher: [u32],
-  start: Int,
-  end: Int,
-  done: Int,
-) {
-  require lower.size == tariff.periods.size, higher.size == lower.size
-  require 0 <= start < end <= lower.size, 0 <= done <= lower.size
-  require every at in start..end { tariff.periods[at] == tariff.periods[start] }
-  require every at in 0..lower.size { lower[at] <= higher[at] }
-
-  spec stop = max(start, min(done, end))
-  claim 0
-    <= higher[start..stop].sum() - lower[start..stop].sum()
-    <= tariff.billed_before(higher, tariff.periods[start], done)
-      - tariff.billed_before(lower, tariff.periods[start], done)
-
-  if done > 0 {
-    a_rise_is_billed(tariff, lower, higher, start, end, done - 1)
-  }
 }
 
 // Pricing the first few blocks gives the same bill as pricing their readings.

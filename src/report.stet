@@ -1,8 +1,8 @@
 // Tells the utility how sure each decoded reading is.
 
+import ./bounds { Bounds, Extremes }
 import ./breaks { Breaks, Mark }
 import ./decoded { Decoded }
-import ./share { Range }
 import ./tariff { max_intervals }
 
 // The first two are for an interval in a listed break. An estimate has the least and the most that
@@ -56,8 +56,11 @@ pub fn of(take decoded: Decoded) -> Report {
   }
 
   breaks = decoded.summary.breaks
-  bounds = share.narrowed(decoded.tariff, decoded.summary.totals, decoded.ranges)
-  certainties = List.filled_by(bounds.size, at => certainty_of(breaks.marks[at], bounds[at]))
+  extremes = Extremes(decoded)
+  certainties = List.filled_by(decoded.readings.size, at => {
+    certainty_of(breaks.marks[at], extremes.narrowed(decoded, at, at + 1))
+  })
+
   Report {
     readings: take decoded.readings,
     certainties,
@@ -65,11 +68,13 @@ pub fn of(take decoded: Decoded) -> Report {
   }
 }
 
-fn certainty_of(mark: Mark, bounds: Range) -> Certainty {
+fn certainty_of(mark: Mark, bounds: Bounds) -> Certainty {
+  proved require bounds.low <= bounds.high <= u32.max_value()
+
   match mark {
     :no_supply => :no_supply
     :not_measured => :not_measured
     :measured if bounds.low == bounds.high => :exact
-    :measured => :estimated(bounds.low, bounds.high)
+    :measured => :estimated(u32(bounds.low), u32(bounds.high))
   }
 }

@@ -59,46 +59,6 @@ pub fn share_out(tariff: Tariff, shape: Shape, totals: Totals, ranges: [Range]) 
   if settle(tariff, totals, ranges, edit readings) { readings } else { none }
 }
 
-// Narrows each range to what its period's total leaves, with the others at their highs or their
-// lows. Every reading that's left is then possible, so a second pass would change nothing.
-pub fn narrowed(tariff: Tariff, totals: Totals, ranges: [Range]) -> List<Range> {
-  require ranges.size == tariff.interval_count()
-  proved require is_in_reach(tariff, totals, ranges)
-  claim never panics
-  claim result.size == ranges.size
-  claim every day: [u32] {
-    if is_shared_out(tariff, totals, ranges, day) { are_in_ranges(day, result) }
-  }
-
-  lows = tariff.totals(ranges.map(range => range.low))
-  highs = tariff.totals(ranges.map(range => range.high))
-  var bounds = copy ranges
-  for at, period in tariff.periods {
-    invariant bounds.size == ranges.size
-    invariant every day: [u32] {
-      if is_shared_out(tariff, totals, ranges, day) { are_in_ranges(day, bounds) }
-    }
-
-    proof a_rise_is_billed(tariff, lows_of(ranges), highs_of(ranges), at, ranges.size)
-    prove every day: [u32] {
-      if is_shared_out(tariff, totals, ranges, day) {
-        day[at] - ranges[at].low <= totals[period] - lows[period]
-          and ranges[at].high - day[at] <= highs[period] - totals[period]
-      }
-    } by {
-      a_rise_is_billed(tariff, lows_of(ranges), day, at, ranges.size)
-      a_rise_is_billed(tariff, day, highs_of(ranges), at, ranges.size)
-    }
-
-    range = ranges[at]
-    low = max(Int(range.low), totals[period] - (highs[period] - range.high))
-    high = min(Int(range.high), totals[period] - (lows[period] - range.low))
-    bounds[at] = Range { ..range, low: u32(low), high: u32(high) }
-  }
-
-  bounds
-}
-
 // Gives a period's open intervals what the others leave of its total, in proportion to their
 // weights. One that would get more than its range allows is filled, and the rest share the surplus.
 fn estimate(
@@ -218,18 +178,6 @@ proof fn same_start_bills_the_same(tariff: Tariff, a: [u32], b: [u32], period: I
   claim tariff.billed_before(a, period, end) == tariff.billed_before(b, period, end)
 
   if end > 0 { same_start_bills_the_same(tariff, a, b, period, end - 1) }
-}
-
-// If no reading goes down, a period's bill goes up by at least as much as any one of its readings.
-proof fn a_rise_is_billed(tariff: Tariff, lower: [u32], higher: [u32], at: Int, end: Int) {
-  require lower.size == tariff.periods.size, higher.size == lower.size
-  require 0 <= at < lower.size, 0 <= end <= lower.size
-  require every each in 0..lower.size { lower[each] <= higher[each] }
-  claim tariff.billed_before(higher, tariff.periods[at], end)
-      - tariff.billed_before(lower, tariff.periods[at], end)
-    >= if at < end { higher[at] - lower[at] } else { 0 }
-
-  if end > 0 { a_rise_is_billed(tariff, lower, higher, at, end - 1) }
 }
 
 // The totals of any day that's in the ranges can be met.

@@ -1,5 +1,5 @@
 import ./codebook { Codebook }
-import ./helpers { SmallRange, between, possible_days }
+import ./helpers { between }
 
 fn open(high: u32) -> Range { Range { low: 0, high, is_open: true } }
 
@@ -58,19 +58,4 @@ test "any totals that the ranges allow are met exactly" (slots: Slots) {
     share_out(book.tariff, book.shape(0), totals, ranges) else panic("the guesses are one answer")
   for at, range in ranges { expect range.low <= readings[at] <= range.high }
   for period in 0..2 { expect tariff.total(readings, period) == totals[period] }
-}
-
-test "narrowed ranges go from the least to the most that any day with the totals has" (
-  smalls: [SmallRange; 5],
-  is_night: [Bool; 5],
-) {
-  // The first two intervals make sure that both periods are used.
-  tariff = Tariff(List.filled_by(5, at => u8(if at < 2 { at } else { Int(is_night[at]) })))
-  ranges = smalls.map(small => small.range())
-  totals = tariff.totals(smalls.map(small => small.reading()))
-  possible = possible_days(tariff, totals, ranges)
-  for at, bounds in narrowed(tariff, totals, ranges) {
-    readings = possible.map(day => day[at])
-    expect bounds.low == readings.min() and bounds.high == readings.max()
-  }
 }
