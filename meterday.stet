@@ -6,6 +6,7 @@ pub module
 import ./src/blocks
 import ./src/breaks { Breaks }
 import ./src/codebook
+import ./src/day { Day }
 import ./src/decoded { Decoded }
 import ./src/learn as learning
 import ./src/message { Contents }
@@ -204,7 +205,8 @@ fn encode_summarized(book: Codebook, readings: [u32], summary: Summary, edit buf
   claim message.describes(book, buffer[..result], readings, summary)
 
   room = message.room_for_corrections(book, summary, buffer.size)
-  message.write(book, readings, summary, plan.choose(book, readings, summary, room), edit buffer)
+  chosen = plan.choose(Day { book, readings, summary }, room)
+  message.write(book, readings, summary, chosen, edit buffer)
 }
 
 // Returns the size of the smallest buffer that will do for every day with no reading above this,

@@ -8,19 +8,16 @@
 // Σx² is the same for every shape, so one pass that adds up w, w² and xw is enough to compare them.
 // That's done with rounding, which settles nearly every comparison, and then exactly for the rest.
 
-import ./codebook { Codebook, Weight, group_size }
+import ./codebook { Weight, group_size }
 import ./corrections { Corrections }
+import ./day { Day }
 import ./fractions { FractionSum }
-import ./summary { Summary }
 import ./tariff { Interval, max_intervals, max_periods }
 
 // An estimate works in 256ths of a watt-hour, so that it can tell apart shapes that all fit well.
 // It then cuts a period's Σx to 23 bits, so that its arithmetic fits in 64.
 const fraction_bits = 8
 const total_bits = 23
-
-// A day, of which the peak, the listed breaks and the corrected intervals don't count.
-data Day { readings: [u32], summary: read Summary, corrections: read Corrections }
 
 // How many of a period's readings count, their Σx, and Σw, Σw² and Σxw for each shape of a group.
 type Sums {
@@ -35,24 +32,17 @@ type Sums {
 // between any two, even of different groups, is off by less than the slack, or else it's exact.
 type Estimates { distances: [i128; group_size], slack: i128 }
 
-// Returns the closest shape, or the first of them. The peak, the listed breaks and the corrected
-// intervals don't count, since the shape doesn't have to describe them.
-pub simd fn closest_shape(
-  book: Codebook,
-  readings: [u32],
-  summary: Summary,
-  corrections: Corrections,
-) -> Size {
-  require readings.size == book.tariff.interval_count()
+// Returns the closest shape, or the first of them. Only the intervals that are left to it count.
+pub simd fn closest_shape(day: Day, corrections: Corrections) -> Size {
   claim never panics
-  claim result < book.shape_count
+  claim result < day.book.shape_count
 
-  day = Day { readings, summary, corrections }
+  book = day.book
   var best: Size = 0, best_distance = i128(0)
   for group in 0..book.groups.size {
     invariant best < book.shape_count and is_estimate(best_distance, max_periods)
 
-    estimates = estimates_of(book, group, day)
+    estimates = estimates_of(day, corrections, group)
     for lane in 0..min(group_size, book.shape_count - group * group_size) {
       invariant best < book.shape_count and is_estimate(best_distance, max_periods)
 
@@ -60,7 +50,7 @@ pub simd fn closest_shape(
       lead = best_distance - estimates.distances[lane]
       if shape == 0
           or lead > estimates.slack
-          or (lead > -estimates.slack and is_closer(book, shape, best, day)) {
+          or (lead > -estimates.slack and is_closer(day, corrections, shape, best)) {
         (best, best_distance) = (shape, estimates.distances[lane])
       }
     }
@@ -69,18 +59,18 @@ pub simd fn closest_shape(
   best
 }
 
-inline fn estimates_of(book: Codebook, group: Size, day: Day) -> Estimates {
-  proved require group < book.groups.size, day.readings.size == book.tariff.periods.size
+inline fn estimates_of(day: Day, corrections: Corrections, group: Size) -> Estimates {
+  proved require group < day.book.groups.size
   claim never panics
   claim is_estimate(result.slack, max_periods)
   claim every distance in result.distances { is_estimate(distance, max_periods) }
 
   var distances = [i128(0); group_size], slack = i128(0)
-  for done, intervals in book.tariff.intervals {
+  for done, intervals in day.book.tariff.intervals {
     invariant is_estimate(slack, done)
       and every distance in distances { is_estimate(distance, done) }
 
-    sums = sums_of(book.groups[group], intervals, day)
+    sums = sums_of(day, corrections, day.book.groups[group], intervals)
     if sums.fit_any_shape() { continue }
 
     dropped_bits = max(sums.total.bit_width() + fraction_bits - total_bits, 0)
@@ -118,17 +108,16 @@ spec fn is_estimate(number: Int, period_count: Int) -> Bool {
 inline fn cut(sum: Int, dropped_bits: Int) -> Int { (sum << fraction_bits) >> dropped_bits }
 
 // Whether a shape is closer than its rival, with no rounding.
-simd fn is_closer(book: Codebook, shape: Size, rival: Size, day: Day) -> Bool {
-  proved require shape < book.shape_count, rival < book.shape_count
-  proved require day.readings.size == book.tariff.periods.size
+simd fn is_closer(day: Day, corrections: Corrections, shape: Size, rival: Size) -> Bool {
+  proved require shape < day.book.shape_count, rival < day.book.shape_count
   claim never panics
 
   var difference = FractionSum.zero()
-  for done, intervals in book.tariff.intervals {
+  for done, intervals in day.book.tariff.intervals {
     for side, number in [shape, rival] {
       invariant difference.count <= 2 * done + side
 
-      sums = sums_of(book.groups[number / group_size], intervals, day)
+      sums = sums_of(day, corrections, day.book.groups[number / group_size], intervals)
       if sums.fit_any_shape() { continue }
 
       lane = number % group_size
@@ -145,7 +134,13 @@ simd fn is_closer(book: Codebook, shape: Size, rival: Size, day: Day) -> Bool {
 // Whether every shape gets the period exactly right.
 fn Sums.fit_any_shape(self) -> Bool { @count <= 1 or @total == 0 }
 
-inline fn sums_of(rows: [[Weight; group_size]], intervals: [Interval], day: Day) -> Sums {
+// Does what `Day.scale` does, and more, for a whole group of shapes in one pass.
+inline fn sums_of(
+  day: Day,
+  corrections: Corrections,
+  rows: [[Weight; group_size]],
+  intervals: [Interval],
+) -> Sums {
   require intervals.size <= max_intervals
   proved require every at in intervals { at < rows.size and at < day.readings.size }
   claim never panics
@@ -168,7 +163,7 @@ inline fn sums_of(rows: [[Weight; group_size]], intervals: [Interval], day: Day)
         and products[lane] <= done * 255 * 0xffff_ffff
     }
 
-    if day.summary.is_peak_or_break(at) or day.corrections.has(at) { continue }
+    if not day.is_left_to_shape(at, corrections) { continue }
     reading = day.readings[at]
     count += 1
     total += reading

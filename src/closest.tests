@@ -1,13 +1,16 @@
 import big { Integer }
 import random
 import ../households
+import ./codebook { Codebook }
 import ./plain { plain_closest, plain_distance }
+import ./summary { Summary }
 import ./tariff { Tariff, max_periods }
 
 fn closest(book: Codebook, readings: [u32], corrected: [Int] = []) -> Size {
   var corrections = Corrections.none_yet()
   for at in corrected { corrections = corrections.plus(Interval(at)) }
-  closest_shape(book, readings, Summary.of_day(book.tariff, readings), corrections)
+  summary = Summary.of_day(book.tariff, readings)
+  closest_shape(Day { book, readings, summary }, corrections)
 }
 
 fn expect_closest(tariff: Tariff, shapes: [List<u8>], readings: [u32], corrected: [Int]) {
@@ -101,8 +104,8 @@ test "estimates are within their slack, which is small next to the distances" (s
     var readings = List.filled_by(size, _ => u32(rng.below(1 << bits)))
     readings[0] = u32.max_value()
     summary = Summary.of_day(tariff, readings)
-    day = Day { readings, summary, corrections: Corrections.none_yet() }
-    estimates = estimates_of(Codebook(1, tariff, shapes), 0, day)
+    book = Codebook(1, tariff, shapes)
+    estimates = estimates_of(Day { book, readings, summary }, Corrections.none_yet(), 0)
 
     a = plain_distance(tariff, shapes[0], readings, [])
     b = plain_distance(tariff, shapes[1], readings, [])

@@ -8,10 +8,11 @@
 import parallel
 import random
 import ./codebook { Codebook, max_shapes }
+import ./day { Day, Scale }
 import ./message
 import ./plan { Plan }
 import ./summary { Summary }
-import ./tariff { Interval, Tariff }
+import ./tariff { Tariff }
 
 pub type ShapeCount = Int where 1 <= it <= max_shapes
 
@@ -46,13 +47,14 @@ pub fn learn(
     size = if round < rounds / 4 { 0 } else { message_size }
     plans = parallel.filled_by(days.size, day => {
       room = message.room_for_corrections(book, summaries[day], size)
-      plan.choose(book, days[day], summaries[day], room)
+      plan.choose(Day { book, readings: days[day], summary: summaries[day] }, room)
     })
 
     var usages = List.filled(shape_count, List.filled(interval_count, 0))
     var is_used = List.filled(shape_count, false)
     for day, chosen in plans {
-      add_usual(book, days[day], summaries[day].peak_at, chosen, edit usages[chosen.shape])
+      sample = Day { book, readings: days[day], summary: summaries[day] }
+      add_usual(sample, chosen, edit usages[chosen.shape])
       is_used[chosen.shape] = true
     }
 
@@ -73,29 +75,19 @@ fn any_of(days: [List<u32>], edit rng: random.Rng) -> List<Int> {
 
 // Adds a day to a shape's usage. Its peak and its corrected readings are replaced by their shares,
 // at the scale of the others, so they pull the shape neither way.
-fn add_usual(book: Codebook, readings: [u32], peak_at: Interval, chosen: Plan, edit usage: [Int]) {
-  shape = book.shape(chosen.shape)
-  for intervals in book.tariff.intervals {
-    var total = 0, weight_sum = 0
-    for at in intervals {
-      if not is_left_to_shape(at, peak_at, chosen) { continue }
-      total += readings[at]
-      weight_sum += shape.weight(at)
-    }
-
+fn add_usual(day: Day, chosen: Plan, edit usage: [Int]) {
+  shape = day.book.shape(chosen.shape)
+  for intervals in day.book.tariff.intervals {
+    Scale { total, weight_sum } = day.scale(shape, intervals, chosen.corrections)
     if weight_sum == 0 { continue }
     for at in intervals {
-      usage[at] += if is_left_to_shape(at, peak_at, chosen) {
-        Int(readings[at])
+      usage[at] += if day.is_left_to_shape(at, chosen.corrections) {
+        Int(day.readings[at])
       } else {
         (total * shape.weight(at) + weight_sum / 2) / weight_sum
       }
     }
   }
-}
-
-fn is_left_to_shape(at: Interval, peak_at: Interval, chosen: Plan) -> Bool {
-  at != peak_at and not chosen.corrections.has(at)
 }
 
 fn codebook_of(version: u16, tariff: Tariff, usages: [List<Int>]) -> Codebook {

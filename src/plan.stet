@@ -3,7 +3,8 @@
 import ./closest { closest_shape }
 import ./codebook { Codebook }
 import ./corrections { Corrections, LevelBits, exact_level_bits, level_step }
-import ./ranking { Fit, Ranking, miss_unit }
+import ./day { Day }
+import ./ranking { Ranking, miss_unit }
 import ./spikes { spikes_of }
 import ./summary { Summary }
 import ./tariff { Interval, max_intervals }
@@ -32,75 +33,72 @@ pub spec fn Plan.fits(self, room: Int) -> Bool {
 
 // Chooses the closest shape, and as many corrections as fit in `room` bits. A day that's that shape
 // plus spikes that fit is sent exactly.
-pub fn choose(book: Codebook, readings: [u32], summary: Summary, room: Int) -> Plan {
-  require readings.size == book.tariff.interval_count()
+pub fn choose(day: Day, room: Int) -> Plan {
   claim never panics
-  claim result.is_for(book, summary) and result.fits(room)
+  claim result.is_for(day.book, day.summary) and result.fits(room)
 
-  var start = closest_shape(book, readings, summary, Corrections.none_yet())
-  var plan = plan_from(book, readings, summary, room, start)
+  var start = closest_shape(day, Corrections.none_yet())
+  var plan = plan_from(day, room, start)
 
   // A plan that ends with another shape has levels that were chosen for the first one, and may be
   // much too coarse. So it starts again from that shape, for as long as that gives less error.
   while plan.shape != start {
-    decreases error_of(book, readings, summary, plan)
+    decreases error_of(day, plan)
 
     start = plan.shape
-    again = plan_from(book, readings, summary, room, start)
-    if error_of(book, readings, summary, again) >= error_of(book, readings, summary, plan) { break }
+    again = plan_from(day, room, start)
+    if error_of(day, again) >= error_of(day, plan) { break }
     plan = again
   }
 
   // This comes last, since it has to hold of whichever shape would be sent.
-  make_exact(book, readings, summary, room, edit plan)
+  make_exact(day, room, edit plan)
   plan
 }
 
 // If the day is the plan's shape plus spikes that fit, corrects just those, exactly.
-fn make_exact(book: Codebook, readings: [u32], summary: Summary, room: Int, edit plan: Plan) {
-  proved require readings.size == book.tariff.periods.size
-  proved require plan.is_for(book, summary) and plan.fits(room)
+fn make_exact(day: Day, room: Int, edit plan: Plan) {
+  proved require plan.is_for(day.book, day.summary) and plan.fits(room)
   claim never panics
-  claim plan.is_for(book, summary) and plan.fits(room)
+  claim plan.is_for(day.book, day.summary) and plan.fits(room)
 
-  spikes = spikes_of(Fit { book, shape: plan.shape, readings }, summary) else return
-  level_bits = exact_level_bits(summary.runner_up)
+  spikes = spikes_of(day, plan.shape) else return
+  level_bits = exact_level_bits(day.summary.runner_up)
   if spikes.count > 0 and spikes.size(level_bits) > room { return }
   plan.level_bits = level_bits
   if plan.corrections == spikes { return }
 
   // An earlier shape may be just as exact outside the spikes, and then it wins the tie. It may get
   // some of the spikes right too.
-  plan.shape = closest_shape(book, readings, summary, spikes)
-  plan.corrections = still_missed(Fit { book, shape: plan.shape, readings }, summary, spikes)
+  plan.shape = closest_shape(day, spikes)
+  plan.corrections = still_missed(day, plan.shape, spikes)
 }
 
 // Chooses the levels that suit one shape, and then the corrections and the shape that's sent.
-fn plan_from(book: Codebook, readings: [u32], summary: Summary, room: Int, start: Size) -> Plan {
-  proved require readings.size == book.tariff.periods.size, start < book.shape_count
+fn plan_from(day: Day, room: Int, start: Size) -> Plan {
+  proved require start < day.book.shape_count
   claim never panics
-  claim result.is_for(book, summary) and result.fits(room)
+  claim result.is_for(day.book, day.summary) and result.fits(room)
 
-  var plan = best_levels(Fit { book, shape: start, readings }, summary, room)
-  fill(book, readings, summary, room, edit plan)
+  var plan = best_levels(day, start, room)
+  fill(day, room, edit plan)
 
   // The shape, or its scale, may now be exactly right for an interval that was corrected earlier.
   for _ in 0..max_takebacks {
-    needed = still_missed(Fit { book, shape: plan.shape, readings }, summary, plan.corrections)
+    needed = still_missed(day, plan.shape, plan.corrections)
     if needed.count == plan.corrections.count { break }
     plan.corrections = needed
-    fill(book, readings, summary, room, edit plan)
+    fill(day, room, edit plan)
   }
 
   plan
 }
 
 // Adds corrections and changes the shape, until it's the closest and no other correction fits.
-fn fill(book: Codebook, readings: [u32], summary: Summary, room: Int, edit plan: Plan) {
-  proved require readings.size == book.tariff.periods.size
-  proved require plan.is_for(book, summary) and plan.fits(room)
+fn fill(day: Day, room: Int, edit plan: Plan) {
+  proved require plan.is_for(day.book, day.summary) and plan.fits(room)
   claim never panics
-  claim plan.is_for(book, summary) and plan.fits(room)
+  claim plan.is_for(day.book, day.summary) and plan.fits(room)
 
   // A shape may have won by matching a spike, which is now corrected anyway. And the one that
   // replaces it may miss some interval that it got right, for which there's still room.
@@ -109,11 +107,11 @@ fn fill(book: Codebook, readings: [u32], summary: Summary, room: Int, edit plan:
     invariant count_at_last_search <= plan.corrections.count
     decreases max_intervals - count_at_last_search
 
-    plan.corrections = topped_up(Fit { book, shape: plan.shape, readings }, summary, plan, room)
+    plan.corrections = topped_up(day, plan, room)
     if plan.corrections.count == count_at_last_search { return }
     count_at_last_search = plan.corrections.count
 
-    shape = closest_shape(book, readings, summary, plan.corrections)
+    shape = closest_shape(day, plan.corrections)
     if shape == plan.shape { return }
     plan.shape = shape
   }
@@ -127,37 +125,38 @@ fn fill(book: Codebook, readings: [u32], summary: Summary, room: Int, edit plan:
 //
 // This, topped_up and error_of are `simd` since such a call isn't inlined. Their rankings would
 // otherwise stay on the stack during the search for a shape, and test/firmware.sh would fail.
-simd fn best_levels(fit: Fit, summary: Summary, room: Int) -> Plan {
+simd fn best_levels(day: Day, shape: Size, room: Int) -> Plan {
+  proved require shape < day.book.shape_count
   claim never panics
-  claim result.is_for(fit.book, summary) and result.fits(room)
+  claim result.is_for(day.book, day.summary) and result.fits(room)
 
   var corrections = Corrections.none_yet()
-  var ranking = Ranking(fit, summary, corrections, _ => true)
-  var best = Plan { shape: fit.shape, level_bits: 1, corrections }
+  var ranking = Ranking(day, shape, corrections, _ => true)
+  var best = Plan { shape, level_bits: 1, corrections }
   var best_error = Int.max_value()
-  for level_bits in reverse 1..exact_level_bits(summary.runner_up) + 1 {
-    invariant is_in_step(ranking, corrections, fit, summary)
+  for level_bits in reverse 1..exact_level_bits(day.summary.runner_up) + 1 {
+    invariant is_in_step(ranking, corrections, day)
 
     // Corrections that fitted with finer levels still fit.
     invariant corrections.count == 0 or corrections.size_after(-1, level_bits) <= room
 
     // From here on there would only be more corrections, and rougher ones.
-    roughness = mean_miss(level_step(summary.runner_up, level_bits))
+    roughness = mean_miss(level_step(day.summary.runner_up, level_bits))
     if corrections.count * roughness >= best_error { break }
 
-    for _ in 0..fit.readings.size {
-      invariant is_in_step(ranking, corrections, fit, summary)
+    for _ in 0..day.readings.size {
+      invariant is_in_step(ranking, corrections, day)
       invariant corrections.count == 0 or corrections.size_after(-1, level_bits) <= room
 
       more = corrections.plus(ranking.worst() else break)
       if more.size(level_bits) > room { break }
       corrections = more
-      ranking.remove_worst(fit)
+      ranking.remove_worst(day)
     }
 
-    error = ranking.miss_sum(fit) + corrections.count * roughness
+    error = ranking.miss_sum(day) + corrections.count * roughness
     if error < best_error {
-      best = Plan { shape: fit.shape, level_bits, corrections }
+      best = Plan { shape, level_bits, corrections }
       best_error = error
     }
   }
@@ -166,34 +165,36 @@ simd fn best_levels(fit: Fit, summary: Summary, room: Int) -> Plan {
 }
 
 // Whether each interval is at most one of these: given by the summary, corrected or ranked.
-spec fn is_in_step(ranking: Ranking, corrections: Corrections, fit: Fit, summary: Summary) -> Bool {
-  ranking.is_of(fit)
+spec fn is_in_step(ranking: Ranking, corrections: Corrections, day: Day) -> Bool {
+  ranking.is_of(day)
     and (every at: Int {
       if corrections.corrects(at) {
-        at < fit.readings.size and not summary.is_peak_or_break(Interval(at))
+        at < day.readings.size and not day.summary.is_peak_or_break(Interval(at))
       }
     })
     and every at: Interval {
-      if ranking.ranks(fit, at) {
-        not summary.is_peak_or_break(at) and not corrections.corrects(at)
-      }
+      if ranking.ranks(day, at) { day.is_left_to_shape(at, corrections) }
     }
 }
 
 // Adds the most unusual interval that still fits, until none does. A less unusual one may have a
 // cheaper gap than the one that didn't fit.
-simd fn topped_up(fit: Fit, summary: Summary, plan: Plan, room: Int) -> Corrections {
-  proved require plan.is_for(fit.book, summary) and plan.fits(room)
+simd fn topped_up(day: Day, plan: Plan, room: Int) -> Corrections {
+  proved require plan.is_for(day.book, day.summary) and plan.fits(room)
   claim never panics
-  claim Plan { ..plan, corrections: result }.is_for(fit.book, summary)
+  claim Plan { ..plan, corrections: result }.is_for(day.book, day.summary)
   claim Plan { ..plan, corrections: result }.fits(room)
   claim result.count >= plan.corrections.count
 
   var corrections = plan.corrections
-  for _ in 0..fit.readings.size {
+  for _ in 0..day.readings.size {
     if corrections.least_size_with_another(plan.level_bits) > room { break }
-    ranking =
-      Ranking(fit, summary, corrections, at => corrections.size_with(at, plan.level_bits) <= room)
+    ranking = Ranking(
+      day,
+      plan.shape,
+      corrections,
+      at => corrections.size_with(at, plan.level_bits) <= room,
+    )
     corrections = corrections.plus(ranking.worst() else break)
   }
 
@@ -201,7 +202,8 @@ simd fn topped_up(fit: Fit, summary: Summary, plan: Plan, room: Int) -> Correcti
 }
 
 // Leaves out each correction whose reading is exactly its share. That changes no period's scale.
-fn still_missed(fit: Fit, summary: Summary, corrections: Corrections) -> Corrections {
+fn still_missed(day: Day, shape_number: Size, corrections: Corrections) -> Corrections {
+  proved require shape_number < day.book.shape_count
   claim never panics
   claim every at: Int {
     if result.corrects(at) { corrections.corrects(at) }
@@ -211,18 +213,12 @@ fn still_missed(fit: Fit, summary: Summary, corrections: Corrections) -> Correct
     result.size_after(-1, level_bits) <= corrections.size_after(-1, level_bits)
   }
 
-  shape = fit.book.shape(fit.shape)
+  shape = day.book.shape(shape_number)
   var missed = corrections
-  for intervals in fit.book.tariff.intervals {
-    var total = 0, weight_sum = 0
+  for intervals in day.book.tariff.intervals {
+    scale = day.scale(shape, intervals, corrections)
     for at in intervals {
-      if summary.is_peak_or_break(at) or corrections.has(at) { continue }
-      total += fit.readings[at]
-      weight_sum += shape.weight(at)
-    }
-
-    for at in intervals {
-      if missed.has(at) and Int(fit.readings[at]) * weight_sum == total * shape.weight(at) {
+      if missed.has(at) and scale.matches(day.readings[at], shape.weight(at)) {
         missed = missed.minus(at)
       }
     }
@@ -232,14 +228,13 @@ fn still_missed(fit: Fit, summary: Summary, corrections: Corrections) -> Correct
 }
 
 // Estimates a day's error with this plan, as best_levels does.
-simd fn error_of(book: Codebook, readings: [u32], summary: Summary, plan: Plan) -> Int {
-  proved require readings.size == book.tariff.periods.size, plan.shape < book.shape_count
+simd fn error_of(day: Day, plan: Plan) -> Int {
+  proved require plan.shape < day.book.shape_count
   claim never panics
   claim result >= 0
 
-  fit = Fit { book, shape: plan.shape, readings }
-  roughness = mean_miss(level_step(summary.runner_up, plan.level_bits))
-  Ranking(fit, summary, plan.corrections, _ => true).miss_sum(fit)
+  roughness = mean_miss(level_step(day.summary.runner_up, plan.level_bits))
+  Ranking(day, plan.shape, plan.corrections, _ => true).miss_sum(day)
     + plan.corrections.count * roughness
 }
 

@@ -6,9 +6,9 @@
 
 part proofs/ranking
 
-import ./codebook { Codebook, Weight }
+import ./codebook { Weight }
 import ./corrections { Corrections }
-import ./summary { Summary }
+import ./day { Day, WeightSum }
 import ./tariff { Interval, Total, max_intervals, max_periods }
 
 // Misses are measured in 256ths of a watt-hour, and rounded up, so only a perfect share has none.
@@ -16,13 +16,12 @@ pub const miss_unit = 256
 
 type Slot = u16 where it <= max_intervals
 type UsedSlot = u16 where it < max_intervals
-type WeightSum = u32 where it <= 255 * max_intervals
 
 const slot_bits = 9
 const slot_mask = (1 << slot_bits) - 1
 
-// A period's ranked intervals are in the slots from start up to end. The sums are of all its open
-// intervals, whether they're ranked or not.
+// A period's ranked intervals are in the slots from start up to end. The sums are of all that are
+// left to the shape, whether they're ranked or not.
 type Pool {
   start: Slot = 0,
   end: Slot = 0,
@@ -39,36 +38,30 @@ pub type Ranking {
   worst_period: Size,
 } where worst_period < max_periods
 
-// The shape and the readings that are being compared.
-pub data Fit { book: read Codebook, shape: Size, readings: [u32] }
-  where shape < book.shape_count and readings.size == book.tariff.periods.size
-
 // Whether this is a ranking of some of that day's intervals, as its methods need it to be.
-pub spec fn Ranking.is_of(self, fit: Fit) -> Bool {
-  count = fit.book.tariff.intervals.size
-  @has_pools(fit, count)
+pub spec fn Ranking.is_of(self, day: Day) -> Bool {
+  count = day.book.tariff.intervals.size
+  @has_pools(day, count)
     and @worst_period < count
     and every period in 0..count { knows_worst(@pools[period]) }
 }
 
-pub spec fn Ranking.ranks(self, fit: Fit, at: Interval) -> Bool {
-  at < fit.book.tariff.periods.size and @ranked(fit.book.tariff.periods[at]).has(at)
+pub spec fn Ranking.ranks(self, day: Day, at: Interval) -> Bool {
+  at < day.book.tariff.periods.size and @ranked(day.book.tariff.periods[at]).has(at)
 }
 
-// Ranks the candidates among the open intervals, which are all but the peak, the listed breaks and
-// the corrected ones.
+// Ranks the candidates among the intervals that are left to the shape.
 pub fn Ranking.new(
-  fit: Fit,
-  summary: Summary,
+  day: Day,
+  shape_number: Size,
   corrections: Corrections,
   is_candidate: pure fn(Interval) -> Bool,
 ) -> Ranking {
+  proved require shape_number < day.book.shape_count
   claim never panics
-  claim result.is_of(fit)
+  claim result.is_of(day)
   claim every at: Interval {
-    if result.ranks(fit, at) {
-      not summary.is_peak_or_break(at) and not corrections.corrects(at) and is_candidate(at)
-    }
+    if result.ranks(day, at) { day.is_left_to_shape(at, corrections) and is_candidate(at) }
   }
 
   var ranking = Ranking {
@@ -78,19 +71,19 @@ pub fn Ranking.new(
     worst_period: 0,
   }
 
-  shape = fit.book.shape(fit.shape)
+  shape = day.book.shape(shape_number)
   var end: Slot = 0
-  for period, intervals in fit.book.tariff.intervals {
-    invariant end <= fit.book.tariff.intervals[..period].sum(list => list.size)
-    invariant ranking.has_pools(fit, period)
-      and ranking.worst_period < fit.book.tariff.intervals.size
+  for period, intervals in day.book.tariff.intervals {
+    invariant end <= day.book.tariff.intervals[..period].sum(list => list.size)
+    invariant ranking.has_pools(day, period)
+      and ranking.worst_period < day.book.tariff.intervals.size
     invariant every done in 0..period {
       ranking.pools[done].end <= end and knows_worst(ranking.pools[done])
     }
 
     invariant every done in 0..period {
       every at in ranking.ranked(done) {
-        not summary.is_peak_or_break(at) and not corrections.corrects(at) and is_candidate(at)
+        day.is_left_to_shape(at, corrections) and is_candidate(at)
       }
     }
 
@@ -104,7 +97,7 @@ pub fn Ranking.new(
       invariant ranking.intervals[..end] == before.intervals[..end]
         and ranking.weights[..end] == before.weights[..end]
       invariant is_pool(
-        fit,
+        day,
         period,
         pool.weight_sum,
         pool.total,
@@ -114,15 +107,14 @@ pub fn Ranking.new(
       invariant every each in ranking.intervals[end..pool.end] {
         done > 0
           and each <= intervals[done - 1]
-          and not summary.is_peak_or_break(each)
-          and not corrections.corrects(each)
+          and day.is_left_to_shape(each, corrections)
           and is_candidate(each)
       }
 
-      if summary.is_peak_or_break(at) or corrections.has(at) { continue }
+      if not day.is_left_to_shape(at, corrections) { continue }
       weight = shape.weight(at)
       pool.weight_sum += weight
-      pool.total += fit.readings[at]
+      pool.total += day.readings[at]
       if not is_candidate(at) { continue }
       ranking.intervals[pool.end] = at
       ranking.weights[pool.end] = weight
@@ -130,8 +122,8 @@ pub fn Ranking.new(
     }
 
     ranking.pools[period] = pool
-    proof pools_are_kept(ranking, before, fit, period, period)
-    ranking.find_worst(fit, period)
+    proof pools_are_kept(ranking, before, day, period, period)
+    ranking.find_worst(day, period)
     end = pool.end
   }
 
@@ -141,50 +133,50 @@ pub fn Ranking.new(
 // Returns the ranked interval with the worst miss, or none if every share is perfect.
 pub fn Ranking.worst(self) -> Interval? {
   claim never panics
-  claim every fit: Fit {
-    if @is_of(fit) and result is some(at) { @ranks(fit, at) }
+  claim every day: Day {
+    if @is_of(day) and result is some(at) { @ranks(day, at) }
   }
 
   pool = @pools[@worst_period]
   if pool.worst_miss > 0 { @intervals[pool.worst_slot] } else { none }
 }
 
-pub fn Ranking.remove_worst(edit self, fit: Fit) {
+pub fn Ranking.remove_worst(edit self, day: Day) {
   require @worst() is not none
-  proved require @is_of(fit)
+  proved require @is_of(day)
   claim never panics
-  claim @is_of(fit)
+  claim @is_of(day)
   claim every at: Interval {
-    if @ranks(fit, at) { (old self).ranks(fit, at) and (old self).worst() != at }
+    if @ranks(day, at) { (old self).ranks(day, at) and (old self).worst() != at }
   }
 
   spec was = @pools[@worst_period]
   spec intervals = @intervals[was.start..was.end]
   spec weights = @weights[was.start..was.end]
   spec index = was.worst_slot - was.start
-  proof removal_keeps_pool(fit, @worst_period, was.weight_sum, was.total, intervals, weights, index)
+  proof removal_keeps_pool(day, @worst_period, was.weight_sum, was.total, intervals, weights, index)
 
   edit pool = @pools[@worst_period]
   slot = Int(pool.worst_slot)
   pool.weight_sum -= @weights[slot]
-  pool.total -= fit.readings[@intervals[slot]]
+  pool.total -= day.readings[@intervals[slot]]
   pool.end -= 1
   @intervals.copy_items(slot + 1, slot, pool.end - slot)
   @weights.copy_items(slot + 1, slot, pool.end - slot)
   prove @intervals[was.start..was.end - 1] == intervals.without(index)
   prove @weights[was.start..was.end - 1] == weights.without(index)
-  proof pools_are_kept(self, old self, fit, @worst_period, fit.book.tariff.intervals.size)
-  @find_worst(fit, @worst_period)
+  proof pools_are_kept(self, old self, day, @worst_period, day.book.tariff.intervals.size)
+  @find_worst(day, @worst_period)
 }
 
 // Returns the sum of the ranked intervals' misses.
-pub fn Ranking.miss_sum(self, fit: Fit) -> Int {
-  proved require @is_of(fit)
+pub fn Ranking.miss_sum(self, day: Day) -> Int {
+  proved require @is_of(day)
   claim never panics
   claim 0 <= result <= 1 << 62
 
   var sum = 0
-  for period, pool in @pools[..fit.book.tariff.period_count()] {
+  for period, pool in @pools[..day.book.tariff.period_count()] {
     invariant 0 <= sum <= period << 58
 
     if pool.worst_miss == 0 { continue }
@@ -192,7 +184,7 @@ pub fn Ranking.miss_sum(self, fit: Fit) -> Int {
     for slot in pool.start..pool.end {
       invariant 0 <= scaled <= (slot - pool.start) * (Int(pool.weight_sum) << 41)
 
-      scaled += @scaled_miss(fit, pool, slot)
+      scaled += @scaled_miss(day, pool, slot)
     }
 
     whole = scaled / pool.weight_sum
@@ -203,8 +195,8 @@ pub fn Ranking.miss_sum(self, fit: Fit) -> Int {
 }
 
 // Finds the worst interval of a period that has changed, and then the worst period.
-fn Ranking.find_worst(edit self, fit: Fit, changed: Size) {
-  proved require changed < fit.book.tariff.intervals.size, @is_sound(fit, changed)
+fn Ranking.find_worst(edit self, day: Day, changed: Size) {
+  proved require changed < day.book.tariff.intervals.size, @is_sound(day, changed)
   claim never panics
   claim @intervals == old @intervals and @weights == old @weights
   claim every period in 0..max_periods {
@@ -215,7 +207,7 @@ fn Ranking.find_worst(edit self, fit: Fit, changed: Size) {
     }
   }
 
-  claim knows_worst(@pools[changed]) and @worst_period < fit.book.tariff.intervals.size
+  claim knows_worst(@pools[changed]) and @worst_period < day.book.tariff.intervals.size
 
   // With the slot in the low bits, the earliest of the worst misses can be found without a branch.
   pool = @pools[changed]
@@ -224,7 +216,7 @@ fn Ranking.find_worst(edit self, fit: Fit, changed: Size) {
     invariant 0 <= worst < 1 << 60
     invariant worst == 0 or pool.start <= slot_mask - (worst & slot_mask) < slot
 
-    worst = max(worst, (@scaled_miss(fit, pool, slot) << slot_bits) | (slot_mask - slot))
+    worst = max(worst, (@scaled_miss(day, pool, slot) << slot_bits) | (slot_mask - slot))
   }
 
   scaled = worst >> slot_bits
@@ -239,18 +231,18 @@ fn Ranking.find_worst(edit self, fit: Fit, changed: Size) {
   }
 
   @worst_period = 0
-  for period in 1..fit.book.tariff.period_count() {
+  for period in 1..day.book.tariff.period_count() {
     if @pools[period].worst_miss > @pools[@worst_period].worst_miss { @worst_period = period }
   }
 }
 
 // Returns a miss times its period's sum of weights, which is exact and needs no division.
-inline fn Ranking.scaled_miss(self, fit: Fit, pool: Pool, slot: Int) -> Int {
+inline fn Ranking.scaled_miss(self, day: Day, pool: Pool, slot: Int) -> Int {
   proved require 0 <= slot < max_intervals,
-    @intervals[slot] < fit.readings.size,
+    @intervals[slot] < day.readings.size,
     @weights[slot] <= pool.weight_sum
   claim never panics
   claim 0 <= result <= Int(pool.weight_sum) << 41, result < 1 << 49
 
-  (Int(fit.readings[@intervals[slot]]) * pool.weight_sum - pool.total * @weights[slot]).abs()
+  (Int(day.readings[@intervals[slot]]) * pool.weight_sum - pool.total * @weights[slot]).abs()
 }

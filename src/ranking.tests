@@ -1,15 +1,17 @@
+import ./codebook { Codebook }
 import ./plain { plain_misses }
+import ./summary { Summary }
 import ./tariff { Tariff }
 
 fn ranked(periods: [u8], weights: [u8], readings: [u32]) -> List<Interval> {
   book = Codebook(1, Tariff(periods), [copy weights])
-  fit = Fit { book, shape: 0, readings }
-  var ranking =
-    Ranking(fit, Summary.of_day(book.tariff, readings), Corrections.none_yet(), _ => true)
+  summary = Summary.of_day(book.tariff, readings)
+  day = Day { book, readings, summary }
+  var ranking = Ranking(day, 0, Corrections.none_yet(), _ => true)
   var order = List<Interval>()
   while ranking.worst() is some(at) {
     order.push(at)
-    ranking.remove_worst(fit)
+    ranking.remove_worst(day)
   }
 
   order

@@ -4,41 +4,40 @@
 // skew the scale, and readings that have the shape may then look more unusual than they do. This
 // takes the scale from the majority instead.
 
-import ./codebook { Shape, Weight }
+import ./codebook { Shape }
 import ./corrections { Corrections }
-import ./ranking { Fit }
-import ./summary { Summary }
+import ./day { Day, Scale }
 import ./tariff { Interval, max_intervals, max_periods }
-
-// A multiple of a shape, as a fraction. The default is 0.
-type Multiple { reading: u32 = 0, weight: Weight = 1 }
 
 // Leaves out the peak and the listed breaks, and returns the intervals that aren't the same
 // multiple of the shape as more than half of their period's. It's none if a period has no such one.
-pub simd fn spikes_of(fit: Fit, summary: Summary) -> Corrections? {
+pub simd fn spikes_of(day: Day, shape_number: Size) -> Corrections? {
+  proved require shape_number < day.book.shape_count
   claim never panics
   claim if result is some(spikes) {
     every at: Int {
       if spikes.corrects(at) {
-        at < fit.readings.size and not summary.is_peak_or_break(Interval(at))
+        at < day.readings.size and not day.summary.is_peak_or_break(Interval(at))
       }
     }
   }
 
-  shape = fit.book.shape(fit.shape)
-  var multiples = [Multiple {}; max_periods]
-  for period, intervals in fit.book.tariff.intervals {
-    multiples[period] = try usual_multiple(shape, fit.readings, summary, intervals)
+  shape = day.book.shape(shape_number)
+  var multiples = [Scale {}; max_periods]
+  for period, intervals in day.book.tariff.intervals {
+    multiples[period] = try usual_multiple(day, shape, intervals)
   }
 
   var spikes = Corrections.none_yet()
-  for at, period in fit.book.tariff.periods {
+  for at, period in day.book.tariff.periods {
     invariant every each: Int {
-      if spikes.corrects(each) { each < at and not summary.is_peak_or_break(Interval(each)) }
+      if spikes.corrects(each) {
+        each < at and not day.summary.is_peak_or_break(Interval(each))
+      }
     }
 
-    if summary.is_peak_or_break(Interval(at)) { continue }
-    if not multiples[period].matches(fit.readings[at], shape.weight(at)) {
+    if day.summary.is_peak_or_break(Interval(at)) { continue }
+    if not multiples[period].matches(day.readings[at], shape.weight(at)) {
       spikes = spikes.plus(Interval(at))
     }
   }
@@ -48,38 +47,28 @@ pub simd fn spikes_of(fit: Fit, summary: Summary) -> Corrections? {
 
 // Returns the multiple that more than half of a period's intervals have, by Boyer and Moore's vote.
 // A period with none left takes any.
-fn usual_multiple(
-  shape: Shape,
-  readings: [u32],
-  summary: Summary,
-  intervals: [Interval],
-) -> Multiple? {
+fn usual_multiple(day: Day, shape: Shape, intervals: [Interval]) -> Scale? {
   proved require intervals.size <= max_intervals
-  proved require every at in intervals { at < shape.size() and at < readings.size }
+  proved require every at in intervals { at < shape.size() and at < day.readings.size }
   claim never panics
 
   // Unlike multiples cancel in pairs, so if one has a majority, it's the one that's left.
-  var leader = Multiple {}, lead = 0
+  var leader = Scale {}, lead = 0
   for at in intervals {
-    if summary.is_peak_or_break(at) { continue }
+    if day.summary.is_peak_or_break(at) { continue }
     if lead == 0 {
-      leader = Multiple { reading: readings[at], weight: shape.weight(at) }
+      leader = Scale { total: day.readings[at], weight_sum: shape.weight(at) }
     }
 
-    lead += if leader.matches(readings[at], shape.weight(at)) { 1 } else { -1 }
+    lead += if leader.matches(day.readings[at], shape.weight(at)) { 1 } else { -1 }
   }
 
   var count = 0, votes = 0
   for at in intervals {
-    if summary.is_peak_or_break(at) { continue }
+    if day.summary.is_peak_or_break(at) { continue }
     count += 1
-    votes += Int(leader.matches(readings[at], shape.weight(at)))
+    votes += Int(leader.matches(day.readings[at], shape.weight(at)))
   }
 
   if count == 0 or 2 * votes > count { leader } else { none }
-}
-
-// Whether this multiple of a weight is exactly the reading.
-fn Multiple.matches(self, reading: u32, weight: Weight) -> Bool {
-  Int(reading) * @weight == Int(@reading) * weight
 }

@@ -1,10 +1,12 @@
 import ./codebook { Codebook }
 import ./plain { plain_spikes }
+import ./summary { Summary }
 import ./tariff { Tariff }
 
 fn found(periods: [u8], weights: [u8], readings: [u32]) -> List<Int>? {
   book = Codebook(1, Tariff(periods), [copy weights])
-  spikes = try spikes_of(Fit { book, shape: 0, readings }, Summary.of_day(book.tariff, readings))
+  summary = Summary.of_day(book.tariff, readings)
+  spikes = try spikes_of(Day { book, readings, summary }, 0)
   List.filled_by(readings.size, at => at).filter(at => spikes.has(Interval(at)))
 }
 

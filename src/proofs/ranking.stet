@@ -10,21 +10,21 @@ spec fn Ranking.ranked(self, period: Int) -> [Interval] {
 }
 
 // Whether the first pools are sound, and none shares a slot with another.
-spec fn Ranking.has_pools(self, fit: Fit, count: Int) -> Bool {
+spec fn Ranking.has_pools(self, day: Day, count: Int) -> Bool {
   require 0 <= count <= max_periods
 
-  (every period in 0..count { @is_sound(fit, period) }) and every later in 0..count {
+  (every period in 0..count { @is_sound(day, period) }) and every later in 0..count {
     every earlier in 0..later { @pools[earlier].end <= @pools[later].start }
   }
 }
 
-spec fn Ranking.is_sound(self, fit: Fit, period: Int) -> Bool {
+spec fn Ranking.is_sound(self, day: Day, period: Int) -> Bool {
   require 0 <= period < max_periods
 
   pool = @pools[period]
   pool.start <= pool.end
     and is_pool(
-      fit,
+      day,
       period,
       pool.weight_sum,
       pool.total,
@@ -35,7 +35,7 @@ spec fn Ranking.is_sound(self, fit: Fit, period: Int) -> Bool {
 
 // Whether these intervals are all of one period, are in order, and are covered by its sums.
 spec fn is_pool(
-  fit: Fit,
+  day: Day,
   period: Int,
   weight_sum: Int,
   total: Int,
@@ -43,13 +43,13 @@ spec fn is_pool(
   weights: [Weight],
 ) -> Bool {
   (every at in intervals {
-    at < fit.readings.size and fit.book.tariff.periods[at] == period
+    at < day.readings.size and day.book.tariff.periods[at] == period
   })
     and (every later in 0..intervals.size {
       every earlier in 0..later { intervals[earlier] < intervals[later] }
     })
     and weights.sum() <= weight_sum
-    and intervals.sum(at => fit.readings.get(at) else 0) <= total
+    and intervals.sum(at => day.readings.get(at) else 0) <= total
 }
 
 spec fn knows_worst(pool: Pool) -> Bool {
@@ -61,7 +61,7 @@ spec fn has_same_contents(a: Pool, b: Pool) -> Bool {
 }
 
 proof fn removal_keeps_pool(
-  fit: Fit,
+  day: Day,
   period: Int,
   weight_sum: Int,
   total: Int,
@@ -69,17 +69,17 @@ proof fn removal_keeps_pool(
   weights: [Weight],
   index: Int,
 ) {
-  require is_pool(fit, period, weight_sum, total, intervals, weights),
+  require is_pool(day, period, weight_sum, total, intervals, weights),
     0 <= index < intervals.size,
     weights.size == intervals.size
-  claim intervals[index] < fit.readings.size,
+  claim intervals[index] < day.readings.size,
     weights[index] <= weight_sum,
-    fit.readings[intervals[index]] <= total
+    day.readings[intervals[index]] <= total
   claim is_pool(
-    fit,
+    day,
     period,
     weight_sum - weights[index],
-    total - fit.readings[intervals[index]],
+    total - day.readings[intervals[index]],
     intervals.without(index),
     weights.without(index),
   )
@@ -87,8 +87,8 @@ proof fn removal_keeps_pool(
 }
 
 // A change to one pool's slots leaves the first `count` of the others as they were.
-proof fn pools_are_kept(ranking: Ranking, before: Ranking, fit: Fit, changed: Int, count: Int) {
-  require 0 <= changed < max_periods, 0 <= count <= max_periods, before.has_pools(fit, count)
+proof fn pools_are_kept(ranking: Ranking, before: Ranking, day: Day, changed: Int, count: Int) {
+  require 0 <= changed < max_periods, 0 <= count <= max_periods, before.has_pools(day, count)
   require every period in 0..count {
     period == changed
       or has_same_contents(ranking.pools[period], before.pools[period])
@@ -100,6 +100,6 @@ proof fn pools_are_kept(ranking: Ranking, before: Ranking, fit: Fit, changed: In
 
   claim every period in 0..count {
     period == changed
-      or ranking.is_sound(fit, period) and ranking.ranked(period) == before.ranked(period)
+      or ranking.is_sound(day, period) and ranking.ranked(period) == before.ranked(period)
   }
 }
