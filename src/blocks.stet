@@ -3,7 +3,7 @@
 import ./bounds { Extremes }
 import ./breaks { Breaks }
 import ./decoded { Decoded }
-import ./tariff { Interval, Period, Tariff, Total, max_intervals, sum_of }
+import ./tariff { Interval, Period, Tariff, Total, max_intervals }
 
 // Whether the meter measured all of a block. It's the first of these that applies.
 pub type Coverage =
@@ -119,6 +119,14 @@ fn coverage_of(breaks: Breaks, start: Size, end: Size) -> Coverage {
 
   if breaks.marks[start..end].has(:not_measured) { return :incomplete }
   if breaks.are_any_left_out { :unsure } else { :measured }
+}
+
+fn sum_of(readings: [u32]) -> Total {
+  require readings.size <= max_intervals
+  claim never panics
+  claim result == readings.sum()
+
+  readings.sum(reading => Int(reading))
 }
 
 proof fn a_block_has_one_period(tariff: Tariff, block_size: Int, number: Int, last: Int) {

@@ -3,21 +3,19 @@
 
 import ./decoded { Decoded }
 import ./share { highs_of, lows_of }
-import ./tariff { Tariff, Total, Totals, sum_of }
+import ./tariff { Tariff, Total, Totals, max_periods }
 
 // The least and the most that the meter could have read.
 pub data Bounds { low: Total, high: Total }
 
-// The ends of a day's ranges, and what they add up to in each period.
-pub type Extremes { lows: List<u32>, highs: List<u32>, period_lows: Totals, period_highs: Totals }
+// What each period's readings would add up to if they were all at their lows, or at their highs.
+pub type Extremes { lows: Totals, highs: Totals }
 
 pub spec fn Extremes.are_of(self, decoded: Decoded) -> Bool {
-  @lows == lows_of(decoded.ranges)
-    and @highs == highs_of(decoded.ranges)
-    and every period in 0..decoded.tariff.intervals.size {
-      @period_lows[period] == decoded.tariff.billed(@lows, period)
-        and @period_highs[period] == decoded.tariff.billed(@highs, period)
-    }
+  every period in 0..max_periods {
+    @lows[period] == decoded.tariff.billed(lows_of(decoded.ranges), period)
+      and @highs[period] == decoded.tariff.billed(highs_of(decoded.ranges), period)
+  }
 }
 
 pub fn Extremes.new(decoded: Decoded) -> Extremes {
@@ -25,11 +23,18 @@ pub fn Extremes.new(decoded: Decoded) -> Extremes {
   claim never panics
   claim result.are_of(decoded)
 
-  lows = decoded.ranges.map(range => range.low)
-  highs = decoded.ranges.map(range => range.high)
-  period_lows = decoded.tariff.totals(lows)
-  period_highs = decoded.tariff.totals(highs)
-  Extremes { lows, highs, period_lows, period_highs }
+  var lows: Totals = [0; max_periods], highs: Totals = [0; max_periods]
+  for at, period in decoded.tariff.periods {
+    invariant every each in 0..max_periods {
+      lows[each] == decoded.tariff.billed_before(lows_of(decoded.ranges), each, at)
+        and highs[each] == decoded.tariff.billed_before(highs_of(decoded.ranges), each, at)
+    }
+
+    lows[period] += decoded.ranges[at].low
+    highs[period] += decoded.ranges[at].high
+  }
+
+  Extremes { lows, highs }
 }
 
 // Returns the bounds on the sum of the readings from `start` up to `end`, which are in one period.
@@ -49,22 +54,22 @@ pub inline fn Extremes.narrowed(self, decoded: Decoded, start: Size, end: Size) 
 
   period = decoded.tariff.periods[start]
   total = decoded.summary.totals[period]
-  low = sum_of(@lows[start..end])
-  high = sum_of(@highs[start..end])
+  low = decoded.ranges[start..end].sum(range => Int(range.low))
+  high = decoded.ranges[start..end].sum(range => Int(range.high))
   prove every day: [u32] {
     if decoded.allows(day) {
-      0 <= day[start..end].sum() - low <= total - @period_lows[period]
-        and 0 <= high - day[start..end].sum() <= @period_highs[period] - total
+      0 <= day[start..end].sum() - low <= total - @lows[period]
+        and 0 <= high - day[start..end].sum() <= @highs[period] - total
     }
   } by {
-    a_rise_is_billed(decoded.tariff, @lows, day, start, end, day.size)
-    a_rise_is_billed(decoded.tariff, day, @highs, start, end, day.size)
+    a_rise_is_billed(decoded.tariff, lows_of(decoded.ranges), day, start, end, day.size)
+    a_rise_is_billed(decoded.tariff, day, highs_of(decoded.ranges), start, end, day.size)
   }
 
   // They have what's left of the total, with the rest of their period at its highs or its lows.
   Bounds {
-    low: max(low, total - (@period_highs[period] - high)),
-    high: min(high, total - (@period_lows[period] - low)),
+    low: max(low, total - (@highs[period] - high)),
+    high: min(high, total - (@lows[period] - low)),
   }
 }
 

@@ -93,14 +93,6 @@ pub fn Tariff.totals(self, readings: [u32]) -> Totals {
   totals
 }
 
-pub fn sum_of(readings: [u32]) -> Total {
-  require readings.size <= max_intervals
-  claim never panics
-  claim result == readings.sum()
-
-  readings.sum(reading => Int(reading))
-}
-
 // What a period's readings add up to.
 pub spec fn Tariff.billed(self, readings: [u32], period: Int) -> Int {
   @billed_before(readings, period, @periods.size)
