@@ -134,7 +134,8 @@ simd fn is_closer(day: Day, corrections: Corrections, shape: Size, rival: Size) 
 // Whether every shape gets the period exactly right.
 fn Sums.fit_any_shape(self) -> Bool { @count <= 1 or @total == 0 }
 
-// Does what `Day.scale` does, and more, for a whole group of shapes in one pass.
+// This takes a whole group of shapes in one pass, with a vector lane for each, so it can't use
+// `Day.scale`, which takes one.
 inline fn sums_of(
   day: Day,
   corrections: Corrections,

@@ -8,8 +8,8 @@ part proofs/ranking
 
 import ./codebook { Weight }
 import ./corrections { Corrections }
-import ./day { Day, WeightSum }
-import ./tariff { Interval, Total, max_intervals, max_periods }
+import ./day { Day, Scale }
+import ./tariff { Interval, max_intervals, max_periods }
 
 // Misses are measured in 256ths of a watt-hour, and rounded up, so only a perfect share has none.
 pub const miss_unit = 256
@@ -20,14 +20,13 @@ type UsedSlot = u16 where it < max_intervals
 const slot_bits = 9
 const slot_mask = (1 << slot_bits) - 1
 
-// A period's ranked intervals are in the slots from start up to end. The sums are of all that are
+// A period's ranked intervals are in the slots from start up to end. The scale is of all that are
 // left to the shape, whether they're ranked or not.
 type Pool {
   start: Slot = 0,
   end: Slot = 0,
   worst_slot: UsedSlot = 0,
-  weight_sum: WeightSum = 0,
-  total: Total = 0,
+  scale: Scale = Scale {},
   worst_miss: Int = 0,
 }
 
@@ -50,7 +49,8 @@ pub spec fn Ranking.ranks(self, day: Day, at: Interval) -> Bool {
   at < day.book.tariff.periods.size and @ranked(day.book.tariff.periods[at]).has(at)
 }
 
-// Ranks the candidates among the intervals that are left to the shape.
+// Ranks the candidates among the intervals that are left to the shape. It adds up each period's
+// scale as it goes, since a second pass by `Day.scale` would add 2% to the encoder's work.
 pub fn Ranking.new(
   day: Day,
   shape_number: Size,
@@ -92,15 +92,14 @@ pub fn Ranking.new(
     var pool = Pool { start: end, end }
     for done, at in intervals {
       invariant pool.start == end and end <= pool.end <= end + done
-      invariant pool.weight_sum <= done * 255 and pool.total <= done * 0xffff_ffff
+      invariant pool.scale.weight_sum <= done * 255 and pool.scale.total <= done * 0xffff_ffff
       invariant ranking.pools == before.pools and ranking.worst_period == before.worst_period
       invariant ranking.intervals[..end] == before.intervals[..end]
         and ranking.weights[..end] == before.weights[..end]
       invariant is_pool(
         day,
         period,
-        pool.weight_sum,
-        pool.total,
+        pool.scale,
         ranking.intervals[end..pool.end],
         ranking.weights[end..pool.end],
       )
@@ -113,8 +112,7 @@ pub fn Ranking.new(
 
       if not day.is_left_to_shape(at, corrections) { continue }
       weight = shape.weight(at)
-      pool.weight_sum += weight
-      pool.total += day.readings[at]
+      pool.scale.add(day.readings[at], weight)
       if not is_candidate(at) { continue }
       ranking.intervals[pool.end] = at
       ranking.weights[pool.end] = weight
@@ -154,12 +152,11 @@ pub fn Ranking.remove_worst(edit self, day: Day) {
   spec intervals = @intervals[was.start..was.end]
   spec weights = @weights[was.start..was.end]
   spec index = was.worst_slot - was.start
-  proof removal_keeps_pool(day, @worst_period, was.weight_sum, was.total, intervals, weights, index)
+  proof removal_keeps_pool(day, @worst_period, was.scale, intervals, weights, index)
 
   edit pool = @pools[@worst_period]
   slot = Int(pool.worst_slot)
-  pool.weight_sum -= @weights[slot]
-  pool.total -= day.readings[@intervals[slot]]
+  pool.scale.remove(day.readings[@intervals[slot]], @weights[slot])
   pool.end -= 1
   @intervals.copy_items(slot + 1, slot, pool.end - slot)
   @weights.copy_items(slot + 1, slot, pool.end - slot)
@@ -182,13 +179,13 @@ pub fn Ranking.miss_sum(self, day: Day) -> Int {
     if pool.worst_miss == 0 { continue }
     var scaled = 0
     for slot in pool.start..pool.end {
-      invariant 0 <= scaled <= (slot - pool.start) * (Int(pool.weight_sum) << 41)
+      invariant 0 <= scaled <= (slot - pool.start) * (Int(pool.scale.weight_sum) << 41)
 
       scaled += @scaled_miss(day, pool, slot)
     }
 
-    whole = scaled / pool.weight_sum
-    sum += whole * miss_unit + (scaled % pool.weight_sum * miss_unit).ceil_div(pool.weight_sum)
+    weight_sum = pool.scale.weight_sum
+    sum += scaled / weight_sum * miss_unit + (scaled % weight_sum * miss_unit).ceil_div(weight_sum)
   }
 
   sum
@@ -223,7 +220,7 @@ fn Ranking.find_worst(edit self, day: Day, changed: Size) {
   @pools[changed].worst_miss = if scaled == 0 {
     0
   } else {
-    (scaled * miss_unit).ceil_div(pool.weight_sum)
+    (scaled * miss_unit).ceil_div(pool.scale.weight_sum)
   }
 
   if scaled > 0 {
@@ -240,9 +237,9 @@ fn Ranking.find_worst(edit self, day: Day, changed: Size) {
 inline fn Ranking.scaled_miss(self, day: Day, pool: Pool, slot: Int) -> Int {
   proved require 0 <= slot < max_intervals,
     @intervals[slot] < day.readings.size,
-    @weights[slot] <= pool.weight_sum
+    @weights[slot] <= pool.scale.weight_sum
   claim never panics
-  claim 0 <= result <= Int(pool.weight_sum) << 41, result < 1 << 49
+  claim 0 <= result <= Int(pool.scale.weight_sum) << 41, result < 1 << 49
 
-  (Int(day.readings[@intervals[slot]]) * pool.weight_sum - pool.total * @weights[slot]).abs()
+  pool.scale.excess(day.readings[@intervals[slot]], @weights[slot]).abs()
 }

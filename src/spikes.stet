@@ -11,6 +11,8 @@ import ./tariff { Interval, max_intervals, max_periods }
 
 // Leaves out the peak and the listed breaks, and returns the intervals that aren't the same
 // multiple of the shape as more than half of their period's. It's none if a period has no such one.
+//
+// It's `simd` only so that it isn't inlined, which would add over 100 bytes to the encoder's stack.
 pub simd fn spikes_of(day: Day, shape_number: Size) -> Corrections? {
   proved require shape_number < day.book.shape_count
   claim never panics

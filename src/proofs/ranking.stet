@@ -26,19 +26,17 @@ spec fn Ranking.is_sound(self, day: Day, period: Int) -> Bool {
     and is_pool(
       day,
       period,
-      pool.weight_sum,
-      pool.total,
+      pool.scale,
       @intervals[pool.start..pool.end],
       @weights[pool.start..pool.end],
     )
 }
 
-// Whether these intervals are all of one period, are in order, and are covered by its sums.
+// Whether these intervals are all of one period, are in order, and are covered by its scale.
 spec fn is_pool(
   day: Day,
   period: Int,
-  weight_sum: Int,
-  total: Int,
+  scale: Scale,
   intervals: [Interval],
   weights: [Weight],
 ) -> Bool {
@@ -48,8 +46,8 @@ spec fn is_pool(
     and (every later in 0..intervals.size {
       every earlier in 0..later { intervals[earlier] < intervals[later] }
     })
-    and weights.sum() <= weight_sum
-    and intervals.sum(at => day.readings.get(at) else 0) <= total
+    and weights.sum() <= scale.weight_sum
+    and intervals.sum(at => day.readings.get(at) else 0) <= scale.total
 }
 
 spec fn knows_worst(pool: Pool) -> Bool {
@@ -57,29 +55,30 @@ spec fn knows_worst(pool: Pool) -> Bool {
 }
 
 spec fn has_same_contents(a: Pool, b: Pool) -> Bool {
-  a.start == b.start and a.end == b.end and a.weight_sum == b.weight_sum and a.total == b.total
+  a.start == b.start and a.end == b.end and a.scale == b.scale
 }
 
 proof fn removal_keeps_pool(
   day: Day,
   period: Int,
-  weight_sum: Int,
-  total: Int,
+  scale: Scale,
   intervals: [Interval],
   weights: [Weight],
   index: Int,
 ) {
-  require is_pool(day, period, weight_sum, total, intervals, weights),
+  require is_pool(day, period, scale, intervals, weights),
     0 <= index < intervals.size,
     weights.size == intervals.size
   claim intervals[index] < day.readings.size,
-    weights[index] <= weight_sum,
-    day.readings[intervals[index]] <= total
+    weights[index] <= scale.weight_sum,
+    day.readings[intervals[index]] <= scale.total
   claim is_pool(
     day,
     period,
-    weight_sum - weights[index],
-    total - day.readings[intervals[index]],
+    Scale {
+      total: scale.total - day.readings[intervals[index]],
+      weight_sum: scale.weight_sum - weights[index],
+    },
     intervals.without(index),
     weights.without(index),
   )
