@@ -1,4 +1,11 @@
-// Decides how to spend a message's spare bits.
+// Decides how to spend a message's spare bits. Where these rules clash, the earlier one wins.
+//
+//   1. The corrections fit in the room. Every step keeps to that.
+//   2. A day that's the shape plus spikes that fit has just those corrected, exactly (`exact_plan`).
+//   3. The shape is the closest to what's left to it, and there's no room to correct another
+//      interval that it misses (`fill`).
+//   4. No interval that the shape gets exactly right is corrected (`take_back_needless`).
+//   5. The levels are those with the least estimated error (`best_levels`).
 
 import ./closest { closest_shape }
 import ./codebook { Codebook }
@@ -31,14 +38,41 @@ pub spec fn Plan.fits(self, room: Int) -> Bool {
   @corrections.count == 0 or @corrections.size_after(-1, @level_bits) <= room
 }
 
-// Chooses the closest shape, and as many corrections as fit in `room` bits. A day that's that shape
-// plus spikes that fit is sent exactly.
+// Chooses a shape, and corrections that fit in `room` bits.
 pub fn choose(day: Day, room: Int) -> Plan {
   claim never panics
   claim result.is_for(day.book, day.summary) and result.fits(room)
 
+  // Rule 2 is about the shape that would be sent, so the search has to run first, to find that.
+  searched = search(day, room)
+  exact_plan(day, searched, room) else searched
+}
+
+// Returns the plan that corrects just the spikes, if the day is the searched plan's shape plus
+// spikes that fit.
+fn exact_plan(day: Day, searched: Plan, room: Int) -> Plan? {
+  proved require searched.shape < day.book.shape_count
+  claim never panics
+  claim if result is some(plan) { plan.is_for(day.book, day.summary) and plan.fits(room) }
+
+  spikes = try spikes_of(day, searched.shape)
+  level_bits = exact_level_bits(day.summary.runner_up)
+  if spikes.count > 0 and spikes.size(level_bits) > room { return none }
+  if spikes == searched.corrections { return Plan { ..searched, level_bits } }
+
+  // An earlier shape may be just as exact outside the spikes, and then it wins the tie. It may get
+  // some of the spikes right too.
+  shape = closest_shape(day, spikes)
+  Plan { shape, level_bits, corrections: still_missed(day, shape, spikes) }
+}
+
+// Returns a plan by rules 3 to 5, which suit any day.
+fn search(day: Day, room: Int) -> Plan {
+  claim never panics
+  claim result.is_for(day.book, day.summary) and result.fits(room)
+
   var start = closest_shape(day, Corrections.none_yet())
-  var plan = plan_from(day, room, start)
+  var plan = plan_from(day, start, room)
 
   // A plan that ends with another shape has levels that were chosen for the first one, and may be
   // much too coarse. So it starts again from that shape, for as long as that gives less error.
@@ -46,52 +80,39 @@ pub fn choose(day: Day, room: Int) -> Plan {
     decreases error_of(day, plan)
 
     start = plan.shape
-    again = plan_from(day, room, start)
+    again = plan_from(day, start, room)
     if error_of(day, again) >= error_of(day, plan) { break }
     plan = again
   }
 
-  // This comes last, since it has to hold of whichever shape would be sent.
-  make_exact(day, room, edit plan)
   plan
 }
 
-// If the day is the plan's shape plus spikes that fit, corrects just those, exactly.
-fn make_exact(day: Day, room: Int, edit plan: Plan) {
-  proved require plan.is_for(day.book, day.summary) and plan.fits(room)
-  claim never panics
-  claim plan.is_for(day.book, day.summary) and plan.fits(room)
-
-  spikes = spikes_of(day, plan.shape) else return
-  level_bits = exact_level_bits(day.summary.runner_up)
-  if spikes.count > 0 and spikes.size(level_bits) > room { return }
-  plan.level_bits = level_bits
-  if plan.corrections == spikes { return }
-
-  // An earlier shape may be just as exact outside the spikes, and then it wins the tie. It may get
-  // some of the spikes right too.
-  plan.shape = closest_shape(day, spikes)
-  plan.corrections = still_missed(day, plan.shape, spikes)
-}
-
 // Chooses the levels that suit one shape, and then the corrections and the shape that's sent.
-fn plan_from(day: Day, room: Int, start: Size) -> Plan {
+fn plan_from(day: Day, start: Size, room: Int) -> Plan {
   proved require start < day.book.shape_count
   claim never panics
   claim result.is_for(day.book, day.summary) and result.fits(room)
 
   var plan = best_levels(day, start, room)
   fill(day, room, edit plan)
+  take_back_needless(day, room, edit plan)
+  plan
+}
 
-  // The shape, or its scale, may now be exactly right for an interval that was corrected earlier.
+// A plan's shape, or its scale, may have become exactly right for an interval that was corrected
+// earlier. This takes such corrections back, and fills the room that they leave.
+fn take_back_needless(day: Day, room: Int, edit plan: Plan) {
+  proved require plan.is_for(day.book, day.summary) and plan.fits(room)
+  claim never panics
+  claim plan.is_for(day.book, day.summary) and plan.fits(room)
+
   for _ in 0..max_takebacks {
     needed = still_missed(day, plan.shape, plan.corrections)
-    if needed.count == plan.corrections.count { break }
+    if needed.count == plan.corrections.count { return }
     plan.corrections = needed
     fill(day, room, edit plan)
   }
-
-  plan
 }
 
 // Adds corrections and changes the shape, until it's the closest and no other correction fits.
@@ -164,7 +185,7 @@ simd fn best_levels(day: Day, shape: Size, room: Int) -> Plan {
   best
 }
 
-// Whether each interval is at most one of these: given by the summary, corrected or ranked.
+// Whether each interval is at most one of these: the peak, in a break, corrected or ranked.
 spec fn is_in_step(ranking: Ranking, corrections: Corrections, day: Day) -> Bool {
   ranking.is_of(day)
     and (every at: Int {
