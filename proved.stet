@@ -307,7 +307,7 @@ pub fn a_bad_block_size_is_refused(book: Codebook, bytes: [u8], block_size: Size
   false
 }
 
-// Before there were breaks, a message's checksum carried on from the fingerprint itself.
+// An early format had no list of breaks, and its checksum carried on from the fingerprint itself.
 pub fn a_message_of_the_old_format_is_refused(book: Codebook, bytes: [u8]) -> Bool {
   proved require checksum.is_sealed(bytes, earlier: book.fingerprint)
   claim result
@@ -391,7 +391,7 @@ pub proof fn a_buffer_will_do_for_lower_peaks(book: Codebook, lower: u32, higher
 // Every message has 16 bits for its version, 5 for its peak's width, 2 to end its list of breaks
 // and 16 for its checksum. They're counted again here, so that the limit doesn't come from the
 // code.
-const fixed_bits = 16 + 5 + 2 + 16
+const overhead_bits = 16 + 5 + 2 + 16
 
 // The limit is no more than each field needs, at a width that holds any value of its kind. After
 // the fixed bits, those are the peak and the runner-up, the peak's time, the shape and the totals.
@@ -407,7 +407,7 @@ pub proof fn the_smallest_buffer_is_small(
   require 0 <= shape_bits <= 8, book.shape_count <= 1 << shape_bits
   claim smallest_buffer(book, highest_reading)
     <= (
-      fixed_bits
+      overhead_bits
         + 2 * reading_bits
         + interval_bits
         + shape_bits

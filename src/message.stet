@@ -93,7 +93,7 @@ pub fn write(
   end + checksum.size
 }
 
-// The format from before there were breaks began with the fingerprint itself. The same bytes never
+// An early format, with no list of breaks, began with the fingerprint itself. The same bytes never
 // have the same checksum from two starts, so none of its messages can be misread as one of these.
 pub fn checksum_start(book: Codebook) -> u16 { ~book.fingerprint }
 

@@ -1,7 +1,8 @@
 // Decides how to spend a message's spare bits. Where these rules clash, the earlier one wins.
 //
 //   1. The corrections fit in the room. Every step keeps to that.
-//   2. A day that's the shape plus spikes that fit has just those corrected, exactly (`exact_plan`).
+//   2. A day that's the shape plus spikes that fit gets exact corrections for just those
+//      (`exact_plan`).
 //   3. The shape is the closest to what's left to it, and there's no room to correct another
 //      interval that it misses (`fill`).
 //   4. No interval that the shape gets exactly right is corrected (`take_back_needless`).

@@ -11,7 +11,7 @@ const end_of_breaks_bits = 2
 const peak_start = version_bits + peak_width_bits
 
 // These fields are the same size in every message.
-const fixed_bits = peak_start + end_of_breaks_bits + 8 * checksum.size
+const overhead_bits = peak_start + end_of_breaks_bits + 8 * checksum.size
 
 // The other mandatory fields are this wide at most. They show that no sum of widths overflows.
 const max_peak_width = Int(u32.max_value()).bit_width()

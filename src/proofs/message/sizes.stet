@@ -74,7 +74,7 @@ pub proof fn mandatory_bits_are_few(
   require 0 <= interval_bits <= 9, book.tariff.periods.size <= 1 << interval_bits
   require 0 <= shape_bits <= 8, book.shape_count <= 1 << shape_bits
   claim mandatory_bits(book, peak)
-    <= fixed_bits
+    <= overhead_bits
       + 2 * reading_bits
       + interval_bits
       + shape_bits
