@@ -389,12 +389,11 @@ pub proof fn a_buffer_will_do_for_lower_peaks(book: Codebook, lower: u32, higher
 }
 
 // Every message has 16 bits for its version, 5 for its peak's width, 2 to end its list of breaks
-// and 16 for its checksum. They're counted again here, so that the limit doesn't come from the
-// code.
+// and 16 for its checksum. They're counted again here, to keep the limit apart from the code.
 const overhead_bits = 16 + 5 + 2 + 16
 
 // The limit is no more than each field needs, at a width that holds any value of its kind. After
-// the fixed bits, those are the peak and the runner-up, the peak's time, the shape and the totals.
+// the overhead, those are the peak and the runner-up, the peak's time, the shape and the totals.
 pub proof fn the_smallest_buffer_is_small(
   book: Codebook,
   highest_reading: u32,
