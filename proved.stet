@@ -238,6 +238,8 @@ pub fn a_day_with_no_marks_is_all_measured(
   size = meterday.encode(book, measured, edit buffer) catch _ { return true }
   told = meterday.decode_blocks(book, buffer[..size], block_size) catch _ { return true }
   spec listed = Summary.of_day(book.tariff, measured).breaks
+
+  // Coverage follows the listed breaks, and there are none. Without this step the search is long.
   prove blocks.coverage_follows(told, listed, block_size)
   prove not listed.are_any_left_out
     and every at in 0..meterday.max_intervals { listed.marks[at] == :measured }

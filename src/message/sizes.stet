@@ -31,6 +31,7 @@ pub fn mandatory_bits(book: Codebook, peak: u32) -> Int {
 
   var count = peak_start + 2 * peak_width(peak) + time_width(book.tariff)
   for period in 0..book.tariff.period_count() {
+    // The count so far is where the format puts this period's total.
     invariant count == total_start(book.tariff, peak, period)
     invariant count <= max_totals_start + period * max_total_width
 
