@@ -7,7 +7,7 @@
 
 import parallel
 import random
-import ./codebook { Codebook, max_shapes }
+import ./codebook { Codebook, Weight, max_shapes }
 import ./day { Day, Scale }
 import ./message
 import ./plan { Plan }
@@ -76,18 +76,25 @@ fn any_of(days: [List<u32>], edit rng: random.Rng) -> List<Int> {
 // Adds a day to a shape's usage. Its peak and its corrected readings are replaced by their shares,
 // at the scale of the others, so they pull the shape neither way.
 fn add_usual(day: Day, chosen: Plan, edit usage: [Int]) {
+  require usage.size == day.readings.size
+
+  // Adding every reading at once, and then replacing a few, is faster than choosing for each.
+  for at, reading in day.readings { usage[at] += reading }
+
   shape = day.book.shape(chosen.shape)
   for intervals in day.book.tariff.intervals {
-    Scale { total, weight_sum } = day.scale(shape, intervals, chosen.corrections)
-    if weight_sum == 0 { continue }
+    scale = day.scale(shape, intervals, chosen.corrections)
     for at in intervals {
-      usage[at] += if day.is_left_to_shape(at, chosen.corrections) {
-        Int(day.readings[at])
-      } else {
-        (total * shape.weight(at) + weight_sum / 2) / weight_sum
-      }
+      if day.is_left_to_shape(at, chosen.corrections) { continue }
+      usage[at] += share_of(scale, shape.weight(at)) - day.readings[at]
     }
   }
+}
+
+// Rounds to the nearest watt-hour. A period with nothing left to the shape adds no usage.
+fn share_of(scale: Scale, weight: Weight) -> Int {
+  if scale.weight_sum == 0 { return 0 }
+  (scale.total * weight + scale.weight_sum / 2) / scale.weight_sum
 }
 
 fn codebook_of(version: u16, tariff: Tariff, usages: [List<Int>]) -> Codebook {
