@@ -37,6 +37,10 @@ These hold for days with breaks too. A break may cross periods, or fill the day.
 11. **Saved codebooks still load, and messages that were already sent decode to the same numbers.**
     The exception is a message in the early format that had no list of breaks, which is refused as
     `:damaged`. A change to the encoder leaves households' curves no worse on average.
+12. **A program that imports the package still builds, and its claims are still proved.** Each name
+    that the package offers keeps its spelling and its meaning, whether it's for running or for
+    proofs. That includes the `pub` fields and methods of the types that meterday.stet gives an
+    alias, though they're declared in src/.
 
 ## Other rules
 - Each tariff and each length of day has a codebook of its own, with its own version. That includes

@@ -33,7 +33,8 @@ pub spec fn Block.adds_up(self, tariff: Tariff, readings: [u32], start: Int, end
     and @energy == readings[start..end].sum()
 }
 
-pub spec fn Block.bounds_include(self, day: [u32], start: Int, end: Int) -> Bool {
+// Whether this is a run of the day's intervals whose readings add up to within this block's bounds.
+pub spec fn Block.bounds(self, day: [u32], start: Int, end: Int) -> Bool {
   0 <= start < end <= day.size and @low <= day[start..end].sum() <= @high
 }
 
@@ -52,7 +53,7 @@ pub spec fn add_up(blocks: [Block], tariff: Tariff, readings: [u32], block_size:
 
 pub spec fn bounds_include(blocks: [Block], day: [u32], block_size: Int) -> Bool {
   every number, block in blocks {
-    block.bounds_include(day, number * block_size, (number + 1) * block_size)
+    block.bounds(day, number * block_size, (number + 1) * block_size)
   }
 }
 
