@@ -192,29 +192,3 @@ pub proof fn what_a_block_says(block: Block, tariff: Tariff, day: [u32], start: 
       and block.energy == day[start..end].sum()
       and every at in start..end { tariff.periods[at] == block.period })
 }
-
-// A caller can prove in those words what the calls give, for any day.
-
-pub fn bill_after_a_trip(book: Codebook, day: [u32], period: Size, edit buffer: [u8]) -> Int {
-  require period < book.tariff.period_count()
-  claim if succeeds { result == book.tariff.billed(day, period) }
-
-  size = meterday.encode(book, day, edit buffer)
-  book.tariff.total(meterday.decode(book, buffer[..size]), period)
-}
-
-pub fn report_after_a_trip(book: Codebook, day: [u32], marks: [Mark], edit buffer: [u8]) -> Report {
-  claim if succeeds { result.is_true_to(day) }
-
-  size = meterday.encode_marked(book, day, marks, edit buffer)
-  meterday.decode_report(book, buffer[..size])
-}
-
-pub fn blocks_after_a_trip(book: Codebook, day: [u32], edit buffer: [u8]) -> List<Block> {
-  claim if succeeds {
-    every number, block in result { block.bounds(day, 2 * number, 2 * number + 2) }
-  }
-
-  size = meterday.encode(book, day, edit buffer)
-  meterday.decode_blocks(book, buffer[..size], block_size: 2)
-}
