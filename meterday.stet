@@ -148,13 +148,13 @@ pub fn encode_marked(book: Codebook, readings: [u32], marks: [Mark], edit buffer
       and buffer[result..] == (old buffer)[result..]
   }
 
-  claim if succeeds {
-    message.describes(
-      book,
-      buffer[..result],
-      readings,
-      marked_summary(book, readings, marks, buffer.size),
-    )
+  // The message lists as many breaks as there's room for. `Breaks.longest` is called here and not
+  // in a spec function, where an importer's proof couldn't tell that it returns.
+  spec unmarked = Summary.of_day(book.tariff, readings)
+  spec room = message.room_for_breaks(book, unmarked.peak, (old buffer).size)
+  claim if succeeds { Breaks.longest(marks, room) returns _ }
+  claim if succeeds and Breaks.longest(marks, room) returns listed {
+    message.describes(book, buffer[..result], readings, Summary { ..unmarked, breaks: listed })
   }
 
   interval_count = book.tariff.interval_count()
@@ -167,24 +167,6 @@ pub fn encode_marked(book: Codebook, readings: [u32], marks: [Mark], edit buffer
   var summary = summary_within(book, readings, buffer.size)
   summary.breaks = Breaks.longest(marks, message.room_for_breaks(book, summary.peak, buffer.size))
   encode_summarized(book, readings, summary, edit buffer)
-}
-
-// The summary of a day with marks, which lists as many breaks as a buffer of this size has room
-// for.
-internal spec fn marked_summary(
-  book: Codebook,
-  day: [u32],
-  marks: [Mark],
-  buffer_size: Size,
-) -> Summary {
-  require day.size == book.tariff.periods.size, marks.size == day.size
-  require 8 * buffer_size >= message.mandatory_bits(book, day.max() else 0), buffer_size <= 1 << 48
-
-  summary = Summary.of_day(book.tariff, day)
-  Summary {
-    ..summary,
-    breaks: Breaks.longest(marks, message.room_for_breaks(book, summary.peak, buffer_size)),
-  }
 }
 
 // Returns a day's summary, if its totals and peak fit in the buffer.

@@ -3,7 +3,7 @@
 
 import ./meterday { Block, BlockError, Codebook, DecodeError, Mark, Report, smallest_buffer }
 import ./src/blocks
-import ./src/breaks { break_count_from }
+import ./src/breaks { Breaks, break_count_from }
 import ./src/checksum
 import ./src/message
 import ./src/summary { Summary, is_peak }
@@ -130,7 +130,7 @@ pub fn send_and_report(
     }
   }
 
-  spec listed = meterday.marked_summary(meter, measured, marks, buffer.size).breaks
+  spec listed = Breaks.longest(marks, message.room_for_breaks(meter, peak, buffer.size))
   prove if identical(meter, utility) {
     break_count_from(marks_in(report), 0) == listed.count
       and (listed.count < marks.size or not listed.are_any_left_out)
