@@ -45,6 +45,8 @@ pub fn Summary.of_day(tariff: Tariff, readings: [u32]) -> Summary {
   require readings.size == tariff.interval_count()
   claim never panics
   claim result.is_of(tariff, readings)
+  claim not result.breaks.are_any_left_out
+  claim every at in 0..max_intervals { result.breaks.marks[at] == :measured }
 
   var peak_at = 0, peak = readings[0], runner_up = u32(0)
   for at in 1..readings.size {

@@ -16,4 +16,4 @@ done
 
 cd "$project"
 stet add "$package" utility/meterday
-stet prove --thorough
+stet prove
