@@ -159,7 +159,7 @@ A few examples show that an earlier release's codebooks and messages still read 
 
 test/firmware.sh checks that the encoder uses no floating point, and at most 4,096 bytes of stack for its own frames. They take about 3.9 KB. The script is skipped unless it's on x86-64 Linux with objdump.
 
-The programs in tests/callers/ stand for those that import the package, and have to keep building and being proved. They use every name that it offers, including those for proofs, such as `Block.bounds`. test/names.sh checks that none is left out.
+The programs in tests/callers/ stand for those that import the package, and have to keep building and being proved. They use every name that it offers, including those for proofs, such as `Block.bounds`. test/names.sh checks that none is left out, and test/callers.sh proves them with the package added as a dependency. Another program's proofs may take other paths, so these are only samples.
 
 ## Changing it
 Run `stet test --scripts` as you work, and `stet prove` when you're done. NOTES.md has the rules that a change has to keep.
