@@ -241,8 +241,6 @@ pub fn a_day_with_no_marks_is_all_measured(
 
   // Coverage follows the listed breaks, and there are none. Without this step the search is long.
   prove blocks.coverage_follows(told, listed, block_size)
-  prove not listed.are_any_left_out
-    and every at in 0..meterday.max_intervals { listed.marks[at] == :measured }
   told.all(block => block.coverage == :measured)
 }
 
